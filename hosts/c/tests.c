@@ -1,0 +1,69 @@
+// Tests the library through its C interface.
+#include <math.h>
+#include <stdio.h>
+#include <stdlib.h>
+#include "flyway.h"
+
+#define COUNT(array) (sizeof(array) / sizeof(array)[0])
+#define EXPECT(condition) expect(condition, #condition, __LINE__)
+
+enum { HOUR = 3600, BIRD = 7 };
+
+static void expect(bool is_true, const char *what, int line) {
+  if (is_true) return;
+  printf("tests.c:%d: failed: %s\n", line, what);
+  exit(1);
+}
+
+static flyway_Fix at(int hours, double latitude, double longitude) {
+  return (flyway_Fix){
+    .time = hours * HOUR,
+    .latitude_e7 = lround(latitude * flyway_e7_per_degree),
+    .longitude_e7 = lround(longitude * flyway_e7_per_degree),
+  };
+}
+
+static bool is_same(flyway_Fix a, flyway_Fix b) {
+  return a.time == b.time && a.latitude_e7 == b.latitude_e7 && a.longitude_e7 == b.longitude_e7;
+}
+
+// Makes a store, and uploads the fixes to it one at a time, last first.
+static flyway_Store store_with(const flyway_Fix *fixes, size_t count) {
+  flyway_Store store;
+  flyway_Store_new(&store);
+  while (count--) {
+    flyway_FixSlice burst = {&fixes[count], 1};
+    EXPECT(flyway_Store_add(&store, BIRD, burst).kind == flyway_NothingOrInvalidFix_ok);
+  }
+  return store;
+}
+
+static void late_fixes_come_back_in_order(void) {
+  flyway_Fix sent[] = {at(1, 50, 4), at(5, 51, 4), at(5, 51, 4)};
+  flyway_Store store = store_with(sent, COUNT(sent));
+
+  flyway_FixList fixes = flyway_Store_fixes(&store, BIRD);
+  EXPECT(fixes.size == 2 && is_same(fixes.data[0], sent[0]) && is_same(fixes.data[1], sent[1]));
+  flyway_drop_FixList(&fixes);
+  flyway_drop_Store(&store);
+}
+
+static void an_invalid_fix_is_refused(void) {
+  flyway_Fix sent[] = {at(1, 50, 4), {INT64_MAX, INT32_MIN, INT32_MAX}};
+  flyway_Store store = store_with(NULL, 0);
+
+  flyway_NothingOrInvalidFix added = flyway_Store_add(&store, BIRD, (flyway_FixSlice){sent, 2});
+  EXPECT(added.kind == flyway_NothingOrInvalidFix_failed && added.failed.index == 1);
+  EXPECT(flyway_Fix_is_valid(&sent[0]) && !flyway_Fix_is_valid(&sent[1]));
+
+  flyway_IntList birds = flyway_Store_birds(&store);
+  EXPECT(birds.size == 0);
+  flyway_drop_IntList(&birds);
+  flyway_drop_Store(&store);
+}
+
+int main(void) {
+  late_fixes_come_back_in_order();
+  an_invalid_fix_is_refused();
+  puts("The C tests passed.");
+}
