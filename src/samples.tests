@@ -1,6 +1,7 @@
 // Helpers that the tests share.
 
-import ./fix { Fix, e7_per_degree }
+import ./fix { Fix, e7_per_degree, in_order }
+import ./sphere { Point }
 
 pub const hour = 3600
 
@@ -11,4 +12,16 @@ pub fn at(hours: Int, latitude: F64, longitude: F64) -> Fix {
 
 pub fn e7(degrees: F64) -> i32 {
   i32((degrees * F64(e7_per_degree)).round().to_int() else panic("degrees are finite"))
+}
+
+pub fn points_of(fixes: [Fix]) -> List<Point> {
+  in_order(fixes).filter_map(fix => if fix.is_valid() { Point(fix) } else { panic("bad sample") })
+}
+
+// A fix on a small grid around the date line, so that generated ones often clash or repeat.
+pub data Cell { hours: u8, row: Bool, column: u8 }
+
+pub fn Cell.fix(self) -> Fix {
+  longitude = [177.0, 179.0, 179.99, 180.0, -180.0, -179.97, -179.9, -170.0][@column % 8]
+  at(@hours % 16, if @row { 60.0 } else { 60.02 }, longitude)
 }

@@ -1,0 +1,105 @@
+// Decides which fixes to believe.
+//
+// Comparing each fix with the last good one isn't enough: a wild fix that comes first, or after a
+// long silence, would pass, and the real ones after it would be set aside. So this finds the route
+// through the most fixes that a bird could fly, and of several such routes, the shortest.
+
+import ./sphere { Point, meters_between }
+
+// Returns whether a bird could get from one fix to the other in time.
+pub fn can_fly(from: Point, to: Point, max_speed_mps: Int) -> Bool {
+  seconds = to.fix.time - from.fix.time
+  seconds > 0 and meters_between(from.place, to.place) <= F64(max_speed_mps) * F64(seconds)
+}
+
+// The best route that ends at some point.
+data Route { previous: Size?, hops: Size, meters: F64 }
+
+// Returns the points to believe, from points that are in time order.
+pub fn believable(points: [Point], max_speed_mps: Int) -> List<Point> {
+  claim result.is_empty() == points.is_empty()
+  claim every point in result {
+    any given in points { given.fix == point.fix }
+  }
+
+  claim every i in 1..result.size { can_fly(result[i - 1], result[i], max_speed_mps) }
+
+  routes = best_routes(points, max_speed_mps)
+  var at = routes.find_max_by(route => (route.hops, -route.meters)) else return []
+  var backward: List<Point> = [points[at]]
+  while routes[at].previous is some(previous) {
+    invariant backward.size > 0 and identical(backward[backward.size - 1], points[at])
+    invariant every i in 1..backward.size { can_fly(backward[i], backward[i - 1], max_speed_mps) }
+
+    backward.push(points[previous])
+    at = previous
+  }
+
+  backward.reversed()
+}
+
+// Returns the best route to each point.
+fn best_routes(points: [Point], max_speed_mps: Int) -> List<Route> {
+  claim result.size == points.size
+  claim every i, route in result {
+    if route.previous is some(previous) {
+      previous < i and can_fly(points[previous], points[i], max_speed_mps)
+    }
+  }
+
+  // layers[n] has the points whose best routes have n hops.
+  var routes = List<Route>(), layers = List<List<Size>>(), layered = 0
+  for at, point in points {
+    // Fixes with the same time can't follow each other. Holding them back until the time changes
+    // saves comparing every pair of them when a tag's clock is stuck.
+    while layered < at and points[layered].fix.time < point.fix.time {
+      hops = routes[layered].hops
+      layers.grow_to(hops + 1, [])
+      layers[hops].push(layered)
+      layered += 1
+    }
+
+    routes.push(best_route(points[..at], routes, layers, point, max_speed_mps))
+  }
+
+  routes
+}
+
+fn best_route(
+  earlier: [Point],
+  routes: [Route],
+  layers: [List<Size>],
+  point: Point,
+  max_speed_mps: Int,
+) -> Route {
+  proved require routes.size == earlier.size
+  proved require every layer in layers {
+    every at in layer { at < earlier.size }
+  }
+
+  claim if result.previous is some(previous) {
+    previous < earlier.size and can_fly(earlier[previous], point, max_speed_mps)
+  }
+
+  hops = most_hops(layers, at => can_fly(earlier[at], point, max_speed_mps))
+  var best = Route { previous: none, hops: 0, meters: 0.0 }
+  if hops == 0 { return best }
+
+  for at in layers[hops - 1] {
+    if not can_fly(earlier[at], point, max_speed_mps) { continue }
+    meters = routes[at].meters + meters_between(earlier[at].place, point.place)
+    if best.previous is none or meters < best.meters { best = Route { previous: at, hops, meters } }
+  }
+
+  best
+}
+
+// Counts the layers that have a point from which the new one can be reached. They come first, since
+// a bird that can fly from A to B and on to C can also fly straight from A to C.
+fn most_hops(layers: [List<Size>], reaches: fn(Size) -> Bool) -> Size {
+  claim result <= layers.size
+
+  // Nearly every fix just extends the best route so far.
+  if layers.last() is some(top) and top.any(at => reaches(at)) { return layers.size }
+  layers.partition_point(layer => layer.any(at => reaches(at)))
+}

@@ -1,0 +1,71 @@
+import ./fix { Fix }
+import ./samples { Cell, at, points_of }
+
+// At this speed, a bird covers about 1.3 degrees of latitude in an hour.
+const speed = 40
+
+fn believed(fixes: [Fix]) -> List<Fix> {
+  believable(points_of(fixes), speed).map(point => point.fix)
+}
+
+test "a hop is possible up to the top speed" {
+  // One degree is 111,195 m, which takes 2,779.9 s.
+  from = Point(at(0, 50.0, 4.0))
+  expect can_fly(from, Point(Fix { ..at(0, 51.0, 4.0), time: 2780 }), speed)
+  expect not can_fly(from, Point(Fix { ..at(0, 51.0, 4.0), time: 2779 }), speed)
+  expect not can_fly(from, from, speed)
+}
+
+test "a wild fix is set aside, even if it's the first or the last" {
+  real = [at(1, 50.0, 4.0), at(3, 51.0, 4.0), at(5, 52.0, 4.0)]
+  expect believed(real.list() + [at(each(0..=6), 0.0, 0.0)]) == real
+}
+
+test "a wild fix after a long silence doesn't displace the real ones that follow" {
+  real = [at(0, 50.0, 4.0), at(1001, 51.0, 4.0), at(1002, 52.0, 4.0)]
+  expect believed(real.list() + [at(1000, 0.0, 0.0)]) == real
+}
+
+test "of two fixes that can't both be right, the one on the way is believed" {
+  real = [at(0, 50.0, 4.0), at(100, 51.0, 4.0), at(200, 52.0, 4.0)]
+  expect believed(real.list() + [at(each(99, 100, 101), each(40.0, 60.0), 4.0)]) == real
+}
+
+test "a flight across the date line isn't a jump" {
+  real = [at(0, 0.0, 179.5), at(1, 0.0, -179.5), at(2, 0.0, 179.9)]
+  expect believed(real) == real
+}
+
+fn length_of(route: [Point]) -> F64 {
+  var meters = 0.0
+  for i in 1..route.size { meters += meters_between(route[i - 1].place, route[i].place) }
+  meters
+}
+
+fn is_flyable(route: [Point]) -> Bool {
+  for i in 1..route.size {
+    seconds = route[i].fix.time - route[i - 1].fix.time
+    if seconds <= 0 or length_of(route[i - 1..i + 1]) / F64(seconds) > F64(speed) { return false }
+  }
+
+  true
+}
+
+test "no choice of fixes makes a route with more of them, or a shorter one" (cells: List<Cell>) {
+  // Every subset is tried, so there can only be a few fixes.
+  points = points_of(cells.first_items(10).map(cell => cell.fix()))
+  chosen = believable(points, speed)
+  expect is_flyable(chosen)
+
+  for subset in 0..1 << points.size {
+    var route = List<Point>()
+    for i, point in points {
+      if ((subset >> i) & 1) == 1 { route.push(point) }
+    }
+
+    if not is_flyable(route) { continue }
+
+    expect route.size <= chosen.size
+    if route.size == chosen.size { expect length_of(chosen) <= length_of(route) + 1e-6 }
+  }
+}
