@@ -1,6 +1,9 @@
 // A store of bird journeys, for a C program that receives the fixes and draws the maps.
 
+import ./src/bird { Bird, journey_of }
 import ./src/fix { Fix, in_order }
+import ./src/journey { Journey }
+import ./src/settings { InvalidSetting, Settings }
 
 // A panic would abort the C program.
 must only panic explicitly
@@ -8,14 +11,30 @@ must only panic explicitly
 // The fix at this index of an upload isn't valid.
 pub data InvalidFix { index: Size }
 
-// The fixes of any number of birds, each under a number that the caller chooses.
-pub type Store { birds: Map<Int, List<Fix>> }
+// The fixes of any number of birds, each under a number that the caller chooses. A number that has
+// no fixes has an empty journey. Asking about a journey edits the store, which keeps what it worked
+// out until that bird's next upload.
+pub type Store { settings: Settings, birds: Map<Int, Bird>, empty_journey: Journey }
+  claim every _, bird in @birds { bird.settings == @settings }
+  claim identical(@empty_journey, journey_of([], @settings))
+  // **No fix is lost.** Only an upload changes what's stored.
+  claim every method except [add] {
+    every bird: Int { @uploaded(bird) == (old self).uploaded(bird) }
+  }
+  claim every method { @settings == old @settings }
 
 // Makes an empty store.
-export fn Store.new() -> Store { Store { birds: Map() } }
+export fn Store.new(settings: Settings) -> Store fails InvalidSetting {
+  claim if succeeds { result.settings == settings and result.birds.is_empty() }
+
+  settings.check()
+  Store { settings, birds: Map(), empty_journey: journey_of([], settings) }
+}
 
 // Every fix that has been added for a bird, in the order of upload.
-spec fn Store.uploaded(self, bird: Int) -> [Fix] { @birds.get(bird) else [] }
+spec fn Store.uploaded(self, bird: Int) -> [Fix] {
+  if @birds.get(bird) is some(known) { known.uploaded } else { [] }
+}
 
 // Adds a burst of fixes, which may be late, out of order or sent before. If any of them isn't
 // valid, none is added.
@@ -29,16 +48,43 @@ export fn Store.add(edit self, bird: Int, fixes: [Fix]) fails InvalidFix {
 
   if fixes.find_where(fix => not fix.is_valid()) is some(index) { fail InvalidFix { index } }
   if fixes.is_empty() { return }
-  @birds.get_or_insert(bird, []).extend(fixes)
+  @birds.get_or_insert(bird, Bird(@settings)).add(fixes)
 }
 
 // Lists the birds that have fixes, lowest number first.
 export fn Store.birds(self) -> List<Int> { @birds.keys().sorted() }
 
-// Returns each fix that was added for a bird, once, in time order.
+// Returns each fix that was added for a bird, once, in time order. That includes those that are set
+// aside, so adding them to a new store gives the same journey.
 export fn Store.fixes(self, bird: Int) -> List<Fix> {
   claim every fix in @uploaded(bird) { result.has(fix) }
   claim every fix in result { @uploaded(bird).has(fix) }
 
-  in_order(@birds.get(bird) else return [])
+  known = @birds.get(bird) else return []
+  in_order(known.uploaded)
+}
+
+// Returns the fixes that are left out of a bird's journey as impossible jumps, in time order. A
+// later upload can change which they are.
+export fn Store.set_aside(edit self, bird: Int) -> List<Fix> {
+  @refresh(bird)
+  @journey(bird).set_aside
+}
+
+spec fn Store.is_fresh(self, bird: Int) -> Bool {
+  if @birds.get(bird) is some(known) { known.is_fresh() } else { true }
+}
+
+fn Store.refresh(edit self, bird: Int) {
+  claim @is_fresh(bird)
+
+  if edit @birds.get(bird) is some(known) { known.refresh() }
+}
+
+fn Store.journey(self, bird: Int) -> read Journey {
+  proved require @is_fresh(bird)
+  claim identical(result, journey_of(@uploaded(bird), @settings))
+
+  known = @birds.get(bird) else return @empty_journey
+  known.journey()
 }

@@ -1,14 +1,14 @@
-import ./src/samples { at }
+import ./src/samples { at, usual }
 
 test "late and repeated fixes come back once, in time order" {
-  var store = Store.new()
+  var store = Store(usual)
   store.add(7, [at(9, 52.0, 4.0), at(5, 51.0, 4.0)])
   store.add(7, [at(1, 50.0, 4.0), at(9, 52.0, 4.0)])
   expect store.fixes(7) == [at(1, 50.0, 4.0), at(5, 51.0, 4.0), at(9, 52.0, 4.0)]
 }
 
 test "each bird has its own fixes, and an empty upload makes no bird" {
-  var store = Store.new()
+  var store = Store(usual)
   store.add(7, [at(1, 50.0, 4.0)])
   store.add(-2, [at(1, 10.0, 4.0)])
   store.add(3, [])
@@ -26,11 +26,26 @@ test "an upload with an invalid fix is refused whole" {
     Fix { ..at(2, 0.0, 0.0), time: Int.min_value() },
   )
 
-  var store = Store.new()
+  var store = Store(usual)
   expect store.add(7, [at(1, 50.0, 4.0), bad]) fails InvalidFix { index: 1 }
   expect store.birds() == []
 }
 
 test "the poles and both names of the date line are valid" {
   expect at(0, each(-90.0, 90.0), each(-180.0, 180.0)).is_valid()
+}
+
+test "a setting that isn't above zero is refused" {
+  bad = each(0, -1)
+  expect Store(Settings { ..usual, max_speed_mps: bad }) fails :max_speed_mps
+}
+
+test "late fixes can change which fix is set aside" {
+  var store = Store(usual)
+  store.add(7, [at(1, 0.0, 0.0), at(2, 0.5, 0.0), at(3, 50.0, 4.0)])
+  expect store.set_aside(7) == [at(3, 50.0, 4.0)]
+
+  store.add(7, [at(-1, 48.0, 4.0), at(0, 49.0, 4.0)])
+  expect store.set_aside(7) == [at(1, 0.0, 0.0), at(2, 0.5, 0.0)]
+  expect store.fixes(7).size == 5 and store.set_aside(8) == []
 }

@@ -1,9 +1,12 @@
 // Helpers that the tests share.
 
 import ./fix { Fix, e7_per_degree, in_order }
+import ./settings { Settings }
 import ./sphere { Point }
 
 pub const hour = 3600
+
+pub const usual = Settings { max_speed_mps: 40 }
 
 // Makes a fix from hours and degrees.
 pub fn at(hours: Int, latitude: F64, longitude: F64) -> Fix {

@@ -9,6 +9,10 @@
 
 enum { HOUR = 3600, BIRD = 7 };
 
+static const flyway_Settings usual = {
+  .max_speed_mps = 40,
+};
+
 static void expect(bool is_true, const char *what, int line) {
   if (is_true) return;
   printf("tests.c:%d: failed: %s\n", line, what);
@@ -29,8 +33,9 @@ static bool is_same(flyway_Fix a, flyway_Fix b) {
 
 // Makes a store, and uploads the fixes to it one at a time, last first.
 static flyway_Store store_with(const flyway_Fix *fixes, size_t count) {
-  flyway_Store store;
-  flyway_Store_new(&store);
+  flyway_StoreOrInvalidSetting made = flyway_Store_new(&usual);
+  EXPECT(made.kind == flyway_StoreOrInvalidSetting_ok);
+  flyway_Store store = made.ok;
   while (count--) {
     flyway_FixSlice burst = {&fixes[count], 1};
     EXPECT(flyway_Store_add(&store, BIRD, burst).kind == flyway_NothingOrInvalidFix_ok);
@@ -62,8 +67,28 @@ static void an_invalid_fix_is_refused(void) {
   flyway_drop_Store(&store);
 }
 
+static void a_missing_setting_is_refused(void) {
+  flyway_Settings settings = usual;
+  settings.max_speed_mps = 0;
+  flyway_StoreOrInvalidSetting made = flyway_Store_new(&settings);
+  EXPECT(made.kind == flyway_StoreOrInvalidSetting_failed);
+  EXPECT(made.failed == flyway_InvalidSetting_max_speed_mps);
+}
+
+static void a_jump_is_set_aside(void) {
+  flyway_Fix sent[] = {at(1, 50, 4), at(2, 0, 0), at(3, 51, 4)};
+  flyway_Store store = store_with(sent, COUNT(sent));
+
+  flyway_FixList jumps = flyway_Store_set_aside(&store, BIRD);
+  EXPECT(jumps.size == 1 && is_same(jumps.data[0], sent[1]));
+  flyway_drop_FixList(&jumps);
+  flyway_drop_Store(&store);
+}
+
 int main(void) {
   late_fixes_come_back_in_order();
   an_invalid_fix_is_refused();
+  a_missing_setting_is_refused();
+  a_jump_is_set_aside();
   puts("The C tests passed.");
 }

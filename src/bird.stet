@@ -1,0 +1,51 @@
+// One bird's fixes, and its journey once that has been asked for.
+//
+// A late fix can change any part of a journey, so it's always worked out from all of the fixes.
+// That waits for the next question, so a run of uploads pays for it only once.
+
+import ./fix { Fix, in_order }
+import ./journey { Journey }
+import ./settings { Settings }
+
+pub type Bird {
+  pub readonly settings: Settings,
+  // The fixes as they came.
+  pub readonly uploaded: List<Fix> = [],
+  cached: Journey? = none,
+}
+  claim every fix in @uploaded { fix.is_valid() }
+  // **Never stale.**
+  claim if @cached is some(journey) { identical(journey, journey_of(@uploaded, @settings)) }
+
+pub fn journey_of(uploaded: [Fix], settings: Settings) -> Journey {
+  proved require every fix in uploaded { fix.is_valid() }
+  claim result.settings == settings
+  claim every point in result.points { uploaded.has(point.fix) }
+
+  Journey(in_order(uploaded), settings)
+}
+
+pub fn Bird.new(settings: Settings) -> Bird { Bird { settings } }
+
+pub fn Bird.add(edit self, fixes: [Fix]) {
+  proved require every fix in fixes { fix.is_valid() }
+  claim @uploaded == old @uploaded + fixes and @settings == old @settings
+
+  @uploaded.extend(fixes)
+  @cached = none
+}
+
+pub fn Bird.is_fresh(self) -> Bool { @cached is not none }
+
+pub fn Bird.refresh(edit self) {
+  claim @is_fresh() and @uploaded == old @uploaded and @settings == old @settings
+
+  if not @is_fresh() { @cached = journey_of(@uploaded, @settings) }
+}
+
+pub fn Bird.journey(self) -> read Journey {
+  proved require @is_fresh()
+  claim identical(result, journey_of(@uploaded, @settings))
+
+  @cached else panic("a fresh bird has a journey")
+}

@@ -1,0 +1,14 @@
+// What the caller knows about the species and its tags.
+
+// Every setting has to be above zero, so one that's left out of a C initializer is noticed.
+pub data Settings {
+  // The fastest that a bird can go over the ground with a tailwind, in meters per second.
+  max_speed_mps: Int,
+}
+
+// The setting that isn't above zero.
+pub type InvalidSetting = max_speed_mps
+
+pub fn Settings.check(self) fails InvalidSetting {
+  if @max_speed_mps <= 0 { fail :max_speed_mps }
+}
