@@ -1,9 +1,10 @@
 // A store of bird journeys, for a C program that receives the fixes and draws the maps.
 
-import ./src/bird { Bird, journey_of }
+import ./src/bird { Bird, is_journey_of, journey_of }
 import ./src/fix { Fix, in_order }
 import ./src/journey { Journey }
 import ./src/settings { InvalidSetting, Settings }
+import ./src/whereabouts { Whereabouts, is_right, whereabouts }
 
 // A panic would abort the C program.
 must only panic explicitly
@@ -16,7 +17,7 @@ pub data InvalidFix { index: Size }
 // out until that bird's next upload.
 pub type Store { settings: Settings, birds: Map<Int, Bird>, empty_journey: Journey }
   claim every _, bird in @birds { bird.settings == @settings }
-  claim identical(@empty_journey, journey_of([], @settings))
+  claim is_journey_of(@empty_journey, [], @settings)
   // **No fix is lost.** Only an upload changes what's stored.
   claim every method except [add] {
     every bird: Int { @uploaded(bird) == (old self).uploaded(bird) }
@@ -71,6 +72,22 @@ export fn Store.set_aside(edit self, bird: Int) -> List<Fix> {
   @journey(bird).set_aside
 }
 
+// Says where a bird was at a time, or why that isn't known.
+export fn Store.position_at(edit self, bird: Int, time: Int) -> Whereabouts {
+  claim is_right(result, journey_of(@uploaded(bird), @settings).points, time, @settings.max_gap_s)
+
+  // **No guess across a gap.** An estimate lies between two uploaded fixes that are close in time.
+  claim if result is :estimated(estimate) {
+    hop = estimate.between
+    @uploaded(bird).has(hop.before)
+      and @uploaded(bird).has(hop.after)
+      and hop.before.time < time < hop.after.time <= hop.before.time + @settings.max_gap_s
+  }
+
+  @refresh(bird)
+  whereabouts(@journey(bird).points, time, @settings.max_gap_s)
+}
+
 spec fn Store.is_fresh(self, bird: Int) -> Bool {
   if @birds.get(bird) is some(known) { known.is_fresh() } else { true }
 }
@@ -83,7 +100,7 @@ fn Store.refresh(edit self, bird: Int) {
 
 fn Store.journey(self, bird: Int) -> read Journey {
   proved require @is_fresh(bird)
-  claim identical(result, journey_of(@uploaded(bird), @settings))
+  claim is_journey_of(result, @uploaded(bird), @settings)
 
   known = @birds.get(bird) else return @empty_journey
   known.journey()

@@ -1,4 +1,4 @@
-import ./src/samples { at, usual }
+import ./src/samples { at, hour, usual }
 
 test "late and repeated fixes come back once, in time order" {
   var store = Store(usual)
@@ -38,6 +38,7 @@ test "the poles and both names of the date line are valid" {
 test "a setting that isn't above zero is refused" {
   bad = each(0, -1)
   expect Store(Settings { ..usual, max_speed_mps: bad }) fails :max_speed_mps
+  expect Store(Settings { ..usual, max_gap_s: bad }) fails :max_gap_s
 }
 
 test "late fixes can change which fix is set aside" {
@@ -48,4 +49,14 @@ test "late fixes can change which fix is set aside" {
   store.add(7, [at(-1, 48.0, 4.0), at(0, 49.0, 4.0)])
   expect store.set_aside(7) == [at(1, 0.0, 0.0), at(2, 0.5, 0.0)]
   expect store.fixes(7).size == 5 and store.set_aside(8) == []
+}
+
+test "a late fix closes a gap, and one that's set aside doesn't" {
+  var store = Store(usual)
+  store.add(7, [at(0, 50.0, 4.0), at(20, 52.0, 4.0), at(10, 0.0, 0.0)])
+  expect store.position_at(7, 5 * hour) is :in_gap(_)
+
+  store.add(7, [at(10, 51.0, 4.0)])
+  expect store.position_at(7, 5 * hour) is :estimated(_)
+  expect store.position_at(8, 5 * hour) == :outside_journey
 }

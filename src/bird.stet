@@ -15,7 +15,7 @@ pub type Bird {
 }
   claim every fix in @uploaded { fix.is_valid() }
   // **Never stale.**
-  claim if @cached is some(journey) { identical(journey, journey_of(@uploaded, @settings)) }
+  claim if @cached is some(journey) { is_journey_of(journey, @uploaded, @settings) }
 
 pub fn journey_of(uploaded: [Fix], settings: Settings) -> Journey {
   proved require every fix in uploaded { fix.is_valid() }
@@ -23,6 +23,15 @@ pub fn journey_of(uploaded: [Fix], settings: Settings) -> Journey {
   claim every point in result.points { uploaded.has(point.fix) }
 
   Journey(in_order(uploaded), settings)
+}
+
+// The last two parts repeat the claims of `journey_of`, which a proof can only use where it knows
+// that the call returns.
+pub spec fn is_journey_of(journey: Journey, uploaded: [Fix], settings: Settings) -> Bool {
+  uploaded.all(fix => fix.is_valid())
+    and identical(journey, journey_of(uploaded, settings))
+    and journey.settings == settings
+    and every point in journey.points { uploaded.has(point.fix) }
 }
 
 pub fn Bird.new(settings: Settings) -> Bird { Bird { settings } }
@@ -45,7 +54,7 @@ pub fn Bird.refresh(edit self) {
 
 pub fn Bird.journey(self) -> read Journey {
   proved require @is_fresh()
-  claim identical(result, journey_of(@uploaded, @settings))
+  claim is_journey_of(result, @uploaded, @settings)
 
   @cached else panic("a fresh bird has a journey")
 }

@@ -6,7 +6,7 @@ import ./sphere { Point }
 
 pub const hour = 3600
 
-pub const usual = Settings { max_speed_mps: 40 }
+pub const usual = Settings { max_speed_mps: 40, max_gap_s: 12 * hour }
 
 // Makes a fix from hours and degrees.
 pub fn at(hours: Int, latitude: F64, longitude: F64) -> Fix {

@@ -4,11 +4,15 @@
 pub data Settings {
   // The fastest that a bird can go over the ground with a tailwind, in meters per second.
   max_speed_mps: Int,
+  // Fixes that are more than this many seconds apart have a gap between them, in which nothing is
+  // assumed about the bird.
+  max_gap_s: Int,
 }
 
 // The setting that isn't above zero.
-pub type InvalidSetting = max_speed_mps
+pub type InvalidSetting = max_speed_mps | max_gap_s
 
 pub fn Settings.check(self) fails InvalidSetting {
   if @max_speed_mps <= 0 { fail :max_speed_mps }
+  if @max_gap_s <= 0 { fail :max_gap_s }
 }

@@ -11,6 +11,7 @@ enum { HOUR = 3600, BIRD = 7 };
 
 static const flyway_Settings usual = {
   .max_speed_mps = 40,
+  .max_gap_s = 12 * HOUR,
 };
 
 static void expect(bool is_true, const char *what, int line) {
@@ -85,10 +86,27 @@ static void a_jump_is_set_aside(void) {
   flyway_drop_Store(&store);
 }
 
+static void positions_are_estimated_but_not_in_a_gap(void) {
+  flyway_Fix sent[] = {at(0, 0, 178), at(4, 0, -178), at(17, 1, -178)};
+  flyway_Store store = store_with(sent, COUNT(sent));
+
+  flyway_Whereabouts where = flyway_Store_position_at(&store, BIRD, 3 * HOUR);
+  EXPECT(where.kind == flyway_Whereabouts_estimated);
+  EXPECT(where.estimated.position.longitude_e7 == -179 * flyway_e7_per_degree);
+
+  where = flyway_Store_position_at(&store, BIRD, 5 * HOUR);
+  EXPECT(where.kind == flyway_Whereabouts_in_gap && is_same(where.in_gap.after, sent[2]));
+
+  where = flyway_Store_position_at(&store, BIRD, INT64_MIN);
+  EXPECT(where.kind == flyway_Whereabouts_outside_journey);
+  flyway_drop_Store(&store);
+}
+
 int main(void) {
   late_fixes_come_back_in_order();
   an_invalid_fix_is_refused();
   a_missing_setting_is_refused();
   a_jump_is_set_aside();
+  positions_are_estimated_but_not_in_a_gap();
   puts("The C tests passed.");
 }
