@@ -39,6 +39,8 @@ test "a setting that isn't above zero is refused" {
   bad = each(0, -1)
   expect Store(Settings { ..usual, max_speed_mps: bad }) fails :max_speed_mps
   expect Store(Settings { ..usual, max_gap_s: bad }) fails :max_gap_s
+  expect Store(Settings { ..usual, stopover_radius_m: bad }) fails :stopover_radius_m
+  expect Store(Settings { ..usual, min_stay_s: bad }) fails :min_stay_s
 }
 
 test "late fixes can change which fix is set aside" {

@@ -7,12 +7,18 @@ pub data Settings {
   // Fixes that are more than this many seconds apart have a gap between them, in which nothing is
   // assumed about the bird.
   max_gap_s: Int,
+  // At a stopover, the bird stays within this many meters of its center.
+  stopover_radius_m: Int,
+  // A stopover lasts at least this many seconds.
+  min_stay_s: Int,
 }
 
 // The setting that isn't above zero.
-pub type InvalidSetting = max_speed_mps | max_gap_s
+pub type InvalidSetting = max_speed_mps | max_gap_s | stopover_radius_m | min_stay_s
 
 pub fn Settings.check(self) fails InvalidSetting {
   if @max_speed_mps <= 0 { fail :max_speed_mps }
   if @max_gap_s <= 0 { fail :max_gap_s }
+  if @stopover_radius_m <= 0 { fail :stopover_radius_m }
+  if @min_stay_s <= 0 { fail :min_stay_s }
 }

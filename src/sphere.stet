@@ -24,6 +24,10 @@ pub fn Point.new(fix: Fix) -> Point {
   Point { fix, place: place_at(fix.latitude_e7, fix.longitude_e7) }
 }
 
+pub spec fn is_in_time_order(points: [Point]) -> Bool {
+  every i in 1..points.size { points[i - 1].fix.time < points[i].fix.time }
+}
+
 pub fn place_at(latitude_e7: i32, longitude_e7: i32) -> Place {
   latitude = radians(latitude_e7)
   longitude = radians(longitude_e7)

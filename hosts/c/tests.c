@@ -12,6 +12,8 @@ enum { HOUR = 3600, BIRD = 7 };
 static const flyway_Settings usual = {
   .max_speed_mps = 40,
   .max_gap_s = 12 * HOUR,
+  .stopover_radius_m = 5000,
+  .min_stay_s = 6 * HOUR,
 };
 
 static void expect(bool is_true, const char *what, int line) {

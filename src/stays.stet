@@ -1,0 +1,127 @@
+// Finds where a bird stayed within a small area.
+
+import ./settings { Settings }
+import ./sphere { Place, Point, Position, is_in_time_order, meters_between, place_at, position_of }
+import ./whereabouts { is_gap }
+
+// A stopover, as the indexes of its first and last points.
+pub data Stay { first: Size, last: Size, center: Position }
+
+// The stay lasts long enough, has no gap, and never leaves its circle.
+pub spec fn is_stay(stay: Stay, points: [Point], settings: Settings) -> Bool {
+  center = place_at(stay.center.latitude_e7, stay.center.longitude_e7)
+  stay.first <= stay.last < points.size
+    and points[stay.last].fix.time - points[stay.first].fix.time >= settings.min_stay_s
+    and has_no_gap(points, stay.first, stay.last, settings.max_gap_s)
+    and every i in stay.first..stay.last + 1 { is_near(center, points[i], settings) }
+}
+
+spec fn has_no_gap(points: [Point], first: Int, last: Int, max_gap_s: Int) -> Bool {
+  0 <= first <= last < points.size
+    and every i in first..last { points[i + 1].fix.time - points[i].fix.time <= max_gap_s }
+}
+
+fn is_near(center: Place, point: Point, settings: Settings) -> Bool {
+  meters_between(center, point.place) <= F64(settings.stopover_radius_m)
+}
+
+// Goes through points that are in time order, and starts a stay wherever the bird remains near one
+// of them for long enough.
+pub fn find_stays(points: [Point], settings: Settings) -> List<Stay> {
+  proved require is_in_time_order(points)
+  claim every stay in result { is_stay(stay, points, settings) }
+  claim every i in 1..result.size { result[i - 1].last < result[i].first }
+
+  // The window is first..=last, and the points before `free` are taken by earlier stays.
+  var stays = List<Stay>(), free = 0, first = 0, last = 0, stray = 0
+  while first < points.size {
+    invariant 0 <= free <= first and (stays.is_empty() or stays[stays.size - 1].last < free)
+    invariant last <= first or has_no_gap(points, first, last, settings.max_gap_s)
+
+    last = max(first, last)
+    while not lasts(points[first], points[last], settings) and continues(points, last, settings) {
+      invariant has_no_gap(points, first, last, settings.max_gap_s)
+
+      last += 1
+    }
+
+    if not lasts(points[first], points[last], settings) {
+      first = last + 1
+      continue
+    }
+
+    // The latest point that spoiled one window usually spoils the next too, which saves a search.
+    anchor = points[first].place
+    if first < stray <= last and not is_near(anchor, points[stray], settings) {
+      first += 1
+      continue
+    }
+
+    window = points[first..last + 1]
+    if window.find_last_where(point => not is_near(anchor, point, settings)) is some(at) {
+      stray = first + at
+      first += 1
+      continue
+    }
+
+    stay = widen(Stay { first, last, center: center_of(window, settings) }, points, free, settings)
+    stays.push(stay)
+    free = stay.last + 1
+    first = free
+  }
+
+  stays
+}
+
+fn lasts(first: Point, last: Point, settings: Settings) -> Bool {
+  last.fix.time - first.fix.time >= settings.min_stay_s
+}
+
+// Returns whether another point follows this one, with no gap.
+fn continues(points: [Point], at: Size, settings: Settings) -> Bool {
+  at + 1 < points.size and not is_gap(points[at], points[at + 1], settings.max_gap_s)
+}
+
+// The first point of a window is often on the way in, at the edge of the area. A circle around it
+// would cut the stay short at the bird's first trip to the far side, so the mean is tried first.
+fn center_of(window: [Point], settings: Settings) -> Position {
+  proved require window.size > 0
+  proved require every point in window { is_near(window[0].place, point, settings) }
+  claim every point in window {
+    is_near(place_at(result.latitude_e7, result.longitude_e7), point, settings)
+  }
+
+  var sum = Place.zero()
+  for point in window { sum += point.place }
+  mean = position_of(sum)
+  center = place_at(mean.latitude_e7, mean.longitude_e7)
+  if window.all(point => is_near(center, point, settings)) { return mean }
+
+  Position { latitude_e7: window[0].fix.latitude_e7, longitude_e7: window[0].fix.longitude_e7 }
+}
+
+// Extends a stay both ways for as long as the bird is in its circle, but not back past `free`.
+fn widen(stay: Stay, points: [Point], free: Size, settings: Settings) -> Stay {
+  proved require is_in_time_order(points)
+  proved require is_stay(stay, points, settings) and free <= stay.first
+  claim is_stay(result, points, settings) and free <= result.first and result.last >= stay.last
+
+  center = place_at(stay.center.latitude_e7, stay.center.longitude_e7)
+  var wide = stay
+  while wide.first > free
+      and continues(points, wide.first - 1, settings)
+      and is_near(center, points[wide.first - 1], settings) {
+    invariant is_stay(wide, points, settings) and free <= wide.first and wide.center == stay.center
+
+    wide.first -= 1
+  }
+
+  while continues(points, wide.last, settings)
+      and is_near(center, points[wide.last + 1], settings) {
+    invariant is_stay(wide, points, settings) and free <= wide.first and wide.center == stay.center
+
+    wide.last += 1
+  }
+
+  wide
+}
