@@ -2,7 +2,7 @@
 
 import ./src/bird { Bird, is_journey_of, journey_of }
 import ./src/fix { Fix, in_order }
-import ./src/journey { Journey }
+import ./src/journey { Journey, Stopover }
 import ./src/settings { InvalidSetting, Settings }
 import ./src/whereabouts { Whereabouts, is_right, whereabouts }
 
@@ -15,7 +15,7 @@ pub data InvalidFix { index: Size }
 // The fixes of any number of birds, each under a number that the caller chooses. A number that has
 // no fixes has an empty journey. Asking about a journey edits the store, which keeps what it worked
 // out until that bird's next upload.
-pub type Store { settings: Settings, birds: Map<Int, Bird>, empty_journey: Journey }
+pub type Store { pub readonly settings: Settings, birds: Map<Int, Bird>, empty_journey: Journey }
   claim every _, bird in @birds { bird.settings == @settings }
   claim is_journey_of(@empty_journey, [], @settings)
   // **No fix is lost.** Only an upload changes what's stored.
@@ -33,7 +33,7 @@ export fn Store.new(settings: Settings) -> Store fails InvalidSetting {
 }
 
 // Every fix that has been added for a bird, in the order of upload.
-spec fn Store.uploaded(self, bird: Int) -> [Fix] {
+pub spec fn Store.uploaded(self, bird: Int) -> [Fix] {
   if @birds.get(bird) is some(known) { known.uploaded } else { [] }
 }
 
@@ -70,6 +70,15 @@ export fn Store.fixes(self, bird: Int) -> List<Fix> {
 export fn Store.set_aside(edit self, bird: Int) -> List<Fix> {
   @refresh(bird)
   @journey(bird).set_aside
+}
+
+// Returns a bird's stopovers, in time order.
+export fn Store.stopovers(edit self, bird: Int) -> List<Stopover> {
+  claim journey_of(@uploaded(bird), @settings) returns _
+  claim result == journey_of(@uploaded(bird), @settings).stopovers()
+
+  @refresh(bird)
+  @journey(bird).stopovers()
 }
 
 // Says where a bird was at a time, or why that isn't known.

@@ -1,4 +1,5 @@
-import ./src/samples { at, hour, usual }
+import random
+import ./src/samples { Cell, Step, at, hour, usual, walk }
 
 test "late and repeated fixes come back once, in time order" {
   var store = Store(usual)
@@ -61,4 +62,35 @@ test "a late fix closes a gap, and one that's set aside doesn't" {
   store.add(7, [at(10, 51.0, 4.0)])
   expect store.position_at(7, 5 * hour) is :estimated(_)
   expect store.position_at(8, 5 * hour) == :outside_journey
+}
+
+test "a late fix from elsewhere splits a stopover, but an impossible one doesn't" {
+  var store = Store(usual)
+  fixes = [at(0, 50.0, 4.0), at(6, 50.0, 4.0), at(12, 50.0, 4.0), at(18, 50.0, 4.0)]
+  store.add(7, fixes)
+  store.add(7, [at(8, 0.0, 0.0)])
+  expect store.stopovers(7).map(stop => (stop.arrival, stop.departure)) == [(fixes[0], fixes[3])]
+
+  store.add(7, [at(9, 51.0, 4.0)])
+  expect store.stopovers(7).map(stop => (stop.arrival, stop.departure))
+    == [(fixes[0], fixes[1]), (fixes[2], fixes[3])]
+}
+
+test "the order of uploads makes no difference" (steps: List<Step>, wild: List<Cell>, seed: Int) {
+  fixes = walk(steps) + wild.map(cell => cell.fix())
+  var at_once = Store(usual)
+  at_once.add(7, fixes)
+
+  // This store gets some fixes twice, another bird's too, and questions between the bursts.
+  var rng = random.new(seed), piecemeal = Store(usual)
+  var shuffled = fixes + fixes.first_items(3)
+  rng.shuffle(edit shuffled)
+  for burst in shuffled.chunks(1 + rng.below(5)) {
+    piecemeal.add(7, burst)
+    piecemeal.add(8, [at(rng.below(50), 20.0, 179.0)])
+    if rng.chance(0.5) { _ = piecemeal.stopovers(7) }
+  }
+
+  expect piecemeal.stopovers(7) == at_once.stopovers(7)
+  expect piecemeal.set_aside(7) == at_once.set_aside(7)
 }

@@ -25,13 +25,11 @@ pub fn journey_of(uploaded: [Fix], settings: Settings) -> Journey {
   Journey(in_order(uploaded), settings)
 }
 
-// The last two parts repeat the claims of `journey_of`, which a proof can only use where it knows
-// that the call returns.
+// A proof can only use the claims of `journey_of` where it knows that the call returns.
 pub spec fn is_journey_of(journey: Journey, uploaded: [Fix], settings: Settings) -> Bool {
   uploaded.all(fix => fix.is_valid())
+    and journey_of(uploaded, settings) returns _
     and identical(journey, journey_of(uploaded, settings))
-    and journey.settings == settings
-    and every point in journey.points { uploaded.has(point.fix) }
 }
 
 pub fn Bird.new(settings: Settings) -> Bird { Bird { settings } }

@@ -3,16 +3,30 @@
 import ./fix { Fix }
 import ./jumps { believable, can_fly }
 import ./settings { Settings }
-import ./sphere { Point }
+import ./sphere { Point, Position }
+import ./stays { Stay, find_stays, is_stay }
+
+// A time that a bird spent within `stopover_radius_m` of one place.
+pub data Stopover {
+  // The first fix there.
+  arrival: Fix,
+  // The last fix there. If a gap follows it, or nothing does yet, the bird may have stayed longer.
+  departure: Fix,
+  center: Position,
+}
 
 pub type Journey {
   pub readonly settings: Settings,
   // The fixes that are believed.
   pub readonly points: List<Point>,
   pub readonly set_aside: List<Fix>,
+  pub readonly stays: List<Stay>,
 }
   // **No impossible jumps.**
   claim every i in 1..@points.size { can_fly(@points[i - 1], @points[i], @settings.max_speed_mps) }
+  // **Real stopovers.**
+  claim every stay in @stays { is_stay(stay, @points, @settings) }
+  claim every i in 1..@stays.size { @stays[i - 1].last < @stays[i].first }
 
 // Works out a journey from fixes that are in order, with no repeats.
 pub fn Journey.new(fixes: [Fix], settings: Settings) -> Journey {
@@ -21,7 +35,23 @@ pub fn Journey.new(fixes: [Fix], settings: Settings) -> Journey {
   claim every point in result.points { fixes.has(point.fix) }
 
   points = believable(fixes.map(fix => Point(fix)), settings.max_speed_mps)
-  Journey { settings, points, set_aside: left_out(fixes, points) }
+  stays = find_stays(points, settings)
+  Journey { settings, points, set_aside: left_out(fixes, points), stays }
+}
+
+pub fn Journey.stopovers(self) -> List<Stopover> {
+  claim result.size == @stays.size
+  claim every i, stay in @stays {
+    result[i].arrival == @points[stay.first].fix
+      and result[i].departure == @points[stay.last].fix
+      and result[i].center == stay.center
+  }
+
+  @stays.map(stay => Stopover {
+    arrival: @points[stay.first].fix,
+    departure: @points[stay.last].fix,
+    center: stay.center,
+  })
 }
 
 // Returns the fixes that aren't among the points, which are in the same order.

@@ -104,11 +104,23 @@ static void positions_are_estimated_but_not_in_a_gap(void) {
   flyway_drop_Store(&store);
 }
 
+static void a_stopover_is_found(void) {
+  flyway_Fix sent[] = {at(0, 49, 4), at(2, 50, 4), at(5, 50.01, 4), at(9, 50, 4), at(11, 51, 4)};
+  flyway_Store store = store_with(sent, COUNT(sent));
+
+  flyway_StopoverList stops = flyway_Store_stopovers(&store, BIRD);
+  EXPECT(stops.size == 1);
+  EXPECT(is_same(stops.data[0].arrival, sent[1]) && is_same(stops.data[0].departure, sent[3]));
+  flyway_drop_StopoverList(&stops);
+  flyway_drop_Store(&store);
+}
+
 int main(void) {
   late_fixes_come_back_in_order();
   an_invalid_fix_is_refused();
   a_missing_setting_is_refused();
   a_jump_is_set_aside();
   positions_are_estimated_but_not_in_a_gap();
+  a_stopover_is_found();
   puts("The C tests passed.");
 }
