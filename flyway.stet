@@ -3,6 +3,7 @@
 import ./src/bird { Bird, is_journey_of, journey_of }
 import ./src/fix { Fix, in_order }
 import ./src/journey { Journey, Stopover }
+import ./src/odometer { Distance }
 import ./src/settings { InvalidSetting, Settings }
 import ./src/whereabouts { Whereabouts, is_right, whereabouts }
 
@@ -95,6 +96,13 @@ export fn Store.position_at(edit self, bird: Int, time: Int) -> Whereabouts {
 
   @refresh(bird)
   whereabouts(@journey(bird).points, time, @settings.max_gap_s)
+}
+
+// Returns how far a bird went between two times, which is zero unless `from` is the earlier. For
+// the whole journey, pass INT64_MIN and INT64_MAX.
+export fn Store.distance(edit self, bird: Int, from: Int, to: Int) -> Distance {
+  @refresh(bird)
+  @journey(bird).distance(from, to)
 }
 
 spec fn Store.is_fresh(self, bird: Int) -> Bool {

@@ -2,6 +2,7 @@
 
 import ./fix { Fix }
 import ./jumps { believable, can_fly }
+import ./odometer { Distance }
 import ./settings { Settings }
 import ./sphere { Point, Position }
 import ./stays { Stay, find_stays, is_stay }
@@ -21,7 +22,9 @@ pub type Journey {
   pub readonly points: List<Point>,
   pub readonly set_aside: List<Fix>,
   pub readonly stays: List<Stay>,
+  readings: List<Distance>,
 }
+  claim @readings.size == @points.size
   // **No impossible jumps.**
   claim every i in 1..@points.size { can_fly(@points[i - 1], @points[i], @settings.max_speed_mps) }
   // **Real stopovers.**
@@ -36,7 +39,8 @@ pub fn Journey.new(fixes: [Fix], settings: Settings) -> Journey {
 
   points = believable(fixes.map(fix => Point(fix)), settings.max_speed_mps)
   stays = find_stays(points, settings)
-  Journey { settings, points, set_aside: left_out(fixes, points), stays }
+  readings = odometer.readings(points, stays, settings.max_gap_s)
+  Journey { settings, points, set_aside: left_out(fixes, points), stays, readings }
 }
 
 pub fn Journey.stopovers(self) -> List<Stopover> {
@@ -52,6 +56,10 @@ pub fn Journey.stopovers(self) -> List<Stopover> {
     departure: @points[stay.last].fix,
     center: stay.center,
   })
+}
+
+pub fn Journey.distance(self, from: Int, to: Int) -> Distance {
+  odometer.distance(@points, @readings, from, to)
 }
 
 // Returns the fixes that aren't among the points, which are in the same order.

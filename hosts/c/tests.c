@@ -115,6 +115,16 @@ static void a_stopover_is_found(void) {
   flyway_drop_Store(&store);
 }
 
+static void a_jump_adds_no_distance(void) {
+  flyway_Fix sent[] = {at(0, 0, 179.5), at(1, 40, 0), at(2, 0, -179.5)};
+  flyway_Store store = store_with(sent, COUNT(sent));
+
+  flyway_Distance whole = flyway_Store_distance(&store, BIRD, INT64_MIN, INT64_MAX);
+  EXPECT(lround(whole.flown_m) == 111195 && whole.across_gaps_m == 0);
+  EXPECT(lround(flyway_Store_distance(&store, BIRD, 0, HOUR).flown_m) == 55598);
+  flyway_drop_Store(&store);
+}
+
 int main(void) {
   late_fixes_come_back_in_order();
   an_invalid_fix_is_refused();
@@ -122,5 +132,6 @@ int main(void) {
   a_jump_is_set_aside();
   positions_are_estimated_but_not_in_a_gap();
   a_stopover_is_found();
+  a_jump_adds_no_distance();
   puts("The C tests passed.");
 }

@@ -1,0 +1,67 @@
+import ./fix { Fix }
+import ./samples { Step, at, hour, points_of, usual, walk }
+import ./stays { find_stays }
+
+const meters_per_degree = 111_195.08
+
+// Two degrees across the date line, a stopover with a little moving, a degree, and a gap of five.
+const trip = [
+  at(0, 0.0, 179.0),
+  at(4, 0.0, -179.0),
+  at(8, 0.0, -178.99),
+  at(12, 0.0, -179.0),
+  at(14, 0.0, -178.0),
+  at(40, 0.0, -173.0),
+]
+
+fn measure(fixes: [Fix], from: Int, to: Int) -> Distance {
+  points = points_of(fixes)
+  distance(points, readings(points, find_stays(points, usual), usual.max_gap_s), from, to)
+}
+
+fn Distance.is_degrees(self, flown: F64, across_gaps: F64, within_stopovers: F64) -> Bool {
+  @flown_m.is_near(flown * meters_per_degree, 0.1)
+    and @across_gaps_m.is_near(across_gaps * meters_per_degree, 0.1)
+    and @within_stopovers_m.is_near(within_stopovers * meters_per_degree, 0.1)
+}
+
+test "each hop counts as flight, as a gap or as part of a stopover" {
+  expect measure(trip, Int.min_value(), Int.max_value()).is_degrees(3.0, 5.0, 0.02)
+}
+
+test "a period that cuts a hop gets its share" {
+  expect measure(trip, 1 * hour, 6 * hour).is_degrees(1.5, 0.0, 0.005)
+}
+
+test "a gap counts in the period in which the bird is seen again" {
+  expect measure(trip, 14 * hour, 40 * hour - 1) == Distance {}
+  expect measure(trip, 40 * hour - 1, 40 * hour).is_degrees(0.0, 5.0, 0.0)
+}
+
+test "an empty period or journey has no distance" {
+  expect measure(trip, 6 * hour, each(6 * hour, 0)) == Distance {}
+  expect measure(trip.first_items(each(0, 1)), -hour, hour) == Distance {}
+}
+
+test "two periods that meet add up to the plain sum of the hops" (steps: List<Step>, cut: u16) {
+  points = points_of(walk(steps))
+  stays = find_stays(points, usual)
+  var plain = Distance {}
+  for i in 1..points.size {
+    meters = meters_between(points[i - 1].place, points[i].place)
+    is_staying = stays.any(stay => stay.first < i <= stay.last)
+    is_silent = points[i].fix.time - points[i - 1].fix.time > 12 * hour
+    if is_staying { plain.within_stopovers_m += meters }
+    if is_silent { plain.across_gaps_m += meters }
+    if not is_staying and not is_silent { plain.flown_m += meters }
+  }
+
+  early = measure(walk(steps), Int.min_value(), Int(cut) * 60)
+  late = measure(walk(steps), Int(cut) * 60, Int.max_value())
+  expect (early.flown_m + late.flown_m).is_near(plain.flown_m, 0.001)
+  expect (early.across_gaps_m + late.across_gaps_m).is_near(plain.across_gaps_m, 0.001)
+  expect (early.within_stopovers_m + late.within_stopovers_m).is_near(
+    plain.within_stopovers_m,
+    0.001,
+  )
+}
