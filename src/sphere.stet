@@ -73,3 +73,30 @@ pub fn along(from: Place, to: Place, fraction: F64) -> Place {
   angle = angle_between(from, to) * fraction
   from * angle.cos() + axis.cross(from) * angle.sin()
 }
+
+// Finds the point that's farthest from the shortest way between two places, and returns its index
+// and its distance in meters.
+pub fn farthest(points: [Point], from: Place, to: Place) -> (Size, F64) {
+  proved require points.size > 0
+  claim result.0 < points.size
+
+  // Chords are compared, since they're in the same order as distances and need no trigonometry.
+  axis = axis_of(from, to)
+  var index = 0, most = 0.0
+  for at, point in points {
+    chord = squared_chord_to_arc(point.place, from, to, axis)
+    if chord > most { (index, most) = (at, chord) }
+  }
+
+  (index, 2.0 * most.sqrt().atan2(max(4.0 - most, 0.0).sqrt()) * earth_radius_m)
+}
+
+fn squared_chord_to_arc(place: Place, from: Place, to: Place, axis: Place?) -> F64 {
+  if axis is some(pole) and place.dot(pole.cross(from)) > 0.0 and place.dot(to.cross(pole)) > 0.0 {
+    // The place is beside the arc. This is 2 - 2 cos, in a form that's accurate for small angles.
+    sine = place.dot(pole)
+    return 2.0 * sine * sine / (1.0 + max(1.0 - sine * sine, 0.0).sqrt())
+  }
+
+  min((place - from).length_squared(), (place - to).length_squared())
+}

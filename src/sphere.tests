@@ -49,3 +49,11 @@ test "along finds a way between places that are the same, opposite or nearly so"
 
   expect_on_the_way(place(20.0, 30.0), to, 0.25)
 }
+
+test "the farthest point is measured to the side of an arc, or to its nearer end" {
+  (from, to) = (place(0.0, 170.0), place(0.0, -170.0))
+  points = [Point(at(0, 1.0, 175.0)), Point(at(0, -2.0, 180.0)), Point(at(0, 0.0, -167.0))]
+  expect farthest(points[..2], from, to) is (1, beside) and beside.is_near(222_390.2, 0.1)
+  expect farthest(points, from, to) is (2, beyond) and beyond.is_near(333_585.2, 0.1)
+  expect farthest(points[2..], to, to) is (0, away) and away.is_near(333_585.2, 0.1)
+}

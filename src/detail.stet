@@ -1,0 +1,101 @@
+// Chooses the points to keep at each level of detail.
+
+import ./sphere { Point, farthest }
+import ./stays { Stay }
+import ./whereabouts { is_gap }
+
+// How far from the simplified path a dropped point may be, at each level. The first level drops
+// nothing, and the last suits a map of the whole world that's 150 pixels wide.
+pub const tolerances_m = [
+  0.0, 4.0, 16.0, 64.0, 256.0, 1024.0, 4096.0, 16_384.0, 65_536.0, 262_144.0,
+]
+
+// A level lists its points by index, in order. It keeps both ends of each stay.
+pub spec fn is_level(kept: [Size], points: [Point], stays: [Stay]) -> Bool {
+  kept.all(at => at < points.size)
+    and stays.all(stay => kept.has(stay.first) and kept.has(stay.last))
+    and every i in 1..kept.size { kept[i - 1] < kept[i] }
+}
+
+// Returns a level for each of the tolerances.
+pub fn levels(points: [Point], stays: [Stay], max_gap_s: Int) -> List<List<Size>> {
+  proved require every stay in stays { stay.first <= stay.last < points.size }
+  claim result.size == tolerances_m.size
+  claim every level in result { is_level(level, points, stays) }
+
+  pinned = pins(points, stays, max_gap_s)
+  errors = errors_if_dropped(points, pinned)
+  tolerances_m.map(tolerance => kept_at(tolerance, pinned, errors))
+}
+
+// Marks the points that every level keeps: the ends of the journey, of each gap and of each stay.
+fn pins(points: [Point], stays: [Stay], max_gap_s: Int) -> List<Bool> {
+  proved require every stay in stays { stay.first <= stay.last < points.size }
+  claim result.size == points.size
+  claim every stay in stays { result[stay.first] and result[stay.last] }
+
+  var pinned = List.filled_by(points.size, at => {
+    at == 0
+      or at == points.size - 1
+      or is_gap(points[at - 1], points[at], max_gap_s)
+      or is_gap(points[at], points[at + 1], max_gap_s)
+  })
+
+  for stay in stays { (pinned[stay.first], pinned[stay.last]) = (true, true) }
+  pinned
+}
+
+fn kept_at(tolerance: F64, pinned: [Bool], errors: [F64]) -> List<Size> {
+  proved require errors.size == pinned.size
+  claim every at in result { at < pinned.size }
+  claim every i in 1..result.size { result[i - 1] < result[i] }
+  claim every at in 0..pinned.size {
+    if pinned[at] { result.has(at) }
+  }
+
+  var kept = List<Size>()
+  for at, is_pinned in pinned {
+    if is_pinned or errors[at] >= tolerance { kept.push(at) }
+  }
+
+  kept
+}
+
+// The points between two that are kept. `error` is that of the point whose split made it.
+data Span { first: Size, last: Size, error: F64, depth: Int }
+
+// Splitting at the farthest point can peel off one point at a time, as on a zigzag that narrows,
+// and take quadratic time. So spans this deep are split in the middle, which keeps the tolerance
+// too, at the cost of a few more points.
+const max_uneven_depth = 48
+
+// Runs the Douglas-Peucker algorithm once for all levels, by noting the largest tolerance at which
+// each point is still needed.
+fn errors_if_dropped(points: [Point], pinned: [Bool]) -> List<F64> {
+  proved require pinned.size == points.size
+  claim result.size == points.size
+
+  var errors = List.filled(points.size, 0.0), spans = List<Span>(), last_pin = 0
+  for at in 1..points.size {
+    if not pinned[at] { continue }
+    spans.push(Span { first: last_pin, last: at, error: F64.infinity(), depth: 0 })
+    last_pin = at
+  }
+
+  while spans.pop() is some(span) {
+    Span { first, last, .. } = span
+    if last - first < 2 { continue }
+    (offset, meters) = farthest(points[first + 1..last], points[first].place, points[last].place)
+    if meters < tolerances_m[1] { continue }
+
+    // A point can't be kept at a level that drops the ends of its span.
+    error = min(meters, span.error)
+    split = if span.depth < max_uneven_depth { first + 1 + offset } else { (first + last) / 2 }
+    errors[split] = error
+    depth = min(span.depth, max_uneven_depth) + 1
+    spans.push(Span { first, last: split, error, depth })
+    spans.push(Span { first: split, last, error, depth })
+  }
+
+  errors
+}
