@@ -5,6 +5,7 @@ import ./src/fix { Fix, in_order }
 import ./src/journey { Journey, Stopover }
 import ./src/odometer { Distance }
 import ./src/settings { InvalidSetting, Settings }
+import ./src/track { TrackPoint, shows, takes_the_short_way }
 import ./src/whereabouts { Whereabouts, is_right, whereabouts }
 
 // A panic would abort the C program.
@@ -12,6 +13,9 @@ must only panic explicitly
 
 // The fix at this index of an upload isn't valid.
 pub data InvalidFix { index: Size }
+
+// The scale of a map is negative, or isn't a number.
+pub data InvalidScale { meters_per_pixel: F64 }
 
 // The fixes of any number of birds, each under a number that the caller chooses. A number that has
 // no fixes has an empty journey. Asking about a journey edits the store, which keeps what it worked
@@ -103,6 +107,35 @@ export fn Store.position_at(edit self, bird: Int, time: Int) -> Whereabouts {
 export fn Store.distance(edit self, bird: Int, from: Int, to: Int) -> Distance {
   @refresh(bird)
   @journey(bird).distance(from, to)
+}
+
+// Returns a bird's track, simplified so that no believed fix is more than a pixel from the great
+// circles that join its points. A scale of 0 gives every believed fix.
+export fn Store.track(edit self, bird: Int, meters_per_pixel: F64) -> List<TrackPoint>
+    fails InvalidScale {
+  claim succeeds == (meters_per_pixel >= 0.0)
+
+  // **Real fixes, in time order.**
+  claim if succeeds {
+    every point in result { @uploaded(bird).has(point.fix) }
+  }
+
+  claim if succeeds {
+    every i in 1..result.size { result[i - 1].fix.time < result[i].fix.time }
+  }
+
+  // **Each stopover is kept.**
+  claim if succeeds {
+    every stop in journey_of(@uploaded(bird), @settings).stopovers() {
+      shows(result, stop.arrival) and shows(result, stop.departure)
+    }
+  }
+
+  claim if succeeds { takes_the_short_way(result) }
+
+  if not (meters_per_pixel >= 0.0) { fail InvalidScale { meters_per_pixel } }
+  @refresh(bird)
+  @journey(bird).track(meters_per_pixel)
 }
 
 spec fn Store.is_fresh(self, bird: Int) -> Bool {

@@ -93,4 +93,27 @@ test "the order of uploads makes no difference" (steps: List<Step>, wild: List<C
 
   expect piecemeal.stopovers(7) == at_once.stopovers(7)
   expect piecemeal.set_aside(7) == at_once.set_aside(7)
+  expect piecemeal.track(7, 2000.0) == at_once.track(7, 2000.0)
+}
+
+test "a late fix shows up in the track at the scales where it matters" {
+  var store = Store(usual)
+  store.add(7, [at(0, 0.0, 0.0), at(4, 0.0, 2.0)])
+  expect store.track(7, 1000.0).size == 2
+
+  store.add(7, [at(2, 0.1, 1.0)])
+  expect store.track(7, 1000.0).size == 3 and store.track(7, 20_000.0).size == 2
+  expect store.track(8, 1000.0) == []
+}
+
+test "a scale that's negative or isn't a number is refused" {
+  var store = Store(usual)
+  expect store.track(7, each(-1.0, F64.nan())) fails InvalidScale { .. }
+}
+
+test "each fix is either in the full track or set aside" (steps: List<Step>, wild: List<Cell>) {
+  var store = Store(usual)
+  store.add(7, walk(steps) + wild.map(cell => cell.fix()))
+  both = store.track(7, 0.0).map(point => point.fix) + store.set_aside(7)
+  expect both.sorted() == store.fixes(7)
 }

@@ -17,6 +17,13 @@ pub spec fn is_level(kept: [Size], points: [Point], stays: [Stay]) -> Bool {
     and every i in 1..kept.size { kept[i - 1] < kept[i] }
 }
 
+// Returns the coarsest level whose error is no more than a pixel.
+pub fn level_for(meters_per_pixel: F64) -> Size {
+  claim result < tolerances_m.size
+
+  tolerances_m[1..].count(tolerance => tolerance <= meters_per_pixel)
+}
+
 // Returns a level for each of the tolerances.
 pub fn levels(points: [Point], stays: [Stay], max_gap_s: Int) -> List<List<Size>> {
   proved require every stay in stays { stay.first <= stay.last < points.size }

@@ -81,3 +81,12 @@ test "the tolerance holds where spans are split in the middle" {
 
   expect_faithful(zigzag)
 }
+
+test level_for {
+  0.0            => 0
+  3.9            => 0
+  4.0            => 1
+  1023.0         => 4
+  1024.0         => 5
+  F64.infinity() => 9
+}

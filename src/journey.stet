@@ -1,11 +1,13 @@
 // All that's worked out from one bird's fixes.
 
+import ./detail { is_level, level_for, tolerances_m }
 import ./fix { Fix }
 import ./jumps { believable, can_fly }
 import ./odometer { Distance }
 import ./settings { Settings }
 import ./sphere { Point, Position }
 import ./stays { Stay, find_stays, is_stay }
+import ./track { TrackPoint, shows, takes_the_short_way, track_through }
 
 // A time that a bird spent within `stopover_radius_m` of one place.
 pub data Stopover {
@@ -23,8 +25,10 @@ pub type Journey {
   pub readonly set_aside: List<Fix>,
   pub readonly stays: List<Stay>,
   readings: List<Distance>,
+  levels: List<List<Size>>,
 }
-  claim @readings.size == @points.size
+  claim @readings.size == @points.size and @levels.size == tolerances_m.size
+  claim every level in @levels { is_level(level, @points, @stays) }
   // **No impossible jumps.**
   claim every i in 1..@points.size { can_fly(@points[i - 1], @points[i], @settings.max_speed_mps) }
   // **Real stopovers.**
@@ -40,7 +44,8 @@ pub fn Journey.new(fixes: [Fix], settings: Settings) -> Journey {
   points = believable(fixes.map(fix => Point(fix)), settings.max_speed_mps)
   stays = find_stays(points, settings)
   readings = odometer.readings(points, stays, settings.max_gap_s)
-  Journey { settings, points, set_aside: left_out(fixes, points), stays, readings }
+  levels = detail.levels(points, stays, settings.max_gap_s)
+  Journey { settings, points, set_aside: left_out(fixes, points), stays, readings, levels }
 }
 
 pub fn Journey.stopovers(self) -> List<Stopover> {
@@ -60,6 +65,21 @@ pub fn Journey.stopovers(self) -> List<Stopover> {
 
 pub fn Journey.distance(self, from: Int, to: Int) -> Distance {
   odometer.distance(@points, @readings, from, to)
+}
+
+pub fn Journey.track(self, meters_per_pixel: F64) -> List<TrackPoint> {
+  claim every shown in result {
+    any point in @points { point.fix == shown.fix }
+  }
+
+  claim every i in 1..result.size { result[i - 1].fix.time < result[i].fix.time }
+  claim every stay in @stays {
+    shows(result, @points[stay.first].fix) and shows(result, @points[stay.last].fix)
+  }
+
+  claim takes_the_short_way(result)
+
+  track_through(@points, @levels[level_for(meters_per_pixel)], @settings.max_gap_s)
 }
 
 // Returns the fixes that aren't among the points, which are in the same order.

@@ -125,6 +125,21 @@ static void a_jump_adds_no_distance(void) {
   flyway_drop_Store(&store);
 }
 
+static void a_track_is_simplified_across_the_date_line(void) {
+  flyway_Fix sent[] = {at(0, 0, -179), at(1, 0.01, 180), at(2, 0, 179), at(20, 0, 170)};
+  flyway_Store store = store_with(sent, COUNT(sent));
+
+  flyway_TrackPointListOrInvalidScale track = flyway_Store_track(&store, BIRD, 5000);
+  EXPECT(track.kind == flyway_TrackPointListOrInvalidScale_ok && track.ok.size == 3);
+  flyway_TrackPoint *points = track.ok.data;
+  EXPECT(is_same(points[1].fix, sent[2]) && points[0].turns == 0 && points[1].turns == -1);
+  EXPECT(!points[1].follows_gap && points[2].follows_gap);
+  flyway_drop_TrackPointList(&track.ok);
+
+  EXPECT(flyway_Store_track(&store, BIRD, NAN).kind == flyway_TrackPointListOrInvalidScale_failed);
+  flyway_drop_Store(&store);
+}
+
 int main(void) {
   late_fixes_come_back_in_order();
   an_invalid_fix_is_refused();
@@ -133,5 +148,6 @@ int main(void) {
   positions_are_estimated_but_not_in_a_gap();
   a_stopover_is_found();
   a_jump_adds_no_distance();
+  a_track_is_simplified_across_the_date_line();
   puts("The C tests passed.");
 }

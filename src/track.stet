@@ -1,0 +1,51 @@
+// Turns a level of detail into a path that a map can draw.
+
+import ./fix { Fix, half_turn }
+import ./sphere { Point }
+import ./whereabouts { is_gap }
+
+pub data TrackPoint {
+  fix: Fix,
+  // How many times the track has crossed the date line eastward, less the times westward. Add 360
+  // degrees of longitude for each, and the line won't jump across the map.
+  turns: Int,
+  // The tag was silent for more than `max_gap_s` since the last point, so the way here isn't known.
+  follows_gap: Bool,
+}
+
+spec fn TrackPoint.map_longitude(self) -> Int { @fix.longitude_e7 + @turns * 2 * half_turn }
+
+pub spec fn shows(track: [TrackPoint], fix: Fix) -> Bool { track.any(point => point.fix == fix) }
+
+// No step of the track goes more than halfway round the world.
+pub spec fn takes_the_short_way(track: [TrackPoint]) -> Bool {
+  every i in 1..track.size {
+    -half_turn <= track[i].map_longitude() - track[i - 1].map_longitude() <= half_turn
+  }
+}
+
+pub fn track_through(points: [Point], kept: [Size], max_gap_s: Int) -> List<TrackPoint> {
+  proved require every at in kept { at < points.size }
+  claim result.size == kept.size
+  claim every i, at in kept { result[i].fix == points[at].fix }
+  claim takes_the_short_way(result)
+
+  var track = List<TrackPoint>()
+  for i, at in kept {
+    invariant track.size == i
+    invariant every point in track { point.fix.is_valid() and -i <= point.turns <= i }
+
+    fix = points[at].fix
+    turns = if track.last() is some(last) { last.turns + crossing(last.fix, fix) } else { 0 }
+    follows_gap = at > 0 and is_gap(points[at - 1], points[at], max_gap_s)
+    track.push(TrackPoint { fix, turns, follows_gap })
+  }
+
+  track
+}
+
+// Returns 1 if the short way crosses the date line eastward, -1 if westward, and otherwise 0.
+fn crossing(from: Fix, to: Fix) -> Int {
+  change = Int(to.longitude_e7) - Int(from.longitude_e7)
+  if change < -half_turn { 1 } else if change > half_turn { -1 } else { 0 }
+}
