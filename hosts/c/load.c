@@ -1,0 +1,147 @@
+// Runs long journeys of awkward shapes through the library, checks the answers and prints the times.
+// Its argument is the number of fixes in each journey.
+#include <math.h>
+#include <stdio.h>
+#include <stdlib.h>
+#include <time.h>
+#include "flyway.h"
+
+#define EXPECT(condition) expect(condition, #condition, __LINE__)
+
+enum { HOUR = 3600, BIRD = 1, BURST = 100, MAX_SPEED = 40 };
+
+static long count = 200000;
+
+static void expect(bool is_true, const char *what, int line) {
+  if (is_true) return;
+  printf("load.c:%d: failed: %s\n", line, what);
+  exit(1);
+}
+
+static flyway_Fix fix(long time, double latitude, double longitude) {
+  return (flyway_Fix){
+    .time = time,
+    .latitude_e7 = lround(latitude * flyway_e7_per_degree),
+    .longitude_e7 = lround(remainder(longitude, 360) * flyway_e7_per_degree),
+  };
+}
+
+static double noise(double degrees) { return (2 * drand48() - 1) * degrees; }
+
+static flyway_Fix anywhere(long time) { return fix(time, noise(90), noise(180)); }
+
+// A fix every 5 minutes, resting and flying in turn, round and round the world. One in 100 is wild.
+static flyway_Fix migrant(long i) {
+  if (i % 100 == 50) return anywhere(i * 300);
+  double degrees = 0.04 * (i / 2000 * 500 + fmin(i % 2000, 500));
+  return fix(i * 300, 50 * sin(degrees / 30) + noise(0.003), degrees + noise(0.003));
+}
+
+// A fix every second, so that a wild one is out of reach of a great many others.
+static flyway_Fix dense(long i) {
+  return i % 100 == 50 ? anywhere(i) : fix(i, noise(0.00005), i * 0.0001);
+}
+
+// Leaves just before each stay would count.
+static flyway_Fix restless(long i) { return fix(i, 0, i * 0.0451 / (48 * HOUR) * 1.01); }
+
+static flyway_Fix zigzag(long i) {
+  return fix(i * HOUR, (i % 2 ? 0.5 : -0.5) * (2 - (double)i / count) / 2, 10.0 * i / count);
+}
+
+static flyway_Fix stuck_clock(long i) { return fix(0, 50 * sin(i), i * 0.001); }
+
+static flyway_Fix only_noise(long i) { return anywhere(i * 60); }
+
+// The haversine formula, which the library doesn't use.
+static double meters(flyway_Fix a, flyway_Fix b) {
+  double unit = M_PI / 180 / flyway_e7_per_degree;
+  double north = sin(((double)b.latitude_e7 - a.latitude_e7) * unit / 2);
+  double east = sin(((double)b.longitude_e7 - a.longitude_e7) * unit / 2);
+  double h = north * north + cos(a.latitude_e7 * unit) * cos(b.latitude_e7 * unit) * east * east;
+  return 2 * 6371008.8 * asin(sqrt(h));
+}
+
+// Returns the processor time since the last call, in milliseconds.
+static double lap(void) {
+  static clock_t last;
+  clock_t before = last;
+  last = clock();
+  return 1000.0 * (last - before) / CLOCKS_PER_SEC;
+}
+
+static void upload_shuffled(flyway_Store *store, flyway_Fix (*shape)(long)) {
+  flyway_Fix *fixes = calloc(count, sizeof *fixes);
+  EXPECT(fixes);
+  for (long i = 0; i < count; i++) {
+    long other = lrand48() % (i + 1);
+    fixes[i] = fixes[other];
+    fixes[other] = shape(i);
+  }
+
+  lap();
+  for (long i = 0; i < count; i += BURST) {
+    flyway_FixSlice burst = {&fixes[i], count - i < BURST ? count - i : BURST};
+    EXPECT(flyway_Store_add(store, BIRD, burst).kind == flyway_NothingOrInvalidFix_ok);
+  }
+  free(fixes);
+}
+
+// Checks each hop and the distance of the whole, and returns how many fixes were believed.
+static long check_journey(flyway_Store *store) {
+  flyway_TrackPointList full = flyway_Store_track(store, BIRD, 0).ok;
+  double sum = 0;
+  for (size_t i = 1; i < full.size; i++) {
+    flyway_Fix from = full.data[i - 1].fix, to = full.data[i].fix;
+    EXPECT(meters(from, to) <= MAX_SPEED * (to.time - from.time) + 1e-6);
+    sum += meters(from, to);
+  }
+
+  flyway_Distance whole = flyway_Store_distance(store, BIRD, INT64_MIN, INT64_MAX);
+  EXPECT(fabs(whole.flown_m + whole.across_gaps_m + whole.within_stopovers_m - sum) <= sum * 1e-6);
+  long believed = full.size;
+  flyway_drop_TrackPointList(&full);
+  return believed;
+}
+
+static void run(const char *name, flyway_Fix (*shape)(long), long least_believed) {
+  flyway_Settings settings = {
+    .max_speed_mps = MAX_SPEED,
+    .max_gap_s = 12 * HOUR,
+    .stopover_radius_m = 5000,
+    .min_stay_s = 48 * HOUR,
+  };
+  flyway_Store store = flyway_Store_new(&settings).ok;
+  upload_shuffled(&store, shape);
+  double upload_ms = lap();
+  flyway_StopoverList stops = flyway_Store_stopovers(&store, BIRD);
+  double first_ms = lap();
+  flyway_TrackPointList track = flyway_Store_track(&store, BIRD, 20000).ok;
+  double track_ms = lap();
+  long last_time = shape(count - 1).time;
+  for (long i = 0; i < 100000; i++) flyway_Store_position_at(&store, BIRD, drand48() * last_time);
+  double positions_ms = lap();
+
+  long believed = check_journey(&store);
+  EXPECT(believed >= least_believed);
+  printf("%-12s %9ld %9zu %7zu | %6.0f %14.0f %6.1f %15.0f\n", name, believed, stops.size, track.size,
+         upload_ms, first_ms, track_ms, positions_ms);
+  fflush(stdout);
+  flyway_drop_StopoverList(&stops);
+  flyway_drop_TrackPointList(&track);
+  flyway_drop_Store(&store);
+}
+
+int main(int argc, char **argv) {
+  if (argc > 1) count = atol(argv[1]);
+  EXPECT(count > 0);
+  srand48(1);
+  printf("%ld fixes in each journey. Times are in milliseconds.\n", count);
+  puts("              believed stopovers   drawn | upload first question  track 100k positions");
+  run("migrant", migrant, count - count / 100 - 1);
+  run("dense", dense, count - count / 100 - 1);
+  run("restless", restless, count);
+  run("zigzag", zigzag, count);
+  run("stuck clock", stuck_clock, 1);
+  run("only noise", only_noise, 1);
+}
