@@ -2,10 +2,10 @@
 
 import ./detail { is_level, level_for, tolerances_m }
 import ./fix { Fix }
-import ./jumps { believable, can_fly }
+import ./jumps { believable }
 import ./odometer { Distance }
 import ./settings { Settings }
-import ./sphere { Point, Position }
+import ./sphere { Point, Position, meters_between }
 import ./stays { Stay, find_stays, is_stay }
 import ./track { TrackPoint, shows, takes_the_short_way, track_through }
 
@@ -30,7 +30,11 @@ pub type Journey {
   claim @readings.size == @points.size and @levels.size == tolerances_m.size
   claim every level in @levels { is_level(level, @points, @stays) }
   // **No impossible jumps.**
-  claim every i in 1..@points.size { can_fly(@points[i - 1], @points[i], @settings.max_speed_mps) }
+  claim every i in 1..@points.size {
+    seconds = @points[i].fix.time - @points[i - 1].fix.time
+    meters = meters_between(@points[i - 1].place, @points[i].place)
+    seconds > 0 and meters <= F64(@settings.max_speed_mps) * F64(seconds)
+  }
   // **Real stopovers.**
   claim every stay in @stays { is_stay(stay, @points, @settings) }
   claim every i in 1..@stays.size { @stays[i - 1].last < @stays[i].first }

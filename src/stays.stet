@@ -13,7 +13,9 @@ pub spec fn is_stay(stay: Stay, points: [Point], settings: Settings) -> Bool {
   stay.first <= stay.last < points.size
     and points[stay.last].fix.time - points[stay.first].fix.time >= settings.min_stay_s
     and has_no_gap(points, stay.first, stay.last, settings.max_gap_s)
-    and every i in stay.first..stay.last + 1 { is_near(center, points[i], settings) }
+    and every i in stay.first..stay.last + 1 {
+      meters_between(center, points[i].place) <= F64(settings.stopover_radius_m)
+    }
 }
 
 spec fn has_no_gap(points: [Point], first: Int, last: Int, max_gap_s: Int) -> Bool {
