@@ -13,3 +13,19 @@
 5. A simplified track has only real fixes, in time order, and keeps each stopover's arrival and departure.
 6. No position is estimated across a gap longer than the limit that I chose.
 7. A bird that crosses the date line goes the short way, and not round the world.
+
+## Other rules
+- A valid fix is in the years 1 to 9999, at latitude -90 to 90 and longitude -180 to 180. Longitudes from 0 to 360 have to be converted first.
+- The settings are fixed when a store is made, and each has to be above zero. Species that need different ones go in different stores.
+- A bird that has no fixes has an empty journey, and isn't an error.
+- A fix that's sent twice counts once. Of different fixes in the same second, at most one is believed.
+- The believed fixes are the most that a bird could fly through at the top speed, and of several such choices, the shortest route. The speed has no allowance for a tag's error.
+- A wrong fix that the bird could have reached, such as one alone in a long silence, is believed.
+- Fixes that are set aside count for nothing else, so they neither close a gap nor end a stopover. A late upload can bring one back, and can change or remove a stopover that was already reported.
+- A stopover starts where the bird remains within the radius of one fix for the least time. Its center is the mean of those fixes, or that first fix if the mean's circle wouldn't hold them all. It then extends both ways for as long as the bird is in that circle.
+- One believed fix outside the circle ends a stopover, so the radius should cover the tag's scatter and the bird's daily trips.
+- A silence of exactly the gap limit isn't a gap. A hop at exactly the top speed, a fix at exactly the radius and a stay of exactly the least time all count.
+- The Earth is a sphere of radius 6,371,008.8 m, so distances can be 0.6% off. An estimate assumes a steady speed along the great circle.
+- A period that cuts a hop gets its share of the distance. A gap's whole distance counts at the moment when the bird is next seen.
+- There are ten levels of detail: every believed fix, and then tolerances from 4 m to 262 km in steps of four. A track uses the coarsest whose tolerance is at most a pixel. A scale that's negative or isn't a number is refused.
+- Every level keeps the first and last believed fixes, and those on each side of a gap.
