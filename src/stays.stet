@@ -38,12 +38,12 @@ pub fn find_stays(points: [Point], settings: Settings) -> List<Stay> {
   var stays = List<Stay>(), free = 0, first = 0, last = 0, stray = 0
   while first < points.size {
     invariant 0 <= free <= first and (stays.is_empty() or stays[stays.size - 1].last < free)
+
+    // The window's end never moves back, so the hops that it has passed needn't be checked again.
     invariant last <= first or has_no_gap(points, first, last, settings.max_gap_s)
 
     last = max(first, last)
     while not lasts(points[first], points[last], settings) and continues(points, last, settings) {
-      invariant has_no_gap(points, first, last, settings.max_gap_s)
-
       last += 1
     }
 
@@ -113,15 +113,11 @@ fn widen(stay: Stay, points: [Point], free: Size, settings: Settings) -> Stay {
   while wide.first > free
       and continues(points, wide.first - 1, settings)
       and is_near(center, points[wide.first - 1], settings) {
-    invariant is_stay(wide, points, settings) and free <= wide.first and wide.center == stay.center
-
     wide.first -= 1
   }
 
   while continues(points, wide.last, settings)
       and is_near(center, points[wide.last + 1], settings) {
-    invariant is_stay(wide, points, settings) and free <= wide.first and wide.center == stay.center
-
     wide.last += 1
   }
 

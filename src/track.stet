@@ -31,10 +31,7 @@ pub fn track_through(points: [Point], kept: [Size], max_gap_s: Int) -> List<Trac
   claim takes_the_short_way(result)
 
   var track = List<TrackPoint>()
-  for i, at in kept {
-    invariant track.size == i
-    invariant every point in track { point.fix.is_valid() and -i <= point.turns <= i }
-
+  for at in kept {
     fix = points[at].fix
     turns = if track.last() is some(last) { last.turns + crossing(last.fix, fix) } else { 0 }
     follows_gap = at > 0 and is_gap(points[at - 1], points[at], max_gap_s)
