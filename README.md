@@ -43,6 +43,7 @@ These hold for every call that returns.
 - That as few fixes as possible are set aside, against a search of every subset, and that `set_aside` lists just those.
 - That no stopover is missed or cut short, against a plain version.
 - That a track stays within a pixel, and keeps and marks its ends and its gaps.
+- Which fixes and settings count as valid.
 - The C interface, and journeys of 200,000 fixes.
 
 Three cases that should be impossible are checked at run time, and would abort: an angle out of range, a place at the center of the Earth, and a journey that wasn't worked out.
