@@ -29,7 +29,7 @@ Free the store and each list with its `flyway_drop_…` function. Asking about a
 An upload only appends. The next question about that bird works its journey out again, which takes about 0.7 s for a million fixes, or 6 s if they're all noise. After that, a position takes under a microsecond, and a track takes time in proportion to its points. A million fixes need about 200 MB at the peak. Many fixes that all contradict each other cost more: two stuck clock times with n fixes each take n² comparisons.
 
 ## What's proved
-These hold for every call that returns.
+These hold for every call that returns. The flyway.h that `stet release` writes lists each call's claims as proved. (`stet build` proves nothing, so its header lists them all as not proved.)
 - No uploaded fix is lost, an upload doesn't change another bird's fixes, and one that's refused changes nothing.
 - With the same settings, the same fixes give the same stopovers, however they were ordered, split up or repeated, and whatever was asked in between.
 - No hop of a journey is faster than the top speed.

@@ -23,11 +23,6 @@ pub data InvalidScale { meters_per_pixel: F64 }
 pub type Store { pub readonly settings: Settings, birds: Map<Int, Bird>, empty_journey: Journey }
   claim every _, bird in @birds { bird.settings == @settings }
   claim is_journey_of(@empty_journey, [], @settings)
-  // **No fix is lost.** Only an upload changes what's stored.
-  claim every method except [add] {
-    every bird: Int { @uploaded(bird) == (old self).uploaded(bird) }
-  }
-  claim every method { @settings == old @settings }
 
 // Makes an empty store.
 export fn Store.new(settings: Settings) -> Store fails InvalidSetting {
@@ -42,6 +37,12 @@ pub spec fn Store.uploaded(self, bird: Int) -> [Fix] {
   if @birds.get(bird) is some(known) { known.uploaded } else { [] }
 }
 
+// Every question claims this of itself, and test/header.sh checks that none leaves it out. One
+// `claim every method` would be shorter, but flyway.h always lists that kind as "not proved".
+spec fn Store.has_same_fixes_and_settings(self, before: Store) -> Bool {
+  @settings == before.settings and every bird: Int { @uploaded(bird) == before.uploaded(bird) }
+}
+
 // Adds a burst of fixes, which may be late, out of order or sent before. If any of them isn't
 // valid, none is added.
 export fn Store.add(edit self, bird: Int, fixes: [Fix]) fails InvalidFix {
@@ -51,6 +52,8 @@ export fn Store.add(edit self, bird: Int, fixes: [Fix]) fails InvalidFix {
   claim every other: Int {
     other == bird or @uploaded(other) == (old self).uploaded(other)
   }
+
+  claim @settings == old @settings
 
   if fixes.find_where(fix => not fix.is_valid()) is some(index) { fail InvalidFix { index } }
   if fixes.is_empty() { return }
@@ -73,12 +76,18 @@ export fn Store.fixes(self, bird: Int) -> List<Fix> {
 // Returns the fixes that are left out of a bird's journey as impossible jumps, in time order. A
 // later upload can change which they are.
 export fn Store.set_aside(edit self, bird: Int) -> List<Fix> {
+  // **No fix is lost.**
+  claim @has_same_fixes_and_settings(old self)
+
   @refresh(bird)
   @journey(bird).set_aside
 }
 
 // Returns a bird's stopovers, in time order.
 export fn Store.stopovers(edit self, bird: Int) -> List<Stopover> {
+  // **No fix is lost.**
+  claim @has_same_fixes_and_settings(old self)
+
   claim journey_of(@uploaded(bird), @settings) returns _
   claim result == journey_of(@uploaded(bird), @settings).stopovers()
 
@@ -88,6 +97,9 @@ export fn Store.stopovers(edit self, bird: Int) -> List<Stopover> {
 
 // Says where a bird was at a time, or why that isn't known.
 export fn Store.position_at(edit self, bird: Int, time: Int) -> Whereabouts {
+  // **No fix is lost.**
+  claim @has_same_fixes_and_settings(old self)
+
   claim is_right(result, journey_of(@uploaded(bird), @settings).points, time, @settings.max_gap_s)
 
   // **No guess across a gap.** An estimate lies between two uploaded fixes that are close in time.
@@ -105,6 +117,9 @@ export fn Store.position_at(edit self, bird: Int, time: Int) -> Whereabouts {
 // Returns how far a bird went between two times, which is zero unless `from` is the earlier. For
 // the whole journey, pass INT64_MIN and INT64_MAX.
 export fn Store.distance(edit self, bird: Int, from: Int, to: Int) -> Distance {
+  // **No fix is lost.**
+  claim @has_same_fixes_and_settings(old self)
+
   @refresh(bird)
   @journey(bird).distance(from, to)
 }
@@ -113,6 +128,9 @@ export fn Store.distance(edit self, bird: Int, from: Int, to: Int) -> Distance {
 // circles that join its points. A scale of 0 gives every believed fix.
 export fn Store.track(edit self, bird: Int, meters_per_pixel: F64) -> List<TrackPoint>
     fails InvalidScale {
+  // **No fix is lost.**
+  claim @has_same_fixes_and_settings(old self)
+
   claim succeeds == (meters_per_pixel >= 0.0)
 
   // **Real fixes, in time order.**
@@ -143,7 +161,7 @@ spec fn Store.is_fresh(self, bird: Int) -> Bool {
 }
 
 fn Store.refresh(edit self, bird: Int) {
-  claim @is_fresh(bird)
+  claim @is_fresh(bird) and @has_same_fixes_and_settings(old self)
 
   if edit @birds.get(bird) is some(known) { known.refresh() }
 }
