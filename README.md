@@ -31,6 +31,7 @@ An upload only appends. The next question about that bird works its journey out 
 ## What's proved
 These hold for every call that returns. The flyway.h that `stet release` writes lists each call's claims as proved. (`stet build` proves nothing, so its header lists them all as not proved.)
 - No uploaded fix is lost, an upload doesn't change another bird's fixes, and one that's refused changes nothing.
+- An upload is accepted exactly when all of its fixes are in the years 1 to 9999 and have coordinates in range, and settings exactly when all are above zero.
 - With the same settings, the same fixes give the same stopovers, however they were ordered, split up or repeated, and whatever was asked in between.
 - No hop of a journey is faster than the top speed.
 - A stopover lasts at least the least time, has no gap, and has all of its believed fixes within the radius of its center. Stopovers don't overlap.
@@ -43,7 +44,7 @@ These hold for every call that returns. The flyway.h that `stet release` writes 
 - That as few fixes as possible are set aside, against a search of every subset, and that `set_aside` lists just those.
 - That no stopover is missed or cut short, against a plain version.
 - That a track stays within a pixel, and keeps and marks its ends and its gaps.
-- Which fixes and settings count as valid.
+- Which fix or setting a refusal names.
 - The C interface, and journeys of 200,000 fixes.
 
 Three cases that should be impossible are checked at run time, and would abort: an angle out of range, a place at the center of the Earth, and a journey that wasn't worked out.

@@ -1,4 +1,5 @@
 import random
+import time
 import ./src/samples { Cell, Step, at, hour, usual, walk }
 
 test "late and repeated fixes come back once, in time order" {
@@ -17,6 +18,10 @@ test "each bird has its own fixes, and an empty upload makes no bird" {
   expect store.fixes(-2) == [at(1, 10.0, 4.0)] and store.fixes(3) == []
 }
 
+fn seconds_at(text: Str) -> Int { (time.parse(text) else panic("it's a time")).seconds() }
+fn first_second() -> Int { seconds_at("0001-01-01T00:00:00Z") }
+fn last_second() -> Int { seconds_at("9999-12-31T23:59:59Z") }
+
 test "an upload with an invalid fix is refused whole" {
   bad = each(
     at(2, 90.0000001, 0.0),
@@ -25,11 +30,23 @@ test "an upload with an invalid fix is refused whole" {
     at(2, 0.0, -180.0000001),
     Fix { ..at(2, 0.0, 0.0), time: 1_799_366_400_000 },
     Fix { ..at(2, 0.0, 0.0), time: Int.min_value() },
+    Fix { ..at(2, 0.0, 0.0), time: first_second() - 1 },
+    Fix { ..at(2, 0.0, 0.0), time: last_second() + 1 },
   )
 
   var store = Store(usual)
   expect store.add(7, [at(1, 50.0, 4.0), bad]) fails InvalidFix { index: 1 }
+  expect store.add(7, [bad, at(1, 50.0, 4.0), bad]) fails InvalidFix { index: 0 }
   expect store.birds() == []
+}
+
+test "a journey can run from the start of the year 1 to the end of 9999" {
+  first = Fix { ..at(0, 0.0, 0.0), time: first_second() }
+  last = Fix { ..at(0, 0.0, 1.0), time: last_second() }
+  var store = Store(usual)
+  store.add(7, [last, first])
+  expect store.track(7, 0.0).map(point => point.fix) == [first, last]
+  expect store.position_at(7, 0) is :in_gap(hop) and hop.before == first and hop.after == last
 }
 
 test "the poles and both names of the date line are valid" {

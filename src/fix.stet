@@ -25,10 +25,20 @@ Fix is Ordered
 
 // Returns whether the time is in the years 1 to 9999, and the coordinates are in range.
 export fn Fix.is_valid(self) -> Bool {
+  claim result
+    == (start_of_year(1) <= @time < start_of_year(10_000)
+      and -900_000_000 <= @latitude_e7 <= 900_000_000
+      and -1_800_000_000 <= @longitude_e7 <= 1_800_000_000)
+
   earliest_time <= @time <= latest_time
     and -quarter_turn <= @latitude_e7 <= quarter_turn
     and -half_turn <= @longitude_e7 <= half_turn
 }
+
+// The time at which a year begins, by the rules of the Gregorian calendar.
+spec fn start_of_year(year: Int) -> Int { (days_in_years(year - 1) - days_in_years(1969)) * 86_400 }
+
+spec fn days_in_years(years: Int) -> Int { 365 * years + years / 4 - years / 100 + years / 400 }
 
 // Sorts by time and then by place, and drops repeats. That leaves no trace of the upload order.
 pub fn in_order(fixes: [Fix]) -> List<Fix> {

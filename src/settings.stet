@@ -16,6 +16,10 @@ pub data Settings {
 // The setting that isn't above zero.
 pub type InvalidSetting = max_speed_mps | max_gap_s | stopover_radius_m | min_stay_s
 
+pub spec fn Settings.are_all_above_zero(self) -> Bool {
+  @max_speed_mps > 0 and @max_gap_s > 0 and @stopover_radius_m > 0 and @min_stay_s > 0
+}
+
 pub fn Settings.check(self) fails InvalidSetting {
   if @max_speed_mps <= 0 { fail :max_speed_mps }
   if @max_gap_s <= 0 { fail :max_gap_s }
