@@ -1,4 +1,6 @@
+import /tests/trips { trip_from }
 import ./fix { Fix }
+import ./jumps { believable }
 import ./samples { Step, at, e7, hour, points_of, usual, walk }
 
 // The usual radius of 5 km is about 0.045 degrees at the equator, and a stay takes 6 hours.
@@ -43,26 +45,27 @@ test "a stay on the date line has its center there" {
 }
 
 // The plain version, which searches afresh from every point.
-fn plain_stays(points: [Point]) -> List<Stay> {
+fn plain_stays(points: [Point], settings: Settings) -> List<Stay> {
   var stays = List<Stay>(), free = 0
   for start in 0..points.size {
     if start < free { continue }
-    enough = points[start].fix.time + 6 * hour
-    end = points.find_where(point => point.fix.time >= enough) else break
-    if not fits(points[start..end + 1], points[start].place) { continue }
+    began = points[start].fix.time
+    end = points.find_where(point => point.fix.time - began >= settings.min_stay_s) else break
+    if not fits(points[start..end + 1], points[start].place, settings) { continue }
 
     var sum = Place.zero()
     for point in points[start..end + 1] { sum += point.place }
     var center = position_of(sum)
-    if not fits(points[start..end + 1], place_at(center.latitude_e7, center.longitude_e7)) {
+    mean = place_at(center.latitude_e7, center.longitude_e7)
+    if not fits(points[start..end + 1], mean, settings) {
       fix = points[start].fix
       center = Position { latitude_e7: fix.latitude_e7, longitude_e7: fix.longitude_e7 }
     }
 
     place = place_at(center.latitude_e7, center.longitude_e7)
     var first = start, last = end
-    while first > free and fits(points[first - 1..last + 1], place) { first -= 1 }
-    while last + 1 < points.size and fits(points[first..last + 2], place) { last += 1 }
+    while first > free and fits(points[first - 1..last + 1], place, settings) { first -= 1 }
+    while last + 1 < points.size and fits(points[first..last + 2], place, settings) { last += 1 }
     stays.push(Stay { first, last, center })
     free = last + 1
   }
@@ -70,17 +73,23 @@ fn plain_stays(points: [Point]) -> List<Stay> {
   stays
 }
 
-fn fits(run: [Point], center: Place) -> Bool {
+fn fits(run: [Point], center: Place, settings: Settings) -> Bool {
   for i in 1..run.size {
-    if run[i].fix.time - run[i - 1].fix.time > 12 * hour { return false }
+    if run[i].fix.time - run[i - 1].fix.time > settings.max_gap_s { return false }
   }
 
-  run.all(point => meters_between(center, point.place) <= 5000.0)
+  run.all(point => meters_between(center, point.place) <= F64(settings.stopover_radius_m))
 }
 
 test "the stays are those that the plain version finds" (steps: List<Step>) {
   points = points_of(walk(steps))
-  expect find_stays(points, usual) == plain_stays(points)
+  expect find_stays(points, usual) == plain_stays(points, usual)
+}
+
+test "the plain version finds the same stays under any settings" (seed: Int) {
+  trip = trip_from(seed)
+  points = believable(points_of(trip.fixes), trip.settings.max_speed_mps)
+  expect find_stays(points, trip.settings) == plain_stays(points, trip.settings)
 }
 
 test "no time that a bird spends near one fix is missed, if it's long enough" (steps: List<Step>) {
@@ -88,7 +97,7 @@ test "no time that a bird spends near one fix is missed, if it's long enough" (s
   stays = find_stays(points, usual)
   for first in 0..points.size {
     for last in first..points.size {
-      if not fits(points[first..last + 1], points[first].place) { break }
+      if not fits(points[first..last + 1], points[first].place, usual) { break }
       if points[last].fix.time - points[first].fix.time < 6 * hour { continue }
       expect stays.any(stay => stay.first <= last and first <= stay.last)
     }

@@ -1,10 +1,11 @@
 // Checks what a caller gets from a store against SPEC.md and NOTES.md, under any settings.
 
+import random { Rng }
 import /flyway { Store }
 import /src/fix { Fix }
+import /src/odometer { Distance }
 import /src/samples { at, usual }
-import /src/settings { Settings }
-import ./globe { fix_at, fly, meters_off_course, spot_of }
+import ./globe { fix_at, fly, meters, meters_off_course, spot_at, spot_of }
 import ./trips { Trip, trip_from }
 
 const bird = 7
@@ -75,4 +76,138 @@ test "a track marks just the silences that are over the store's limit" (seed: In
 
     expect marked == gaps
   }
+}
+
+fn hop_m(from: Fix, to: Fix) -> F64 { meters(spot_of(from), spot_of(to)) }
+
+fn is_flyable(from: Fix, to: Fix, speed: Int) -> Bool {
+  from.time < to.time and hop_m(from, to) / F64(to.time - from.time) <= F64(speed)
+}
+
+test "the believed fixes are the most that can be flown at the store's top speed" (seed: Int) {
+  trip = trip_from(seed)
+  speed = trip.settings.max_speed_mps
+  var store = store_with(trip)
+  route = believed(edit store)
+  for i in 1..route.size { expect is_flyable(route[i - 1], route[i], speed) }
+
+  // longest[i] counts the fixes of the longest route that ends at all[i].
+  all = store.fixes(bird)
+  var longest = List.filled(all.size, 1)
+  for to in 0..all.size {
+    for from in 0..to {
+      if is_flyable(all[from], all[to], speed) { longest[to] = max(longest[to], longest[from] + 1) }
+    }
+  }
+
+  expect route.size == (longest.max() else 0)
+  expect store.set_aside(bird) == all.filter(fix => not route.has(fix))
+}
+
+// Returns the time of a fix, a second to either side of one, any time between two, or an extreme.
+fn any_time(edit rng: Rng, fixes: [Fix]) -> Int {
+  (a, b) = (rng.choice(fixes)?.time else 0, rng.choice(fixes)?.time else 0)
+  match rng.below(10) {
+    0 => Int.min_value()
+    1 => Int.max_value()
+    2..=5 => a + rng.between(-1, 1)
+    else => rng.between(min(a, b), max(a, b))
+  }
+}
+
+fn plain_distance(edit store: Store, max_gap_s: Int, from: Int, to: Int) -> Distance {
+  (fixes, stops) = (believed(edit store), store.stopovers(bird))
+  var total = Distance {}
+  for i in 1..fixes.size {
+    (before, after) = (fixes[i - 1], fixes[i])
+    (start, end) = (max(from, before.time), min(to, after.time))
+    if start >= end { continue }
+
+    share_m = hop_m(before, after) * F64(end - start) / F64(after.time - before.time)
+    if after.time - before.time > max_gap_s {
+      if end == after.time { total.across_gaps_m += hop_m(before, after) }
+    } else if stops.any(stop => stop.arrival.time <= start and end <= stop.departure.time) {
+      total.within_stopovers_m += share_m
+    } else {
+      total.flown_m += share_m
+    }
+  }
+
+  total
+}
+
+test "a period gets its share of each hop, by the store's gap limit and stopovers" (seed: Int) {
+  trip = trip_from(seed)
+  var store = store_with(trip), rng = random.new(seed)
+  for _ in 0..40 {
+    (from, to) = (any_time(edit rng, trip.fixes), any_time(edit rng, trip.fixes))
+    given = store.distance(bird, from, to)
+    plain = plain_distance(edit store, trip.settings.max_gap_s, from, to)
+    expect given.flown_m.is_near(plain.flown_m, 0.0001)
+    expect given.across_gaps_m.is_near(plain.across_gaps_m, 0.0001)
+    expect given.within_stopovers_m.is_near(plain.within_stopovers_m, 0.0001)
+    expect given.flown_m >= 0.0 and given.across_gaps_m >= 0.0 and given.within_stopovers_m >= 0.0
+  }
+}
+
+test "an estimate is where a steady flight by the shortest way would be" (seed: Int) {
+  trip = trip_from(seed)
+  var store = store_with(trip), rng = random.new(seed)
+  fixes = believed(edit store)
+  for i in 1..fixes.size {
+    (from, to) = (spot_of(fixes[i - 1]), spot_of(fixes[i]))
+    silence = fixes[i].time - fixes[i - 1].time
+    if silence == 1 { continue }
+
+    elapsed = rng.between(1, silence - 1)
+    answer = store.position_at(bird, fixes[i - 1].time + elapsed)
+    expect (answer is :estimated(_)) == (silence <= trip.settings.max_gap_s)
+    :estimated(estimate) = answer else continue
+
+    // A position is rounded to about a centimeter.
+    spot = spot_at(estimate.position.latitude_e7, estimate.position.longitude_e7)
+    flown_m = meters(from, to) * F64(elapsed) / F64(silence)
+    expect meters(from, spot).is_near(flown_m, 0.01)
+    expect meters(spot, to).is_near(meters(from, to) - flown_m, 0.01)
+  }
+}
+
+test "a stopover keeps the store's radius and least time" (seed: Int) {
+  trip = trip_from(seed)
+  var store = store_with(trip)
+  fixes = believed(edit store)
+  for stop in store.stopovers(bird) {
+    expect stop.departure.time - stop.arrival.time >= trip.settings.min_stay_s
+    center = spot_at(stop.center.latitude_e7, stop.center.longitude_e7)
+    for fix in fixes.filter(fix => stop.arrival.time <= fix.time <= stop.departure.time) {
+      expect meters(center, spot_of(fix)) <= F64(trip.settings.stopover_radius_m)
+    }
+  }
+}
+
+test "a new store that's given the saved fixes has the same journey" (seed: Int) {
+  trip = trip_from(seed)
+  var store = store_with(Trip { ..trip, fixes: trip.fixes + trip.fixes.first_items(5) })
+  var restored = store_with(Trip { ..trip, fixes: store.fixes(bird) })
+  expect restored.stopovers(bird) == store.stopovers(bird)
+  expect restored.set_aside(bird) == store.set_aside(bird)
+  for scale in scales() {
+    expect restored.track(bird, scale) == store.track(bird, scale)
+  }
+}
+
+// Otherwise the tests above could pass without trying much.
+test "the generated trips often have each thing that the rules are about" {
+  var stopped = 0, jumped = 0, silent = 0, crossed = 0, simplified = 0
+  for seed in 0..100 {
+    var store = store_with(trip_from(seed))
+    full = store.track(bird, 0.0)
+    if store.stopovers(bird).size > 1 { stopped += 1 }
+    if store.set_aside(bird).size > 1 { jumped += 1 }
+    if full.any(point => point.follows_gap) { silent += 1 }
+    if full.any(point => point.turns != 0) { crossed += 1 }
+    if drawn(edit store, 1e6).size < drawn(edit store, 64.0).size { simplified += 1 }
+  }
+
+  for count in [stopped, jumped, silent, crossed, simplified] { expect count >= 20 }
 }

@@ -37,7 +37,7 @@ pub fn meters(from: Spot, to: Spot) -> F64 {
   north.hypot(east).atan2(up) * radius_m
 }
 
-pub fn bearing(from: Spot, to: Spot) -> F64 {
+fn bearing(from: Spot, to: Spot) -> F64 {
   (north, east, _) = sight(from, to)
   east.atan2(north)
 }

@@ -72,4 +72,4 @@ fn coordinate(edit rng: Rng, limit: Int) -> i32 {
 }
 
 // Returns a number from 1 to 2^bits, which is as likely to be small as large.
-pub fn of_any_size(edit rng: Rng, bits: Int) -> Int { rng.between(1, 1 << rng.between(1, bits)) }
+fn of_any_size(edit rng: Rng, bits: Int) -> Int { rng.between(1, 1 << rng.between(1, bits)) }
