@@ -5,7 +5,7 @@ import ./src/fix { Fix, in_order }
 import ./src/journey { Journey, Stopover }
 import ./src/odometer { Distance }
 import ./src/settings { InvalidSetting, Settings }
-import ./src/track { TrackPoint, shows, takes_the_short_way }
+import ./src/track { TrackPoint, marks_just_the_gaps, shows, shows_each_end, takes_the_short_way }
 import ./src/whereabouts { Whereabouts, is_right, whereabouts }
 
 // A panic would abort the C program.
@@ -148,6 +148,13 @@ export fn Store.track(edit self, bird: Int, meters_per_pixel: F64) -> List<Track
     every stop in journey_of(@uploaded(bird), @settings).stopovers() {
       shows(result, stop.arrival) and shows(result, stop.departure)
     }
+  }
+
+  // **No gap is hidden or made up.**
+  claim if succeeds {
+    believed = journey_of(@uploaded(bird), @settings).points
+    shows_each_end(result, believed, @settings.max_gap_s)
+      and marks_just_the_gaps(result, believed, @settings.max_gap_s)
   }
 
   claim if succeeds { takes_the_short_way(result) }

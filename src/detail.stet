@@ -2,6 +2,7 @@
 
 import ./sphere { Point, farthest }
 import ./stays { Stay }
+import ./track { is_an_end }
 import ./whereabouts { is_gap }
 
 // How far from the simplified path a dropped point may be, at each level. The first level drops
@@ -17,6 +18,12 @@ pub spec fn is_level(kept: [Size], points: [Point], stays: [Stay]) -> Bool {
     and every i in 1..kept.size { kept[i - 1] < kept[i] }
 }
 
+pub spec fn keeps_each_end(kept: [Size], points: [Point], max_gap_s: Int) -> Bool {
+  every at in 0..points.size {
+    if is_an_end(points, at, max_gap_s) { kept.has(at) }
+  }
+}
+
 // Returns the coarsest level whose error is no more than a pixel.
 pub fn level_for(meters_per_pixel: F64) -> Size {
   claim result < tolerances_m.size
@@ -29,6 +36,7 @@ pub fn levels(points: [Point], stays: [Stay], max_gap_s: Int) -> List<List<Size>
   proved require every stay in stays { stay.first <= stay.last < points.size }
   claim result.size == tolerances_m.size
   claim every level in result { is_level(level, points, stays) }
+  claim every level in result { keeps_each_end(level, points, max_gap_s) }
 
   pinned = pins(points, stays, max_gap_s)
   errors = errors_if_dropped(points, pinned)
@@ -40,6 +48,9 @@ fn pins(points: [Point], stays: [Stay], max_gap_s: Int) -> List<Bool> {
   proved require every stay in stays { stay.first <= stay.last < points.size }
   claim result.size == points.size
   claim every stay in stays { result[stay.first] and result[stay.last] }
+  claim every at in 0..points.size {
+    if is_an_end(points, at, max_gap_s) { result[at] }
+  }
 
   var pinned = List.filled_by(points.size, at => {
     at == 0

@@ -1,13 +1,15 @@
 // All that's worked out from one bird's fixes.
 
-import ./detail { is_level, level_for, tolerances_m }
+import ./detail { is_level, keeps_each_end, level_for, tolerances_m }
 import ./fix { Fix }
 import ./jumps { believable }
 import ./odometer { Distance }
 import ./settings { Settings }
 import ./sphere { Point, Position, meters_between }
 import ./stays { Stay, find_stays, is_stay }
-import ./track { TrackPoint, shows, takes_the_short_way, track_through }
+import ./track {
+  TrackPoint, marks_just_the_gaps, shows, shows_each_end, takes_the_short_way, track_through,
+}
 
 // A time that a bird spent within `stopover_radius_m` of one place.
 pub data Stopover {
@@ -29,6 +31,7 @@ pub type Journey {
 }
   claim @readings.size == @points.size and @levels.size == tolerances_m.size
   claim every level in @levels { is_level(level, @points, @stays) }
+  claim every level in @levels { keeps_each_end(level, @points, @settings.max_gap_s) }
   // **No impossible jumps.**
   claim every i in 1..@points.size {
     seconds = @points[i].fix.time - @points[i - 1].fix.time
@@ -81,6 +84,8 @@ pub fn Journey.track(self, meters_per_pixel: F64) -> List<TrackPoint> {
     shows(result, @points[stay.first].fix) and shows(result, @points[stay.last].fix)
   }
 
+  claim shows_each_end(result, @points, @settings.max_gap_s)
+  claim marks_just_the_gaps(result, @points, @settings.max_gap_s)
   claim takes_the_short_way(result)
 
   track_through(@points, @levels[level_for(meters_per_pixel)], @settings.max_gap_s)

@@ -2,7 +2,7 @@
 
 import ./fix { Fix, half_turn }
 import ./sphere { Point }
-import ./whereabouts { is_gap }
+import ./whereabouts { ends_a_gap, is_gap }
 
 pub data TrackPoint {
   fix: Fix,
@@ -24,10 +24,34 @@ pub spec fn takes_the_short_way(track: [TrackPoint]) -> Bool {
   }
 }
 
+// The point is the first or the last, or is on one side of a gap.
+pub spec fn is_an_end(points: [Point], at: Int, max_gap_s: Int) -> Bool {
+  at == 0
+    or at == points.size - 1
+    or ends_a_gap(points, at, max_gap_s)
+    or ends_a_gap(points, at + 1, max_gap_s)
+}
+
+pub spec fn shows_each_end(track: [TrackPoint], points: [Point], max_gap_s: Int) -> Bool {
+  every at in 0..points.size {
+    if is_an_end(points, at, max_gap_s) { shows(track, points[at].fix) }
+  }
+}
+
+// Each point of the track is one of these, and is marked exactly when a gap comes before it.
+pub spec fn marks_just_the_gaps(track: [TrackPoint], points: [Point], max_gap_s: Int) -> Bool {
+  every shown in track {
+    any at in 0..points.size {
+      shown.fix == points[at].fix and shown.follows_gap == ends_a_gap(points, at, max_gap_s)
+    }
+  }
+}
+
 pub fn track_through(points: [Point], kept: [Size], max_gap_s: Int) -> List<TrackPoint> {
   proved require every at in kept { at < points.size }
   claim result.size == kept.size
   claim every i, at in kept { result[i].fix == points[at].fix }
+  claim every i, at in kept { result[i].follows_gap == ends_a_gap(points, at, max_gap_s) }
   claim takes_the_short_way(result)
 
   var track = List<TrackPoint>()

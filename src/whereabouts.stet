@@ -58,6 +58,11 @@ pub fn whereabouts(points: [Point], time: Int, max_gap_s: Int) -> Whereabouts {
   })
 }
 
+// The tag was silent for longer than the limit just before this point.
+pub spec fn ends_a_gap(points: [Point], at: Int, max_gap_s: Int) -> Bool {
+  0 < at < points.size and points[at].fix.time - points[at - 1].fix.time > max_gap_s
+}
+
 // Returns whether the tag was silent too long to say what the bird did between two points.
 pub fn is_gap(before: Point, after: Point, max_gap_s: Int) -> Bool {
   after.fix.time - before.fix.time > max_gap_s
