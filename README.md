@@ -37,14 +37,15 @@ These hold for every call that returns. The flyway.h that `stet release` writes 
 - A stopover lasts at least the least time, has no gap, and has all of its believed fixes within the radius of its center. Stopovers don't overlap.
 - At every scale, a track has only uploaded fixes, in time order, and has each stopover's arrival and departure. With its `turns` added, no step is more than 180 degrees of longitude.
 - A track also has the first and last believed fixes and those on each side of a gap, and a point is marked exactly when a gap comes before it.
+- No believed fix that a track leaves out is measured as more than a pixel from the step that passes it, and a scale of 0 leaves none out.
 - A position is estimated only between two uploaded fixes that are no further apart than the gap limit. It's only refused in a longer gap between believed fixes, or outside them.
 - No index or sum can go out of range.
 
 ## What's only tested
-- The geometry: the distance between two places, which the speed and radius rules rely on, where an estimate lies, and the distances flown.
+- The geometry: the distance between two places, which the speed and radius rules rely on, the farthest fix from a line, which the pixel relies on, where an estimate lies, and the distances flown.
 - That as few fixes as possible are set aside, against a search of every subset, and that `set_aside` lists just those.
 - That no stopover is missed or cut short, against a plain version.
-- That a track stays within a pixel.
+- That a track has no more points than the textbook Douglas-Peucker keeps.
 - Which fix or setting a refusal names.
 - The C interface, and journeys of 200,000 fixes.
 

@@ -5,7 +5,9 @@ import ./src/fix { Fix, in_order }
 import ./src/journey { Journey, Stopover }
 import ./src/odometer { Distance }
 import ./src/settings { InvalidSetting, Settings }
-import ./src/track { TrackPoint, marks_just_the_gaps, shows, shows_each_end, takes_the_short_way }
+import ./src/track {
+  TrackPoint, is_within, marks_just_the_gaps, shows, shows_each_end, takes_the_short_way,
+}
 import ./src/whereabouts { Whereabouts, is_right, whereabouts }
 
 // A panic would abort the C program.
@@ -155,6 +157,16 @@ export fn Store.track(edit self, bird: Int, meters_per_pixel: F64) -> List<Track
     believed = journey_of(@uploaded(bird), @settings).points
     shows_each_end(result, believed, @settings.max_gap_s)
       and marks_just_the_gaps(result, believed, @settings.max_gap_s)
+  }
+
+  // **True to within a pixel.**
+  claim if succeeds {
+    is_within(meters_per_pixel, result, journey_of(@uploaded(bird), @settings).points)
+  }
+
+  claim if succeeds and meters_per_pixel == 0.0 {
+    believed = journey_of(@uploaded(bird), @settings).points
+    result.map(shown => shown.fix) == believed.map(point => point.fix)
   }
 
   claim if succeeds { takes_the_short_way(result) }

@@ -1,9 +1,11 @@
 // Chooses the points to keep at each level of detail.
 
-import ./sphere { Point, farthest }
+import ./sphere { Point, can_be_joined, farthest }
 import ./stays { Stay }
 import ./track { is_an_end }
 import ./whereabouts { is_gap }
+
+part proofs/detail
 
 // How far from the simplified path a dropped point may be, at each level. The first level drops
 // nothing, and the last suits a map of the whole world that's 150 pixels wide.
@@ -24,9 +26,15 @@ pub spec fn keeps_each_end(kept: [Size], points: [Point], max_gap_s: Int) -> Boo
   }
 }
 
+pub spec fn keeps_tolerance(kept: [Size], points: [Point], tolerance: F64) -> Bool {
+  every i in 1..kept.size { can_be_joined(points, kept[i - 1], kept[i], tolerance) }
+}
+
 // Returns the coarsest level whose error is no more than a pixel.
 pub fn level_for(meters_per_pixel: F64) -> Size {
   claim result < tolerances_m.size
+  claim if meters_per_pixel >= 0.0 { tolerances_m[result] <= meters_per_pixel }
+  claim every coarser in tolerances_m[result + 1..] { not (coarser <= meters_per_pixel) }
 
   tolerances_m[1..].count(tolerance => tolerance <= meters_per_pixel)
 }
@@ -37,6 +45,8 @@ pub fn levels(points: [Point], stays: [Stay], max_gap_s: Int) -> List<List<Size>
   claim result.size == tolerances_m.size
   claim every level in result { is_level(level, points, stays) }
   claim every level in result { keeps_each_end(level, points, max_gap_s) }
+  claim every n, level in result { keeps_tolerance(level, points, tolerances_m[n]) }
+  claim result[0] == range_list(0, points.size)
 
   pinned = pins(points, stays, max_gap_s)
   errors = errors_if_dropped(points, pinned)
@@ -71,9 +81,24 @@ fn kept_at(tolerance: F64, pinned: [Bool], errors: [F64]) -> List<Size> {
     if pinned[at] { result.has(at) }
   }
 
+  claim if tolerance == 0.0 {
+    result == range_list(0, pinned.size)
+  } else {
+    every i in 1..result.size {
+      are_neighbors(result[i - 1], result[i], pinned, errors, tolerance)
+    }
+  }
+
   var kept = List<Size>()
   for at, is_pinned in pinned {
-    if is_pinned or errors[at] >= tolerance { kept.push(at) }
+    invariant if tolerance == 0.0 { kept == range_list(0, at) }
+    invariant if tolerance != 0.0 and kept.last() is some(last) {
+      last < at
+        and is_kept(last, pinned, errors, tolerance)
+        and every i in last + 1..at { not is_kept(i, pinned, errors, tolerance) }
+    }
+
+    if is_pinned or tolerance == 0.0 or errors[at] >= tolerance { kept.push(at) }
   }
 
   kept
@@ -91,16 +116,56 @@ const max_uneven_depth = 48
 // each point is still needed.
 fn errors_if_dropped(points: [Point], pinned: [Bool]) -> List<F64> {
   proved require pinned.size == points.size
+  proved require points.is_empty() or (pinned[0] and pinned[points.size - 1])
   claim result.size == points.size
+  claim every tolerance in tolerances_m[1..] { is_settled(points, pinned, result, [], tolerance) }
 
   var errors = List.filled(points.size, 0.0), spans = List<Span>(), last_pin = 0
   for at in 1..points.size {
+    invariant points.is_empty() or (0 <= last_pin < at and pinned[last_pin])
+    invariant every i in last_pin + 1..at { not pinned[i] }
+    invariant every span in spans { span.last <= last_pin }
+    invariant every span in spans {
+      span.first < span.last
+        and pinned[span.first]
+        and pinned[span.last]
+        and span.error == F64.infinity()
+    }
+
+    invariant are_unsplit(spans, pinned, errors)
+    invariant every i in 1..at {
+      if pinned[i] {
+        any span in spans { span.last == i }
+      }
+    }
+
     if not pinned[at] { continue }
     spans.push(Span { first: last_pin, last: at, error: F64.infinity(), depth: 0 })
     last_pin = at
   }
 
+  prove every tolerance in tolerances_m[1..] {
+    is_settled(points, pinned, errors, spans, tolerance)
+  } by {
+    pins_start_it(points, pinned, errors, spans, tolerance)
+  }
+
   while spans.pop() is some(span) {
+    invariant errors.size == points.size and are_unsplit(spans, pinned, errors)
+    invariant every tolerance in tolerances_m[1..] {
+      is_settled(points, pinned, errors, spans, tolerance)
+    }
+
+    spec errors_before = errors
+    spec others = spans
+    prove every tolerance in tolerances_m[1..] {
+      if can_be_joined(points, span.first, span.last, tolerance) {
+        is_settled(points, pinned, errors, spans, tolerance)
+      }
+    } by {
+      joining_settles(points, pinned, errors, spans, span, tolerance)
+    }
+
     Span { first, last, .. } = span
     if last - first < 2 { continue }
     (offset, meters) = farthest(points[first + 1..last], points[first].place, points[last].place)
@@ -113,6 +178,17 @@ fn errors_if_dropped(points: [Point], pinned: [Bool]) -> List<F64> {
     depth = min(span.depth, max_uneven_depth) + 1
     spans.push(Span { first, last: split, error, depth })
     spans.push(Span { first: split, last, error, depth })
+
+    spec left = spans[spans.size - 2]
+    spec right = spans[spans.size - 1]
+    prove identical(spans, others + [left, right])
+    prove identical(errors, errors_before.with_item_at(split, error))
+    proof halves_are_unsplit(pinned, errors_before, others, span, left, right)
+    prove every tolerance in tolerances_m[1..] {
+      is_settled(points, pinned, errors, spans, tolerance)
+    } by {
+      splitting_settles(points, pinned, errors_before, others, span, left, right, tolerance)
+    }
   }
 
   errors

@@ -1,4 +1,6 @@
+import /tests/trips { Trip, trip_from }
 import ./fix { Fix }
+import ./jumps { believable }
 import ./samples { Step, at, points_of, usual, walk }
 import ./sphere { Place, along, meters_between }
 import ./stays { find_stays }
@@ -80,6 +82,39 @@ test "the tolerance holds where spans are split in the middle" {
   })
 
   expect_faithful(zigzag)
+}
+
+// The textbook Douglas-Peucker. It returns the points that it keeps, apart from `first`.
+fn plain_kept(points: [Point], first: Size, last: Size, tolerance: F64) -> List<Size> {
+  if last == first + 1 { return [last] }
+  (offset, meters) = farthest(points[first + 1..last], points[first].place, points[last].place)
+  if meters < tolerance { return [last] }
+  split = first + 1 + offset
+  plain_kept(points, first, split, tolerance) + plain_kept(points, split, last, tolerance)
+}
+
+test "a level keeps no more than a run of the plain version for its tolerance" (seed: Int) {
+  Trip { settings, fixes } = trip_from(seed)
+  points = believable(points_of(fixes), settings.max_speed_mps)
+  stays = find_stays(points, settings)
+  for n, level in levels(points, stays, settings.max_gap_s) {
+    var plain = List<Size>()
+    for index in 0..points.size {
+      is_inside = 0 < index < points.size - 1
+        and points[index].fix.time - points[index - 1].fix.time <= settings.max_gap_s
+        and points[index + 1].fix.time - points[index].fix.time <= settings.max_gap_s
+        and not stays.any(stay => stay.first == index or stay.last == index)
+      if is_inside { continue }
+
+      if plain.last() is some(from) {
+        plain.append(plain_kept(points, from, index, tolerances_m[n]))
+      } else {
+        plain.push(index)
+      }
+    }
+
+    expect level == plain
+  }
 }
 
 test level_for {

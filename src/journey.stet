@@ -1,6 +1,6 @@
 // All that's worked out from one bird's fixes.
 
-import ./detail { is_level, keeps_each_end, level_for, tolerances_m }
+import ./detail { is_level, keeps_each_end, keeps_tolerance, level_for, tolerances_m }
 import ./fix { Fix }
 import ./jumps { believable }
 import ./odometer { Distance }
@@ -8,7 +8,8 @@ import ./settings { Settings }
 import ./sphere { Point, Position, meters_between }
 import ./stays { Stay, find_stays, is_stay }
 import ./track {
-  TrackPoint, marks_just_the_gaps, shows, shows_each_end, takes_the_short_way, track_through,
+  TrackPoint, is_within, marks_just_the_gaps, shows, shows_each_end, takes_the_short_way,
+  track_through,
 }
 
 // A time that a bird spent within `stopover_radius_m` of one place.
@@ -32,6 +33,8 @@ pub type Journey {
   claim @readings.size == @points.size and @levels.size == tolerances_m.size
   claim every level in @levels { is_level(level, @points, @stays) }
   claim every level in @levels { keeps_each_end(level, @points, @settings.max_gap_s) }
+  claim every n, level in @levels { keeps_tolerance(level, @points, tolerances_m[n]) }
+  claim @levels[0] == range_list(0, @points.size)
   // **No impossible jumps.**
   claim every i in 1..@points.size {
     seconds = @points[i].fix.time - @points[i - 1].fix.time
@@ -86,9 +89,19 @@ pub fn Journey.track(self, meters_per_pixel: F64) -> List<TrackPoint> {
 
   claim shows_each_end(result, @points, @settings.max_gap_s)
   claim marks_just_the_gaps(result, @points, @settings.max_gap_s)
+  claim if meters_per_pixel >= 0.0 { is_within(meters_per_pixel, result, @points) }
+  claim if meters_per_pixel == 0.0 {
+    result.map(shown => shown.fix) == @points.map(point => point.fix)
+  }
+
   claim takes_the_short_way(result)
 
-  track_through(@points, @levels[level_for(meters_per_pixel)], @settings.max_gap_s)
+  kept = @levels[level_for(meters_per_pixel)]
+  path = track_through(@points, kept, @settings.max_gap_s)
+
+  // This step saves a long search.
+  prove every at in kept { shows(path, @points[at].fix) }
+  path
 }
 
 // Returns the fixes that aren't among the points, which are in the same order.

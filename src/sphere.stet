@@ -91,6 +91,14 @@ pub fn farthest(points: [Point], from: Place, to: Place) -> (Size, F64) {
   (index, 2.0 * most.sqrt().atan2(max(4.0 - most, 0.0).sqrt()) * earth_radius_m)
 }
 
+// No point between two others is found to be more than `meters` from the shortest way between them.
+pub spec fn can_be_joined(points: [Point], first: Int, last: Int, meters: F64) -> Bool {
+  0 <= first < last < points.size
+    and (last == first + 1
+      or not (farthest(points[first + 1..last], points[first].place, points[last].place).1
+        > meters))
+}
+
 fn squared_chord_to_arc(place: Place, from: Place, to: Place, axis: Place?) -> F64 {
   if axis is some(pole) and place.dot(pole.cross(from)) > 0.0 and place.dot(to.cross(pole)) > 0.0 {
     // The place is beside the arc. This is 2 - 2 cos, in a form that's accurate for small angles.

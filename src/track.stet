@@ -1,7 +1,7 @@
 // Turns a level of detail into a path that a map can draw.
 
 import ./fix { Fix, half_turn }
-import ./sphere { Point }
+import ./sphere { Point, can_be_joined }
 import ./whereabouts { ends_a_gap, is_gap }
 
 pub data TrackPoint {
@@ -43,6 +43,17 @@ pub spec fn marks_just_the_gaps(track: [TrackPoint], points: [Point], max_gap_s:
   every shown in track {
     any at in 0..points.size {
       shown.fix == points[at].fix and shown.follows_gap == ends_a_gap(points, at, max_gap_s)
+    }
+  }
+}
+
+// Each step of the track joins two of the points, and passes near all of those between them.
+pub spec fn is_within(meters: F64, track: [TrackPoint], points: [Point]) -> Bool {
+  every i in 1..track.size {
+    any first in 0..points.size {
+      points[first].fix == track[i - 1].fix and any last in 0..points.size {
+        points[last].fix == track[i].fix and can_be_joined(points, first, last, meters)
+      }
     }
   }
 }
