@@ -3,7 +3,7 @@
 import ./src/bird { Bird, is_journey_of, journey_of }
 import ./src/fix { Fix, in_order }
 import ./src/journey { Journey, Stopover }
-import ./src/odometer { Distance }
+import ./src/odometer { Distance, covers, sum_of_hops }
 import ./src/settings { InvalidSetting, Settings }
 import ./src/track {
   TrackPoint, is_within, marks_just_the_gaps, shows, shows_each_end, takes_the_short_way,
@@ -122,6 +122,13 @@ export fn Store.position_at(edit self, bird: Int, time: Int) -> Whereabouts {
 export fn Store.distance(edit self, bird: Int, from: Int, to: Int) -> Distance {
   // **No fix is lost.**
   claim @has_same_fixes_and_settings(old self)
+
+  // **Each hop counts once,** as flight, as a gap or as part of a stopover.
+  spec journey = old journey_of(@uploaded(bird), @settings)
+  claim if covers(from, to, journey.points) {
+    last = journey.points.size - 1
+    identical(result, sum_of_hops(journey.points, journey.stays, @settings.max_gap_s, last))
+  }
 
   @refresh(bird)
   @journey(bird).distance(from, to)

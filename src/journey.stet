@@ -3,7 +3,7 @@
 import ./detail { is_level, keeps_each_end, keeps_tolerance, level_for, tolerances_m }
 import ./fix { Fix }
 import ./jumps { believable }
-import ./odometer { Distance }
+import ./odometer { Distance, covers, sum_of_hops }
 import ./settings { Settings }
 import ./sphere { Point, Position, meters_between }
 import ./stays { Stay, find_stays, is_stay }
@@ -31,6 +31,9 @@ pub type Journey {
   levels: List<List<Size>>,
 }
   claim @readings.size == @points.size and @levels.size == tolerances_m.size
+  claim every at, reading in @readings {
+    identical(reading, sum_of_hops(@points, @stays, @settings.max_gap_s, at))
+  }
   claim every level in @levels { is_level(level, @points, @stays) }
   claim every level in @levels { keeps_each_end(level, @points, @settings.max_gap_s) }
   claim every n, level in @levels { keeps_tolerance(level, @points, tolerances_m[n]) }
@@ -74,6 +77,10 @@ pub fn Journey.stopovers(self) -> List<Stopover> {
 }
 
 pub fn Journey.distance(self, from: Int, to: Int) -> Distance {
+  claim if covers(from, to, @points) {
+    identical(result, sum_of_hops(@points, @stays, @settings.max_gap_s, @points.size - 1))
+  }
+
   odometer.distance(@points, @readings, from, to)
 }
 

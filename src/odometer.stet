@@ -2,7 +2,7 @@
 
 import ./sphere { Point, meters_between }
 import ./stays { Stay }
-import ./whereabouts { is_gap }
+import ./whereabouts { ends_a_gap, is_gap }
 
 // Meters along the shortest way from each believed fix to the next. The three parts don't overlap.
 pub data Distance {
@@ -14,12 +14,44 @@ pub data Distance {
   within_stopovers_m: F64 = 0.0,
 }
 
+// The sum of the hops up to a point, with each in the one part that it belongs to.
+pub spec fn sum_of_hops(points: [Point], stays: [Stay], max_gap_s: Int, up_to: Int) -> Distance {
+  if not (0 < up_to < points.size) { return Distance {} }
+  earlier = sum_of_hops(points, stays, max_gap_s, up_to - 1)
+  meters = meters_between(points[up_to - 1].place, points[up_to].place)
+  if ends_a_gap(points, up_to, max_gap_s) {
+    Distance { ..earlier, across_gaps_m: earlier.across_gaps_m + meters }
+  } else if stays.any(stay => stay.first < up_to <= stay.last) {
+    Distance { ..earlier, within_stopovers_m: earlier.within_stopovers_m + meters }
+  } else {
+    Distance { ..earlier, flown_m: earlier.flown_m + meters }
+  }
+}
+
+// The period starts before the first point, and ends no earlier than the last.
+pub spec fn covers(from: Int, to: Int, points: [Point]) -> Bool {
+  every point in points { from < point.fix.time <= to }
+}
+
 // Returns the distance from the first point to each one.
 pub fn readings(points: [Point], stays: [Stay], max_gap_s: Int) -> List<Distance> {
+  proved require every stay in stays { stay.first <= stay.last }
+  proved require every i in 1..stays.size { stays[i - 1].last < stays[i].first }
   claim result.size == points.size
+  claim every at, reading in result {
+    identical(reading, sum_of_hops(points, stays, max_gap_s, at))
+  }
+
+  prove every j in 0..stays.size {
+    every i in 0..j { stays[i].last < stays[j].first }
+  }
 
   var all = List<Distance>(), so_far = Distance {}, next_stay = 0
   for at, point in points {
+    invariant identical(so_far, sum_of_hops(points, stays, max_gap_s, at - 1))
+    invariant 0 <= next_stay <= stays.size
+    invariant every i, stay in stays { (i < next_stay) == (stay.last < at - 1) }
+
     if at > 0 {
       if stays.get(next_stay) is some(stay) and stay.last < at { next_stay += 1 }
       meters = meters_between(points[at - 1].place, point.place)
@@ -41,6 +73,7 @@ pub fn readings(points: [Point], stays: [Stay], max_gap_s: Int) -> List<Distance
 // Returns the distance between two times, which is zero unless `from` is the earlier.
 pub fn distance(points: [Point], readings: [Distance], from: Int, to: Int) -> Distance {
   proved require readings.size == points.size
+  claim if covers(from, to, points) { identical(result, readings.last() else Distance {}) }
 
   if from >= to { return Distance {} }
   start = reading_at(points, readings, from)
