@@ -31,6 +31,7 @@ An upload only appends. The next question about that bird works its journey out 
 ## What's proved
 These hold for every call that returns. The flyway.h that `stet release` writes lists each call's claims as proved. (`stet build` proves nothing, so its header lists them all as not proved.)
 - No uploaded fix is lost, an upload doesn't change another bird's fixes, and one that's refused changes nothing.
+- `birds` and `fixes` give back just what was uploaded, and `set_aside` lists just the fixes that aren't believed.
 - An upload is accepted exactly when all of its fixes are in the years 1 to 9999 and have coordinates in range, and settings exactly when all are above zero.
 - With the same settings, the same fixes give the same stopovers, however they were ordered, split up or repeated, and whatever was asked in between.
 - No hop of a journey is faster than the top speed.
@@ -45,7 +46,7 @@ These hold for every call that returns. The flyway.h that `stet release` writes 
 ## What's only tested
 - The geometry: the distance between two places, which the speed and radius rules rely on, the farthest fix from a line, which the pixel relies on, and where an estimate lies.
 - The distance of a period that's only part of a journey.
-- That as few fixes as possible are set aside, against a search of every subset, and that `set_aside` lists just those.
+- That as few fixes as possible are set aside, against a search of every subset.
 - That no stopover is missed or cut short, against a plain version.
 - That a track has no more points than the textbook Douglas-Peucker keeps.
 - Which fix or setting a refusal names.

@@ -2,7 +2,7 @@
 
 import ./src/bird { Bird, is_journey_of, journey_of }
 import ./src/fix { Fix, in_order }
-import ./src/journey { Journey, Stopover }
+import ./src/journey { Journey, Stopover, is_among }
 import ./src/odometer { Distance, covers, sum_of_hops }
 import ./src/settings { InvalidSetting, Settings }
 import ./src/track {
@@ -23,7 +23,7 @@ pub data InvalidScale { meters_per_pixel: F64 }
 // no fixes has an empty journey. Asking about a journey edits the store, which keeps what it worked
 // out until that bird's next upload.
 pub type Store { pub readonly settings: Settings, birds: Map<Int, Bird>, empty_journey: Journey }
-  claim every _, bird in @birds { bird.settings == @settings }
+  claim every _, bird in @birds { bird.settings == @settings and bird.uploaded.size > 0 }
   claim is_journey_of(@empty_journey, [], @settings)
 
 // Makes an empty store.
@@ -64,13 +64,20 @@ export fn Store.add(edit self, bird: Int, fixes: [Fix]) fails InvalidFix {
 }
 
 // Lists the birds that have fixes, lowest number first.
-export fn Store.birds(self) -> List<Int> { @birds.keys().sorted() }
+export fn Store.birds(self) -> List<Int> {
+  claim every bird: Int { result.has(bird) == (@uploaded(bird).size > 0) }
+
+  @birds.keys().sorted()
+}
 
 // Returns each fix that was added for a bird, once, in time order. That includes those that are set
 // aside, so adding them to a new store gives the same journey.
 export fn Store.fixes(self, bird: Int) -> List<Fix> {
   claim every fix in @uploaded(bird) { result.has(fix) }
   claim every fix in result { @uploaded(bird).has(fix) }
+  claim every i in 1..result.size {
+    result[i - 1].time <= result[i].time and result[i - 1] < result[i]
+  }
 
   known = @birds.get(bird) else return []
   in_order(known.uploaded)
@@ -81,6 +88,12 @@ export fn Store.fixes(self, bird: Int) -> List<Fix> {
 export fn Store.set_aside(edit self, bird: Int) -> List<Fix> {
   // **No fix is lost.**
   claim @has_same_fixes_and_settings(old self)
+
+  // **Each fix is either believed or set aside.**
+  spec believed = old journey_of(@uploaded(bird), @settings).points
+  claim every fix: Fix {
+    result.has(fix) == (@uploaded(bird).has(fix) and not is_among(fix, believed))
+  }
 
   @refresh(bird)
   @journey(bird).set_aside

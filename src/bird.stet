@@ -21,6 +21,7 @@ pub fn journey_of(uploaded: [Fix], settings: Settings) -> Journey {
   proved require every fix in uploaded { fix.is_valid() }
   claim result.settings == settings
   claim every point in result.points { uploaded.has(point.fix) }
+  claim result.sets_aside_the_rest(uploaded)
 
   Journey(in_order(uploaded), settings)
 }

@@ -5,7 +5,7 @@ import ./fix { Fix }
 import ./jumps { believable }
 import ./odometer { Distance, covers, sum_of_hops }
 import ./settings { Settings }
-import ./sphere { Point, Position, meters_between }
+import ./sphere { Point, Position, is_in_time_order, meters_between }
 import ./stays { Stay, find_stays, is_stay }
 import ./track {
   TrackPoint, is_within, marks_just_the_gaps, shows, shows_each_end, takes_the_short_way,
@@ -51,14 +51,17 @@ pub type Journey {
 // Works out a journey from fixes that are in order, with no repeats.
 pub fn Journey.new(fixes: [Fix], settings: Settings) -> Journey {
   proved require every fix in fixes { fix.is_valid() }
+  proved require every i in 1..fixes.size { fixes[i - 1] < fixes[i] }
   claim result.settings == settings
   claim every point in result.points { fixes.has(point.fix) }
+  claim result.sets_aside_the_rest(fixes)
 
   points = believable(fixes.map(fix => Point(fix)), settings.max_speed_mps)
+  set_aside = left_out(fixes, points)
   stays = find_stays(points, settings)
   readings = odometer.readings(points, stays, settings.max_gap_s)
   levels = detail.levels(points, stays, settings.max_gap_s)
-  Journey { settings, points, set_aside: left_out(fixes, points), stays, readings, levels }
+  Journey { settings, points, set_aside, stays, readings, levels }
 }
 
 pub fn Journey.stopovers(self) -> List<Stopover> {
@@ -111,10 +114,41 @@ pub fn Journey.track(self, meters_per_pixel: F64) -> List<TrackPoint> {
   path
 }
 
+// The fixes that are set aside are just those of these that aren't believed.
+pub spec fn Journey.sets_aside_the_rest(self, fixes: [Fix]) -> Bool {
+  every fix: Fix {
+    @set_aside.has(fix) == (fixes.has(fix) and not is_among(fix, @points))
+  }
+}
+
+pub spec fn is_among(fix: Fix, points: [Point]) -> Bool { points.any(point => point.fix == fix) }
+
 // Returns the fixes that aren't among the points, which are in the same order.
 fn left_out(fixes: [Fix], points: [Point]) -> List<Fix> {
+  proved require every i in 1..fixes.size { fixes[i - 1] < fixes[i] }
+  proved require is_in_time_order(points) and every point in points { fixes.has(point.fix) }
+  claim result == fixes.filter(fix => not is_among(fix, points))
+
+  prove every j in 0..fixes.size {
+    every i in 0..j { fixes[i] < fixes[j] }
+  }
+
+  prove every j in 0..points.size {
+    every i in 0..j { points[i].fix.time < points[j].fix.time }
+  }
+
   var missing = List<Fix>(), next = 0
-  for fix in fixes {
+  for at, fix in fixes {
+    invariant 0 <= next <= points.size
+    invariant every i, point in points { (i < next) == fixes[..at].has(point.fix) }
+    invariant missing == fixes[..at].filter(done => not is_among(done, points))
+
+    prove if next < points.size { fixes.has(points[next].fix) and fix <= points[next].fix }
+    prove every i, point in points {
+      if point.fix == fix { i == next }
+    }
+
+    prove is_among(fix, points) == (next < points.size and points[next].fix == fix)
     if next < points.size and points[next].fix == fix { next += 1 } else { missing.push(fix) }
   }
 
