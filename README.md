@@ -36,6 +36,7 @@ These hold for every call that returns. The flyway.h that `stet release` writes 
 - With the same settings, the same fixes give the same stopovers, however they were ordered, split up or repeated, and whatever was asked in between.
 - No hop of a journey is faster than the top speed.
 - A stopover lasts at least the least time, has no gap, and has all of its believed fixes within the radius of its center. Stopovers don't overlap.
+- No stopover is missed: if the bird remains within the radius of a believed fix from then on for the least time, with no gap, that fix is in a stopover. Each stopover runs on both ways until a gap, a fix outside its circle, the stopover before it or the journey's end.
 - At every scale, a track has only uploaded fixes, in time order, and has each stopover's arrival and departure. With its `turns` added, no step is more than 180 degrees of longitude.
 - A track also has the first and last believed fixes and those on each side of a gap, and a point is marked exactly when a gap comes before it.
 - No believed fix that a track leaves out is measured as more than a pixel from the step that passes it, and a scale of 0 leaves none out.
@@ -47,7 +48,7 @@ These hold for every call that returns. The flyway.h that `stet release` writes 
 - The geometry: the distance between two places, which the speed and radius rules rely on, the farthest fix from a line, which the pixel relies on, and where an estimate lies.
 - The distance of a period that's only part of a journey.
 - That as few fixes as possible are set aside, against a search of every subset.
-- That no stopover is missed or cut short, against a plain version.
+- Which center a stopover gets, against a plain version.
 - That a track has no more points than the textbook Douglas-Peucker keeps.
 - Which fix or setting a refusal names.
 - The C interface, and journeys of 200,000 fixes.

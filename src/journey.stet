@@ -6,7 +6,7 @@ import ./jumps { believable }
 import ./odometer { Distance, covers, sum_of_hops }
 import ./settings { Settings }
 import ./sphere { Point, Position, is_in_time_order, meters_between }
-import ./stays { Stay, find_stays, is_stay }
+import ./stays { Stay, cuts_none_short, find_stays, is_stay, misses_none }
 import ./track {
   TrackPoint, is_within, marks_just_the_gaps, shows, shows_each_end, takes_the_short_way,
   track_through,
@@ -47,6 +47,9 @@ pub type Journey {
   // **Real stopovers.**
   claim every stay in @stays { is_stay(stay, @points, @settings) }
   claim every i in 1..@stays.size { @stays[i - 1].last < @stays[i].first }
+  // **No stopover is missed or cut short.**
+  claim misses_none(@stays, @points, @points.size, @settings)
+  claim cuts_none_short(@stays, @points, @settings)
 
 // Works out a journey from fixes that are in order, with no repeats.
 pub fn Journey.new(fixes: [Fix], settings: Settings) -> Journey {

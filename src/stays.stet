@@ -23,6 +23,42 @@ spec fn has_no_gap(points: [Point], first: Int, last: Int, max_gap_s: Int) -> Bo
     and every i in first..last { points[i + 1].fix.time - points[i].fix.time <= max_gap_s }
 }
 
+// Of the points before `end`, each one at which the bird starts to linger is in a stay.
+pub spec fn misses_none(stays: [Stay], points: [Point], end: Int, settings: Settings) -> Bool {
+  every first in 0..end {
+    every last in first..points.size {
+      if lingers(points, first, last, settings) {
+        stays.any(stay => stay.first <= first <= stay.last)
+      }
+    }
+  }
+}
+
+// The bird remains near the first of these points, with no gap, for long enough.
+spec fn lingers(points: [Point], first: Int, last: Int, settings: Settings) -> Bool {
+  has_no_gap(points, first, last, settings.max_gap_s)
+    and points[last].fix.time - points[first].fix.time >= settings.min_stay_s
+    and every i in first..last + 1 {
+      meters_between(points[first].place, points[i].place) <= F64(settings.stopover_radius_m)
+    }
+}
+
+// No stay could end later, or start earlier without running into the one before it.
+pub spec fn cuts_none_short(stays: [Stay], points: [Point], settings: Settings) -> Bool {
+  every i, stay in stays {
+    follows_a_stay = i > 0 and stays[i - 1].last == stay.first - 1
+    (follows_a_stay or not could_extend(stay, stay.first, stay.first - 1, points, settings))
+      and not could_extend(stay, stay.last, stay.last + 1, points, settings)
+  }
+}
+
+// The point `to` is in the stay's circle, and no gap parts it from the stay's `end`.
+spec fn could_extend(stay: Stay, end: Int, to: Int, points: [Point], settings: Settings) -> Bool {
+  center = place_at(stay.center.latitude_e7, stay.center.longitude_e7)
+  has_no_gap(points, min(end, to), max(end, to), settings.max_gap_s)
+    and meters_between(center, points[to].place) <= F64(settings.stopover_radius_m)
+}
+
 fn is_near(center: Place, point: Point, settings: Settings) -> Bool {
   meters_between(center, point.place) <= F64(settings.stopover_radius_m)
 }
@@ -33,6 +69,12 @@ pub fn find_stays(points: [Point], settings: Settings) -> List<Stay> {
   proved require is_in_time_order(points)
   claim every stay in result { is_stay(stay, points, settings) }
   claim every i in 1..result.size { result[i - 1].last < result[i].first }
+  claim misses_none(result, points, points.size, settings)
+  claim cuts_none_short(result, points, settings)
+
+  prove every j in 0..points.size {
+    every i in 0..j { points[i].fix.time < points[j].fix.time }
+  }
 
   // The window is first..=last, and the points before `free` are taken by earlier stays.
   var stays = List<Stay>(), free = 0, first = 0, last = 0, stray = 0
@@ -41,9 +83,15 @@ pub fn find_stays(points: [Point], settings: Settings) -> List<Stay> {
 
     // The window's end never moves back, so the hops that it has passed needn't be checked again.
     invariant last <= first or has_no_gap(points, first, last, settings.max_gap_s)
+    invariant every i in first..last { not lasts(points[first], points[i], settings) }
+    invariant misses_none(stays, points, first, settings)
+    invariant cuts_none_short(stays, points, settings)
+    invariant free == if stays.last() is some(latest) { latest.last + 1 } else { 0 }
 
     last = max(first, last)
     while not lasts(points[first], points[last], settings) and continues(points, last, settings) {
+      invariant every i in first..last { not lasts(points[first], points[i], settings) }
+
       last += 1
     }
 
@@ -107,6 +155,10 @@ fn widen(stay: Stay, points: [Point], free: Size, settings: Settings) -> Stay {
   proved require is_in_time_order(points)
   proved require is_stay(stay, points, settings) and free <= stay.first
   claim is_stay(result, points, settings) and free <= result.first and result.last >= stay.last
+  claim result.first <= stay.first
+  claim result.first == free
+    or not could_extend(result, result.first, result.first - 1, points, settings)
+  claim not could_extend(result, result.last, result.last + 1, points, settings)
 
   center = place_at(stay.center.latitude_e7, stay.center.longitude_e7)
   var wide = stay
