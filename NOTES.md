@@ -20,6 +20,7 @@
 - A bird that has no fixes has an empty journey, and isn't an error.
 - A fix that's sent twice counts once. Of different fixes in the same second, at most one is believed.
 - The believed fixes are the most that a bird could fly through at the top speed, and of several such choices, the shortest route. The speed has no allowance for a tag's error.
+- If no fix can be reached from any other, the earliest is believed. In the same second, that's the one furthest south, and then the one with the lowest longitude.
 - A wrong fix that the bird could have reached, such as one alone in a long silence, is believed.
 - Fixes that are set aside count for nothing else, so they neither close a gap nor end a stopover. A late upload can bring one back, and can change or remove a stopover that was already reported.
 - A stopover starts where the bird remains within the radius of one fix for the least time. Its center is the mean of those fixes, or that first fix if the mean's circle wouldn't hold them all. It then extends both ways for as long as the bird is in that circle.

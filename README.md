@@ -34,7 +34,7 @@ These hold for every call that returns. The flyway.h that `stet release` writes 
 - `birds` and `fixes` give back just what was uploaded, and `set_aside` lists just the fixes that aren't believed.
 - An upload is accepted exactly when all of its fixes are in the years 1 to 9999 and have coordinates in range, and settings exactly when all are above zero.
 - With the same settings, the same fixes give the same stopovers, however they were ordered, split up or repeated, and whatever was asked in between.
-- No hop of a journey is faster than the top speed.
+- No hop of a journey is faster than the top speed. If the bird could have flown from each of its fixes to the next, none is set aside.
 - A stopover lasts at least the least time, has no gap, and has all of its believed fixes within the radius of its center. Stopovers don't overlap.
 - No stopover is missed: if the bird remains within the radius of a believed fix from then on for the least time, with no gap, that fix is in a stopover. Each stopover runs on both ways until a gap, a fix outside its circle, the stopover before it or the journey's end.
 - At every scale, a track has only uploaded fixes, in time order, and has each stopover's arrival and departure. With its `turns` added, no step is more than 180 degrees of longitude.

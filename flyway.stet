@@ -2,7 +2,7 @@
 
 import ./src/bird { Bird, is_journey_of, journey_of }
 import ./src/fix { Fix, in_order }
-import ./src/journey { Journey, Stopover, is_among }
+import ./src/journey { Journey, Stopover, is_among, is_flyable }
 import ./src/odometer { Distance, covers, sum_of_hops }
 import ./src/settings { InvalidSetting, Settings }
 import ./src/track {
@@ -94,6 +94,9 @@ export fn Store.set_aside(edit self, bird: Int) -> List<Fix> {
   claim every fix: Fix {
     result.has(fix) == (@uploaded(bird).has(fix) and not is_among(fix, believed))
   }
+
+  // **A journey that could be flown loses nothing.**
+  claim if is_flyable(in_order(@uploaded(bird)), @settings.max_speed_mps) { result.is_empty() }
 
   @refresh(bird)
   @journey(bird).set_aside

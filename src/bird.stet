@@ -4,7 +4,7 @@
 // That waits for the next question, so a run of uploads pays for it only once.
 
 import ./fix { Fix, in_order }
-import ./journey { Journey }
+import ./journey { Journey, is_flyable }
 import ./settings { Settings }
 
 pub type Bird {
@@ -22,6 +22,7 @@ pub fn journey_of(uploaded: [Fix], settings: Settings) -> Journey {
   claim result.settings == settings
   claim every point in result.points { uploaded.has(point.fix) }
   claim result.sets_aside_the_rest(uploaded)
+  claim if is_flyable(in_order(uploaded), settings.max_speed_mps) { result.set_aside.is_empty() }
 
   Journey(in_order(uploaded), settings)
 }

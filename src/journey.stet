@@ -2,10 +2,10 @@
 
 import ./detail { is_level, keeps_each_end, keeps_tolerance, level_for, tolerances_m }
 import ./fix { Fix }
-import ./jumps { believable }
+import ./jumps { believable, has_no_jump }
 import ./odometer { Distance, covers, sum_of_hops }
 import ./settings { Settings }
-import ./sphere { Point, Position, is_in_time_order, meters_between }
+import ./sphere { Point, Position, is_in_time_order, meters_between, place_at }
 import ./stays { Stay, cuts_none_short, find_stays, is_stay, misses_none }
 import ./track {
   TrackPoint, is_within, marks_just_the_gaps, shows, shows_each_end, takes_the_short_way,
@@ -51,6 +51,18 @@ pub type Journey {
   claim misses_none(@stays, @points, @points.size, @settings)
   claim cuts_none_short(@stays, @points, @settings)
 
+// A bird could fly from each of these fixes to the next in time.
+pub spec fn is_flyable(fixes: [Fix], max_speed_mps: Int) -> Bool {
+  every i in 1..fixes.size {
+    (from, to) = (fixes[i - 1], fixes[i])
+    meters = meters_between(
+      place_at(from.latitude_e7, from.longitude_e7),
+      place_at(to.latitude_e7, to.longitude_e7),
+    )
+    from.time < to.time and meters <= F64(max_speed_mps) * F64(to.time - from.time)
+  }
+}
+
 // Works out a journey from fixes that are in order, with no repeats.
 pub fn Journey.new(fixes: [Fix], settings: Settings) -> Journey {
   proved require every fix in fixes { fix.is_valid() }
@@ -58,8 +70,15 @@ pub fn Journey.new(fixes: [Fix], settings: Settings) -> Journey {
   claim result.settings == settings
   claim every point in result.points { fixes.has(point.fix) }
   claim result.sets_aside_the_rest(fixes)
+  claim if is_flyable(fixes, settings.max_speed_mps) { result.set_aside.is_empty() }
 
-  points = believable(fixes.map(fix => Point(fix)), settings.max_speed_mps)
+  given = fixes.map(fix => Point(fix))
+  prove if is_flyable(fixes, settings.max_speed_mps) { has_no_jump(given, settings.max_speed_mps) }
+  points = believable(given, settings.max_speed_mps)
+  prove if identical(points, given) {
+    every i, fix in fixes { points[i].fix == fix and is_among(fix, points) }
+  }
+
   set_aside = left_out(fixes, points)
   stays = find_stays(points, settings)
   readings = odometer.readings(points, stays, settings.max_gap_s)

@@ -12,8 +12,19 @@ pub fn can_fly(from: Point, to: Point, max_speed_mps: Int) -> Bool {
   seconds > 0 and meters_between(from.place, to.place) <= F64(max_speed_mps) * F64(seconds)
 }
 
+pub spec fn has_no_jump(points: [Point], max_speed_mps: Int) -> Bool {
+  every i in 1..points.size { can_fly(points[i - 1], points[i], max_speed_mps) }
+}
+
 // The best route that ends at some point.
 data Route { previous: Size?, hops: Size, meters: F64 }
+
+// Each route goes through all of the points before it.
+spec fn skip_nothing(routes: [Route]) -> Bool {
+  every i, route in routes {
+    route.hops == i and if route.previous is some(previous) { previous == i - 1 } else { i == 0 }
+  }
+}
 
 // Returns the points to believe, from points that are in time order.
 pub fn believable(points: [Point], max_speed_mps: Int) -> List<Point> {
@@ -23,19 +34,42 @@ pub fn believable(points: [Point], max_speed_mps: Int) -> List<Point> {
   }
 
   claim every i in 1..result.size { can_fly(result[i - 1], result[i], max_speed_mps) }
+  claim if has_no_jump(points, max_speed_mps) { identical(result, points) }
 
+  if points.is_empty() { return [] }
   routes = best_routes(points, max_speed_mps)
-  var at = routes.find_max_by(route => (route.hops, -route.meters)) else return []
+  var at = best_end(routes)
+  prove if skip_nothing(routes) { at == points.size - 1 }
   var backward: List<Point> = [points[at]]
   while routes[at].previous is some(previous) {
     invariant backward.size > 0 and identical(backward[backward.size - 1], points[at])
     invariant every i in 1..backward.size { can_fly(backward[i], backward[i - 1], max_speed_mps) }
+    invariant if skip_nothing(routes) {
+      at == points.size - backward.size
+        and every i, point in backward { identical(point, points[points.size - 1 - i]) }
+    }
 
     backward.push(points[previous])
     at = previous
   }
 
   backward.reversed()
+}
+
+// Returns where the route with the most hops ends. Of several, it's the first of the shortest.
+fn best_end(routes: [Route]) -> Size {
+  proved require routes.size > 0
+  claim result < routes.size and every route in routes { route.hops <= routes[result].hops }
+
+  var end = 0
+  for at, route in routes {
+    best = routes[end]
+    if route.hops > best.hops or (route.hops == best.hops and route.meters < best.meters) {
+      end = at
+    }
+  }
+
+  end
 }
 
 // Returns the best route to each point.
@@ -47,12 +81,24 @@ fn best_routes(points: [Point], max_speed_mps: Int) -> List<Route> {
     }
   }
 
+  claim if has_no_jump(points, max_speed_mps) { skip_nothing(result) }
+
   // layers[n] has the points whose best routes have n hops.
   var routes = List<Route>(), layers = List<List<Size>>(), layered = 0
+  spec is_clean = has_no_jump(points, max_speed_mps)
   for at, point in points {
+    invariant if is_clean { skip_nothing(routes) }
+    invariant if is_clean {
+      layers.size == layered and every i, layer in layers { layer == [i] }
+    }
+
     // Fixes with the same time can't follow each other. Holding them back until the time changes
     // saves comparing every pair of them when a tag's clock is stuck.
     while layered < at and points[layered].fix.time < point.fix.time {
+      invariant if is_clean {
+        layers.size == layered and every i, layer in layers { layer == [i] }
+      }
+
       hops = routes[layered].hops
       layers.grow_to(hops + 1, [])
       layers[hops].push(layered)
@@ -79,6 +125,11 @@ fn best_route(
 
   claim if result.previous is some(previous) {
     previous < earlier.size and can_fly(earlier[previous], point, max_speed_mps)
+  }
+
+  claim if layers.is_empty() { result.previous is none and result.hops == 0 }
+  claim if layers.last() is some([only]) and can_fly(earlier[only], point, max_speed_mps) {
+    result.previous == only and result.hops == layers.size
   }
 
   hops = most_hops(layers, at => can_fly(earlier[at], point, max_speed_mps))

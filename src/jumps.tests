@@ -31,6 +31,12 @@ test "of two fixes that can't both be right, the one on the way is believed" {
   expect believed(real.list() + [at(each(99, 100, 101), each(40.0, 60.0), 4.0)]) == real
 }
 
+test "of two lone fixes that can't both be right, the earlier is believed" {
+  first = at(0, 50.0, 4.0)
+  expect believed([at(1, each(0.0, 60.0), 4.0), first]) == [first]
+  expect believed([each(at(0, 60.0, 0.0), at(0, 50.0, 5.0)), first]) == [first]
+}
+
 test "a flight across the date line isn't a jump" {
   real = [at(0, 0.0, 179.5), at(1, 0.0, -179.5), at(2, 0.0, 179.9)]
   expect believed(real) == real
