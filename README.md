@@ -42,7 +42,7 @@ These hold for every call that returns. The flyway.h that `stet release` writes 
 - No believed fix that a track leaves out is measured as more than a pixel from the step that passes it, and a scale of 0 leaves none out.
 - A position is estimated only between two uploaded fixes that are no further apart than the gap limit. It's only refused in a longer gap between believed fixes, or outside them.
 - The distance of a whole journey counts each hop once: as a gap if it's over the gap limit, as part of a stopover if it's in one, and otherwise as flight.
-- No index or sum can go out of range.
+- No index or sum can go out of range, and no call loops forever.
 
 ## What's only tested
 - The geometry: the distance between two places, which the speed and radius rules rely on, the farthest fix from a line, which the pixel relies on, and where an estimate lies.

@@ -28,6 +28,7 @@ pub type Store { pub readonly settings: Settings, birds: Map<Int, Bird>, empty_j
 
 // Makes an empty store.
 export fn Store.new(settings: Settings) -> Store fails InvalidSetting {
+  claim terminates
   claim succeeds == settings.are_all_above_zero()
   claim if succeeds { result.settings == settings and result.birds.is_empty() }
 
@@ -49,6 +50,7 @@ spec fn Store.has_same_fixes_and_settings(self, before: Store) -> Bool {
 // Adds a burst of fixes, which may be late, out of order or sent before. If any of them isn't
 // valid, none is added.
 export fn Store.add(edit self, bird: Int, fixes: [Fix]) fails InvalidFix {
+  claim terminates
   claim fails == fixes.any(fix => not fix.is_valid())
   claim if fails { identical(self, old self) }
   claim if succeeds { @uploaded(bird) == (old self).uploaded(bird) + fixes }
@@ -65,6 +67,7 @@ export fn Store.add(edit self, bird: Int, fixes: [Fix]) fails InvalidFix {
 
 // Lists the birds that have fixes, lowest number first.
 export fn Store.birds(self) -> List<Int> {
+  claim terminates
   claim every bird: Int { result.has(bird) == (@uploaded(bird).size > 0) }
 
   @birds.keys().sorted()
@@ -73,6 +76,7 @@ export fn Store.birds(self) -> List<Int> {
 // Returns each fix that was added for a bird, once, in time order. That includes those that are set
 // aside, so adding them to a new store gives the same journey.
 export fn Store.fixes(self, bird: Int) -> List<Fix> {
+  claim terminates
   claim every fix in @uploaded(bird) { result.has(fix) }
   claim every fix in result { @uploaded(bird).has(fix) }
   claim every i in 1..result.size {
@@ -86,6 +90,8 @@ export fn Store.fixes(self, bird: Int) -> List<Fix> {
 // Returns the fixes that are left out of a bird's journey as impossible jumps, in time order. A
 // later upload can change which they are.
 export fn Store.set_aside(edit self, bird: Int) -> List<Fix> {
+  claim terminates
+
   // **No fix is lost.**
   claim @has_same_fixes_and_settings(old self)
 
@@ -104,6 +110,8 @@ export fn Store.set_aside(edit self, bird: Int) -> List<Fix> {
 
 // Returns a bird's stopovers, in time order.
 export fn Store.stopovers(edit self, bird: Int) -> List<Stopover> {
+  claim terminates
+
   // **No fix is lost.**
   claim @has_same_fixes_and_settings(old self)
 
@@ -116,6 +124,8 @@ export fn Store.stopovers(edit self, bird: Int) -> List<Stopover> {
 
 // Says where a bird was at a time, or why that isn't known.
 export fn Store.position_at(edit self, bird: Int, time: Int) -> Whereabouts {
+  claim terminates
+
   // **No fix is lost.**
   claim @has_same_fixes_and_settings(old self)
 
@@ -136,6 +146,8 @@ export fn Store.position_at(edit self, bird: Int, time: Int) -> Whereabouts {
 // Returns how far a bird went between two times, which is zero unless `from` is the earlier. For
 // the whole journey, pass INT64_MIN and INT64_MAX.
 export fn Store.distance(edit self, bird: Int, from: Int, to: Int) -> Distance {
+  claim terminates
+
   // **No fix is lost.**
   claim @has_same_fixes_and_settings(old self)
 
@@ -154,6 +166,8 @@ export fn Store.distance(edit self, bird: Int, from: Int, to: Int) -> Distance {
 // circles that join its points. A scale of 0 gives every believed fix.
 export fn Store.track(edit self, bird: Int, meters_per_pixel: F64) -> List<TrackPoint>
     fails InvalidScale {
+  claim terminates
+
   // **No fix is lost.**
   claim @has_same_fixes_and_settings(old self)
 

@@ -151,6 +151,7 @@ fn errors_if_dropped(points: [Point], pinned: [Bool]) -> List<F64> {
   }
 
   while spans.pop() is some(span) {
+    decreases spans.sum(waiting => max(2 * (waiting.last - waiting.first) - 1, 0))
     invariant errors.size == points.size and are_unsplit(spans, pinned, errors)
     invariant every tolerance in tolerances_m[1..] {
       is_settled(points, pinned, errors, spans, tolerance)
