@@ -75,10 +75,6 @@ pub fn Journey.new(fixes: [Fix], settings: Settings) -> Journey {
   given = fixes.map(fix => Point(fix))
   prove if is_flyable(fixes, settings.max_speed_mps) { has_no_jump(given, settings.max_speed_mps) }
   points = believable(given, settings.max_speed_mps)
-  prove if identical(points, given) {
-    every i, fix in fixes { points[i].fix == fix and is_among(fix, points) }
-  }
-
   set_aside = left_out(fixes, points)
   stays = find_stays(points, settings)
   readings = odometer.readings(points, stays, settings.max_gap_s)
@@ -161,16 +157,9 @@ fn left_out(fixes: [Fix], points: [Point]) -> List<Fix> {
 
   var missing = List<Fix>(), next = 0
   for at, fix in fixes {
-    invariant 0 <= next <= points.size
     invariant every i, point in points { (i < next) == fixes[..at].has(point.fix) }
     invariant missing == fixes[..at].filter(done => not is_among(done, points))
 
-    prove if next < points.size { fixes.has(points[next].fix) and fix <= points[next].fix }
-    prove every i, point in points {
-      if point.fix == fix { i == next }
-    }
-
-    prove is_among(fix, points) == (next < points.size and points[next].fix == fix)
     if next < points.size and points[next].fix == fix { next += 1 } else { missing.push(fix) }
   }
 

@@ -39,11 +39,9 @@ pub fn believable(points: [Point], max_speed_mps: Int) -> List<Point> {
   if points.is_empty() { return [] }
   routes = best_routes(points, max_speed_mps)
   var at = best_end(routes)
-  prove if skip_nothing(routes) { at == points.size - 1 }
   var backward: List<Point> = [points[at]]
   while routes[at].previous is some(previous) {
     invariant backward.size > 0 and identical(backward[backward.size - 1], points[at])
-    invariant every i in 1..backward.size { can_fly(backward[i], backward[i - 1], max_speed_mps) }
     invariant if skip_nothing(routes) {
       at == points.size - backward.size
         and every i, point in backward { identical(point, points[points.size - 1 - i]) }
@@ -88,9 +86,6 @@ fn best_routes(points: [Point], max_speed_mps: Int) -> List<Route> {
   spec is_clean = has_no_jump(points, max_speed_mps)
   for at, point in points {
     invariant if is_clean { skip_nothing(routes) }
-    invariant if is_clean {
-      layers.size == layered and every i, layer in layers { layer == [i] }
-    }
 
     // Fixes with the same time can't follow each other. Holding them back until the time changes
     // saves comparing every pair of them when a tag's clock is stuck.

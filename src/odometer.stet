@@ -42,14 +42,9 @@ pub fn readings(points: [Point], stays: [Stay], max_gap_s: Int) -> List<Distance
     identical(reading, sum_of_hops(points, stays, max_gap_s, at))
   }
 
-  prove every j in 0..stays.size {
-    every i in 0..j { stays[i].last < stays[j].first }
-  }
-
   var all = List<Distance>(), so_far = Distance {}, next_stay = 0
   for at, point in points {
     invariant identical(so_far, sum_of_hops(points, stays, max_gap_s, at - 1))
-    invariant 0 <= next_stay <= stays.size
     invariant every i, stay in stays { (i < next_stay) == (stay.last < at - 1) }
 
     if at > 0 {

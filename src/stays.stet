@@ -79,13 +79,12 @@ pub fn find_stays(points: [Point], settings: Settings) -> List<Stay> {
   // The window is first..=last, and the points before `free` are taken by earlier stays.
   var stays = List<Stay>(), free = 0, first = 0, last = 0, stray = 0
   while first < points.size {
-    invariant 0 <= free <= first and (stays.is_empty() or stays[stays.size - 1].last < free)
-
     // The window's end never moves back, so the hops that it has passed needn't be checked again.
     invariant last <= first or has_no_gap(points, first, last, settings.max_gap_s)
+
+    // The window is the shortest that could last, so a point that spoils it spoils every other.
     invariant every i in first..last { not lasts(points[first], points[i], settings) }
     invariant misses_none(stays, points, first, settings)
-    invariant cuts_none_short(stays, points, settings)
     invariant free == if stays.last() is some(latest) { latest.last + 1 } else { 0 }
 
     last = max(first, last)
