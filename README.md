@@ -51,6 +51,6 @@ These hold for every call that returns. The flyway.h that `stet release` writes 
 - Which center a stopover gets, against a plain version.
 - That a track has no more points than the textbook Douglas-Peucker keeps.
 - Which fix or setting a refusal names.
-- The C interface, and journeys of 200,000 fixes.
+- The C interface, and journeys of 200,000 fixes in seven awkward shapes, each under a time limit.
 
 Three cases that should be impossible are checked at run time, and would abort: an angle out of range, a place at the center of the Earth, and a journey that wasn't worked out.

@@ -1,9 +1,12 @@
 // Runs long journeys of awkward shapes through the library, checks the answers and prints the times.
 // Its argument is the number of fixes in each journey.
 #include <math.h>
+#include <signal.h>
 #include <stdio.h>
 #include <stdlib.h>
+#include <sys/time.h>
 #include <time.h>
+#include <unistd.h>
 #include "flyway.h"
 
 #define EXPECT(condition) expect(condition, #condition, __LINE__)
@@ -45,6 +48,11 @@ static flyway_Fix dense(long i) {
 // Leaves just before each stay would count.
 static flyway_Fix restless(long i) { return fix(i, 0, i * 0.0451 / (48 * HOUR) * 1.01); }
 
+// Sits still, but for one quick trip that spoils each stay.
+static flyway_Fix quick_trips(long i) {
+  return fix(2 * i, 0, fmax(0, 0.1 - 0.0002 * labs(2 * i % (47 * HOUR) - HOUR)));
+}
+
 static flyway_Fix zigzag(long i) {
   return fix(i * HOUR, (i % 2 ? 0.5 : -0.5) * (2 - (double)i / count) / 2, 10.0 * i / count);
 }
@@ -68,6 +76,20 @@ static double lap(void) {
   clock_t before = last;
   last = clock();
   return 1000.0 * (last - before) / CLOCKS_PER_SEC;
+}
+
+static void out_of_time(int signal_number) {
+  (void)signal_number;
+  static const char message[] = "load.c: failed: the next journey took too much processor time\n";
+  _exit(write(STDOUT_FILENO, message, sizeof message - 1) < 0 ? 2 : 1);
+}
+
+// Several shapes would take quadratic time without the library's shortcuts, and still get the right
+// answers. This allows over 20 times what the slowest needs, so a slow machine passes.
+static void start_time_limit(void) {
+  struct itimerval limit = {.it_value.tv_sec = 1 + count / 10000};
+  signal(SIGVTALRM, out_of_time);
+  EXPECT(setitimer(ITIMER_VIRTUAL, &limit, NULL) == 0);
 }
 
 static void upload_shuffled(flyway_Store *store, flyway_Fix (*shape)(long)) {
@@ -112,6 +134,7 @@ static void run(const char *name, flyway_Fix (*shape)(long), long least_believed
     .min_stay_s = 48 * HOUR,
   };
   flyway_Store store = flyway_Store_new(&settings).ok;
+  start_time_limit();
   upload_shuffled(&store, shape);
   double upload_ms = lap();
   flyway_StopoverList stops = flyway_Store_stopovers(&store, BIRD);
@@ -141,6 +164,7 @@ int main(int argc, char **argv) {
   run("migrant", migrant, count - count / 100 - 1);
   run("dense", dense, count - count / 100 - 1);
   run("restless", restless, count);
+  run("quick trips", quick_trips, count);
   run("zigzag", zigzag, count);
   run("stuck clock", stuck_clock, 1);
   run("only noise", only_noise, 1);
