@@ -50,7 +50,12 @@ pub fn levels(points: [Point], stays: [Stay], max_gap_s: Int) -> List<List<Size>
 
   pinned = pins(points, stays, max_gap_s)
   errors = errors_if_dropped(points, pinned)
-  tolerances_m.map(tolerance => kept_at(tolerance, pinned, errors))
+  all = tolerances_m.map(tolerance => kept_at(tolerance, pinned, errors))
+  prove every n in 1..all.size { keeps_tolerance(all[n], points, tolerances_m[n]) } by {
+    nothing_is_waiting(points, pinned, errors, all[n], tolerances_m[n])
+  }
+
+  all
 }
 
 // Marks the points that every level keeps: the ends of the journey, of each gap and of each stay.
@@ -120,30 +125,7 @@ fn errors_if_dropped(points: [Point], pinned: [Bool]) -> List<F64> {
   claim result.size == points.size
   claim every tolerance in tolerances_m[1..] { is_settled(points, pinned, result, [], tolerance) }
 
-  var errors = List.filled(points.size, 0.0), spans = List<Span>(), last_pin = 0
-  for at in 1..points.size {
-    invariant points.is_empty() or (0 <= last_pin < at and pinned[last_pin])
-    invariant every i in last_pin + 1..at { not pinned[i] }
-    invariant every span in spans { span.last <= last_pin }
-    invariant every span in spans {
-      span.first < span.last
-        and pinned[span.first]
-        and pinned[span.last]
-        and span.error == F64.infinity()
-    }
-
-    invariant are_unsplit(spans, pinned, errors)
-    invariant every i in 1..at {
-      if pinned[i] {
-        any span in spans { span.last == i }
-      }
-    }
-
-    if not pinned[at] { continue }
-    spans.push(Span { first: last_pin, last: at, error: F64.infinity(), depth: 0 })
-    last_pin = at
-  }
-
+  var errors = List.filled(points.size, 0.0), spans = spans_between(pinned)
   prove every tolerance in tolerances_m[1..] {
     is_settled(points, pinned, errors, spans, tolerance)
   } by {
@@ -193,4 +175,23 @@ fn errors_if_dropped(points: [Point], pinned: [Bool]) -> List<F64> {
   }
 
   errors
+}
+
+// Returns the span from each pin to the next.
+fn spans_between(pinned: [Bool]) -> List<Span> {
+  proved require pinned.is_empty() or pinned[0]
+  claim join_the_pins(result, pinned, pinned.size)
+
+  var spans = List<Span>(), last_pin = 0
+  for at in 1..pinned.size {
+    invariant every i in last_pin + 1..at { not pinned[i] }
+    invariant every span in spans { span.last <= last_pin }
+    invariant pinned.is_empty() or join_the_pins(spans, pinned, at)
+
+    if not pinned[at] { continue }
+    spans.push(Span { first: last_pin, last: at, error: F64.infinity(), depth: 0 })
+    last_pin = at
+  }
+
+  spans
 }

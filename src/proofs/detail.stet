@@ -54,7 +54,29 @@ spec fn is_unsplit(span: Span, pinned: [Bool], errors: [F64]) -> Bool {
 
 // The spans don't overlap, and nothing inside them is kept yet.
 spec fn are_unsplit(spans: [Span], pinned: [Bool], errors: [F64]) -> Bool {
-  spans.all(span => is_unsplit(span, pinned, errors)) and every j in 0..spans.size {
+  spans.all(span => is_unsplit(span, pinned, errors)) and are_in_order(spans)
+}
+
+// The spans are in order, each joins one pin to the next, and one leads to each pin before `end`.
+spec fn join_the_pins(spans: [Span], pinned: [Bool], end: Int) -> Bool {
+  end <= pinned.size
+    and are_in_order(spans)
+    and spans.all(span => joins_two_pins(span, pinned))
+    and every at in 1..end {
+      if pinned[at] { spans.any(span => span.last == at) }
+    }
+}
+
+spec fn joins_two_pins(span: Span, pinned: [Bool]) -> Bool {
+  span.first < span.last < pinned.size
+    and pinned[span.first]
+    and pinned[span.last]
+    and span.error == F64.infinity()
+    and every at in span.first + 1..span.last { not pinned[at] }
+}
+
+spec fn are_in_order(spans: [Span]) -> Bool {
+  every j in 0..spans.size {
     every i in 0..j { spans[i].last <= spans[j].first }
   }
 }
@@ -143,4 +165,19 @@ proof fn splitting_settles(
     others + [left, right],
     tolerance,
   )
+}
+
+proof fn nothing_is_waiting(
+  points: [Point],
+  pinned: [Bool],
+  errors: [F64],
+  kept: [Size],
+  tolerance: F64,
+) {
+  require pinned.size == points.size and is_settled(points, pinned, errors, [], tolerance)
+  require every i in 1..kept.size {
+    are_neighbors(kept[i - 1], kept[i], pinned, errors, tolerance)
+  }
+
+  claim keeps_tolerance(kept, points, tolerance)
 }
