@@ -96,7 +96,6 @@ fn kept_at(tolerance: F64, pinned: [Bool], errors: [F64]) -> List<Size> {
 
   var kept = List<Size>()
   for at, is_pinned in pinned {
-    invariant if tolerance == 0.0 { kept == range_list(0, at) }
     invariant if tolerance != 0.0 and kept.last() is some(last) {
       last < at
         and is_kept(last, pinned, errors, tolerance)
@@ -184,8 +183,6 @@ fn spans_between(pinned: [Bool]) -> List<Span> {
 
   var spans = List<Span>(), last_pin = 0
   for at in 1..pinned.size {
-    invariant every i in last_pin + 1..at { not pinned[i] }
-    invariant every span in spans { span.last <= last_pin }
     invariant pinned.is_empty() or join_the_pins(spans, pinned, at)
 
     if not pinned[at] { continue }

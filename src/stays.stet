@@ -84,6 +84,8 @@ pub fn find_stays(points: [Point], settings: Settings) -> List<Stay> {
 
     // The window is the shortest that could last, so a point that spoils it spoils every other.
     invariant every i in first..last { not lasts(points[first], points[i], settings) }
+
+    // A point is only passed over if it's in a stay, or can't start one.
     invariant misses_none(stays, points, first, settings)
     invariant free == if stays.last() is some(latest) { latest.last + 1 } else { 0 }
 
