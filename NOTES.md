@@ -13,6 +13,8 @@
 5. A simplified track has only real fixes, in time order, and keeps each stopover's arrival and departure.
 6. No position is estimated across a gap longer than the limit that I chose.
 7. A bird that crosses the date line goes the short way, and not round the world.
+8. A track is true to within a pixel, and marks just the gaps that are longer than my limit.
+9. Each hop of a journey counts once in its distance, and one across a gap never counts as flown.
 
 ## Other rules
 - A valid fix is in the years 1 to 9999, at latitude -90 to 90 and longitude -180 to 180. Longitudes from 0 to 360 have to be converted first.

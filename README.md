@@ -29,7 +29,7 @@ Free the store and each list with its `flyway_drop_…` function. Asking about a
 An upload only appends. The next question about that bird works its journey out again, which takes about 0.7 s for a million fixes, or 6 s if they're all noise. After that, a position takes under a microsecond, and a track takes time in proportion to its points. A million fixes need about 200 MB at the peak. Many fixes that all contradict each other cost more: two stuck clock times with n fixes each take n² comparisons.
 
 ## What's proved
-These hold for every call that returns. The flyway.h that `stet release` writes lists each call's claims as proved. (`stet build` proves nothing, so its header lists them all as not proved.)
+These hold for every call that returns. The flyway.h that `stet release` writes lists each call's claims as proved, which test/header.sh checks. (`stet build` proves nothing, so its header lists them all as not proved.)
 - No uploaded fix is lost, an upload doesn't change another bird's fixes, and one that's refused changes nothing.
 - `birds` and `fixes` give back just what was uploaded, and `set_aside` lists just the fixes that aren't believed.
 - An upload is accepted exactly when all of its fixes are in the years 1 to 9999 and have coordinates in range, and settings exactly when all are above zero.
@@ -45,12 +45,14 @@ These hold for every call that returns. The flyway.h that `stet release` writes 
 - No index or sum can go out of range, and no call loops forever.
 
 ## What's only tested
-- The geometry: the distance between two places, which the speed and radius rules rely on, the farthest fix from a line, which the pixel relies on, and where an estimate lies.
+The proofs stop at the geometry. They take the library's measure of the distance between two places, and of the farthest fix from a line, as given. So tests/ checks a store's answers against separate formulas, on generated trips all over the globe, each with its own settings.
+- Those two measures, which the speed, the radius, the pixel and the distances rely on.
+- Where an estimate lies, and that it and a distance go the short way across the date line.
 - The distance of a period that's only part of a journey.
-- That as few fixes as possible are set aside, against a search of every subset.
+- That as few fixes as possible are set aside when some have to be, against a search of every subset.
 - Which center a stopover gets, against a plain version.
-- That a track has no more points than the textbook Douglas-Peucker keeps.
-- Which fix or setting a refusal names.
+- That a track is simplified at all: on short trips, it has just the points that the textbook Douglas-Peucker keeps.
+- The order of `birds` and `set_aside`, and which fix or setting a refusal names.
 - The C interface, and journeys of 200,000 fixes in seven awkward shapes, each under a time limit.
 
 Three cases that should be impossible are checked at run time, and would abort: an angle out of range, a place at the center of the Earth, and a journey that wasn't worked out.
