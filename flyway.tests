@@ -9,6 +9,13 @@ test "late and repeated fixes come back once, in time order" {
   expect store.fixes(7) == [at(1, 50.0, 4.0), at(5, 51.0, 4.0), at(9, 52.0, 4.0)]
 }
 
+test "a log that's sent again each day is stored just once" {
+  log = List.filled_by(30, day => at(24 * day, 50.0, 4.0))
+  var store = Store(usual)
+  for days in 1..=30 { store.add(7, log[..days]) }
+  expect store.birds.get(7)?.uploaded.size == 30
+}
+
 test "each bird has its own fixes, and an empty upload makes no bird" {
   var store = Store(usual)
   store.add(7, [at(1, 50.0, 4.0)])

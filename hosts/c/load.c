@@ -109,6 +109,18 @@ static void upload_shuffled(flyway_Store *store, flyway_Fix (*shape)(long)) {
   free(fixes);
 }
 
+// Sends every burst again, with a question after each. Working the journey out afresh each time
+// would go far over the time limit.
+static void upload_again(flyway_Store *store) {
+  flyway_FixList known = flyway_Store_fixes(store, BIRD);
+  for (size_t i = 0; i + BURST <= known.size; i += BURST) {
+    flyway_FixSlice burst = {&known.data[i], BURST};
+    EXPECT(flyway_Store_add(store, BIRD, burst).kind == flyway_NothingOrInvalidFix_ok);
+    flyway_Store_position_at(store, BIRD, known.data[i].time);
+  }
+  flyway_drop_FixList(&known);
+}
+
 // Checks each hop and the distance of the whole, and returns how many fixes were believed.
 static long check_journey(flyway_Store *store) {
   flyway_TrackPointList full = flyway_Store_track(store, BIRD, 0).ok;
@@ -145,6 +157,7 @@ static void run(const char *name, flyway_Fix (*shape)(long), long least_believed
   for (long i = 0; i < 100000; i++) flyway_Store_position_at(&store, BIRD, drand48() * last_time);
   double positions_ms = lap();
 
+  upload_again(&store);
   long believed = check_journey(&store);
   EXPECT(believed >= least_believed);
   printf("%-12s %9ld %9zu %7zu | %6.0f %14.0f %6.1f %15.0f\n", name, believed, stops.size, track.size,
