@@ -47,6 +47,12 @@ spec fn Store.has_same_fixes_and_settings(self, before: Store) -> Bool {
   @settings == before.settings and every bird: Int { @uploaded(bird) == before.uploaded(bird) }
 }
 
+spec fn has_no_repeats(fixes: [Fix]) -> Bool {
+  every j in 0..fixes.size {
+    every i in 0..j { fixes[i] != fixes[j] }
+  }
+}
+
 // Adds a burst of fixes, which may be late, out of order or sent before. If any of them isn't
 // valid, none is added.
 export fn Store.add(edit self, bird: Int, fixes: [Fix]) fails InvalidFix {
@@ -59,6 +65,10 @@ export fn Store.add(edit self, bird: Int, fixes: [Fix]) fails InvalidFix {
   }
 
   claim @settings == old @settings
+
+  // **A fix that's sent again costs nothing.** It takes no room, and the journey is still ready.
+  claim has_no_repeats(@uploaded(bird))
+  claim if fixes.all(fix => (old self).uploaded(bird).has(fix)) { identical(self, old self) }
 
   if fixes.find_where(fix => not fix.is_valid()) is some(index) { fail InvalidFix { index } }
   if fixes.is_empty() { return }
