@@ -26,11 +26,12 @@ out/flyway.h documents them. Times are seconds since 1970 (UTC), and coordinates
 Free the store and each list with its `flyway_drop_…` function. Asking about a journey edits the store, so use it from one thread at a time. Running out of memory aborts the program, unless the call is inside `flyway_TRY`.
 
 ## Speed
-An upload only appends. The next question about that bird works its journey out again, which takes about 0.7 s for a million fixes, or 6 s if they're all noise. After that, a position takes under a microsecond, and a track takes time in proportion to its points. A million fixes need about 200 MB at the peak. Many fixes that all contradict each other cost more: two stuck clock times with n fixes each take n² comparisons.
+An upload only stores its new fixes, so sending one again takes no room. After a new fix, the next question about that bird works its journey out again, which takes about 0.7 s for a million fixes, or 6 s if they're all noise. After that, a position takes under a microsecond, and a track takes time in proportion to its points. A million fixes need about 250 MB at the peak. Many fixes that all contradict each other cost more: two stuck clock times with n fixes each take n² comparisons.
 
 ## What's proved
 These hold for every call that returns. The flyway.h that `stet release` writes lists each call's claims as proved, which test/header.sh checks. (`stet build` proves nothing, so its header lists them all as not proved.)
 - No uploaded fix is lost, an upload doesn't change another bird's fixes, and one that's refused changes nothing.
+- Each of a bird's fixes is stored once, and an upload with no new fix changes nothing.
 - `birds` and `fixes` give back just what was uploaded, and `set_aside` lists just the fixes that aren't believed.
 - An upload is accepted exactly when all of its fixes are in the years 1 to 9999 and have coordinates in range, and settings exactly when all are above zero.
 - With the same settings, the same fixes give the same stopovers, however they were ordered, split up or repeated, and whatever was asked in between.

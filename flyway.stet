@@ -21,7 +21,7 @@ pub data InvalidScale { meters_per_pixel: F64 }
 
 // The fixes of any number of birds, each under a number that the caller chooses. A number that has
 // no fixes has an empty journey. Asking about a journey edits the store, which keeps what it worked
-// out until that bird's next upload.
+// out until that bird has a new fix.
 pub type Store { pub readonly settings: Settings, birds: Map<Int, Bird>, empty_journey: Journey }
   claim every _, bird in @birds { bird.settings == @settings and bird.uploaded.size > 0 }
   claim is_journey_of(@empty_journey, [], @settings)
@@ -36,9 +36,9 @@ export fn Store.new(settings: Settings) -> Store fails InvalidSetting {
   Store { settings, birds: Map(), empty_journey: journey_of([], settings) }
 }
 
-// Every fix that has been added for a bird, in the order of upload.
-pub spec fn Store.uploaded(self, bird: Int) -> [Fix] {
-  if @birds.get(bird) is some(known) { known.uploaded } else { [] }
+// Every fix that has been added for a bird, in the order in which they first came.
+pub spec fn Store.uploaded(self, bird: Int) -> List<Fix> {
+  if @birds.get(bird) is some(known) { known.uploaded.keys() } else { [] }
 }
 
 // Every question claims this of itself, and test/header.sh checks that none leaves it out. One
@@ -59,7 +59,12 @@ export fn Store.add(edit self, bird: Int, fixes: [Fix]) fails InvalidFix {
   claim terminates
   claim fails == fixes.any(fix => not fix.is_valid())
   claim if fails { identical(self, old self) }
-  claim if succeeds { @uploaded(bird) == (old self).uploaded(bird) + fixes }
+  claim if succeeds {
+    every fix: Fix {
+      @uploaded(bird).has(fix) == ((old self).uploaded(bird).has(fix) or fixes.has(fix))
+    }
+  }
+
   claim every other: Int {
     other == bird or @uploaded(other) == (old self).uploaded(other)
   }
@@ -94,7 +99,7 @@ export fn Store.fixes(self, bird: Int) -> List<Fix> {
   }
 
   known = @birds.get(bird) else return []
-  in_order(known.uploaded)
+  in_order(known.uploaded.keys())
 }
 
 // Returns the fixes that are left out of a bird's journey as impossible jumps, in time order. A

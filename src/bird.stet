@@ -9,13 +9,13 @@ import ./settings { Settings }
 
 pub type Bird {
   pub readonly settings: Settings,
-  // The fixes as they came.
-  pub readonly uploaded: List<Fix> = [],
+  // A tag may send its whole log every time, so each fix is kept just once.
+  pub readonly uploaded: Set<Fix> = Set(),
   cached: Journey? = none,
 }
   claim every fix in @uploaded { fix.is_valid() }
   // **Never stale.**
-  claim if @cached is some(journey) { is_journey_of(journey, @uploaded, @settings) }
+  claim if @cached is some(journey) { is_journey_of(journey, @uploaded.keys(), @settings) }
 
 pub fn journey_of(uploaded: [Fix], settings: Settings) -> Journey {
   proved require every fix in uploaded { fix.is_valid() }
@@ -38,8 +38,14 @@ pub fn Bird.new(settings: Settings) -> Bird { Bird { settings } }
 
 pub fn Bird.add(edit self, fixes: [Fix]) {
   proved require every fix in fixes { fix.is_valid() }
-  claim @uploaded == old @uploaded + fixes and @settings == old @settings
+  claim every fix: Fix {
+    @uploaded.has(fix) == ((old @uploaded).has(fix) or fixes.has(fix))
+  }
 
+  claim @settings == old @settings
+  claim if fixes.all(fix => (old @uploaded).has(fix)) { identical(self, old self) }
+
+  if fixes.all(fix => @uploaded.has(fix)) { return }
   @uploaded.extend(fixes)
   @cached = none
 }
@@ -47,14 +53,14 @@ pub fn Bird.add(edit self, fixes: [Fix]) {
 pub fn Bird.is_fresh(self) -> Bool { @cached is not none }
 
 pub fn Bird.refresh(edit self) {
-  claim @is_fresh() and @uploaded == old @uploaded and @settings == old @settings
+  claim @is_fresh() and identical(@uploaded, old @uploaded) and @settings == old @settings
 
-  if not @is_fresh() { @cached = journey_of(@uploaded, @settings) }
+  if not @is_fresh() { @cached = journey_of(@uploaded.keys(), @settings) }
 }
 
 pub fn Bird.journey(self) -> read Journey {
   proved require @is_fresh()
-  claim is_journey_of(result, @uploaded, @settings)
+  claim is_journey_of(result, @uploaded.keys(), @settings)
 
   @cached else panic("a fresh bird has a journey")
 }
