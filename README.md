@@ -23,10 +23,12 @@ out/flyway.h documents them. Times are seconds since 1970 (UTC), and coordinates
 | `set_aside(&store, bird)` | Returns the fixes that are left out as impossible jumps. |
 | `birds(&store)`, `fixes(&store, bird)` | Return all that's stored. The store is in memory, so save these to keep it. |
 
-Free the store and each list with its `flyway_drop_…` function. Asking about a journey edits the store, so use it from one thread at a time. Running out of memory aborts the program, unless the call is inside `flyway_TRY`.
+Free the store and each list with its `flyway_drop_…` function. Asking about a journey edits the store, so use it from one thread at a time. Running out of memory aborts the program. Inside `flyway_TRY` the program carries on, but the store is lost with every bird's fixes, so rebuild it from your saved copy.
 
 ## Speed
-An upload only stores its new fixes, so sending one again takes no room. After a new fix, the next question about that bird works its journey out again, which takes about 0.7 s for a million fixes, or 6 s if they're all noise. After that, a position takes under a microsecond, and a track takes time in proportion to its points. A million fixes need about 250 MB at the peak. Many fixes that all contradict each other cost more: two stuck clock times with n fixes each take n² comparisons.
+An upload only stores its new fixes, so sending one again takes no room. After a new fix, the next question about that bird works its journey out again, which takes about 0.7 s for a million fixes, or 6 s if they're all noise and a minute apart. After that, a position takes under a microsecond, and a track takes time in proportion to its points. A million fixes need about 250 MB at the peak.
+
+Ask after a run of uploads, and not after each: 10,000 new fixes with a question after every one take 13 s. Many fixes that all contradict each other cost more too. A million of noise that are a second apart take a minute. Two stuck clock times with 20,000 fixes each take 13 s, and twice as many take four times as long.
 
 ## What's proved
 These hold for every call that returns. The flyway.h that `stet release` writes lists each call's claims as proved, which test/header.sh checks. (`stet build` proves nothing, so its header lists them all as not proved.)
@@ -37,22 +39,22 @@ These hold for every call that returns. The flyway.h that `stet release` writes 
 - With the same settings, the same fixes give the same stopovers, however they were ordered, split up or repeated, and whatever was asked in between.
 - No hop of a journey is faster than the top speed. If the bird could have flown from each of its fixes to the next, none is set aside.
 - A stopover lasts at least the least time, has no gap, and has all of its believed fixes within the radius of its center. Stopovers don't overlap.
-- No stopover is missed: if the bird remains within the radius of a believed fix from then on for the least time, with no gap, that fix is in a stopover. Each stopover runs on both ways until a gap, a fix outside its circle, the stopover before it or the journey's end.
+- If the bird remains within the radius of a believed fix from then on for the least time, with no gap, that fix is in a stopover. A stay that only fits a circle around some other place can be missed. Each stopover runs on both ways until a gap, a fix outside its circle, the stopover before it or the journey's end.
 - At every scale, a track has only uploaded fixes, in time order, and has each stopover's arrival and departure. With its `turns` added, no step is more than 180 degrees of longitude.
 - A track also has the first and last believed fixes and those on each side of a gap, and a point is marked exactly when a gap comes before it.
 - No believed fix that a track leaves out is measured as more than a pixel from the step that passes it, and a scale of 0 leaves none out.
 - A position is estimated only between two uploaded fixes that are no further apart than the gap limit. It's only refused in a longer gap between believed fixes, or outside them.
-- The distance of a whole journey counts each hop once: as a gap if it's over the gap limit, as part of a stopover if it's in one, and otherwise as flight.
+- The distance of a period that starts before a journey and takes in all of it counts each hop once: as a gap if it's over the gap limit, as part of a stopover if it's in one, and otherwise as flight.
 - No index or sum can go out of range, and no call loops forever.
 
 ## What's only tested
 The proofs stop at the geometry. They take the library's measure of the distance between two places, and of the farthest fix from a line, as given. So tests/ checks a store's answers against separate formulas, on generated trips all over the globe, each with its own settings.
 - Those two measures, which the speed, the radius, the pixel and the distances rely on.
 - Where an estimate lies, and that it and a distance go the short way across the date line.
-- The distance of a period that's only part of a journey.
+- The distance of any other period.
 - That as few fixes as possible are set aside when some have to be, against a search of every subset.
 - Which center a stopover gets, against a plain version.
-- That a track is simplified at all: on short trips, it has just the points that the textbook Douglas-Peucker keeps.
+- That a track is simplified at all: on short trips, it has just the points that the textbook Douglas-Peucker keeps. A long, regular zigzag can keep seven times as many.
 - The order of `birds` and `set_aside`, and which fix or setting a refusal names.
 - The C interface, and journeys of 200,000 fixes in seven awkward shapes, each under a time limit.
 

@@ -113,7 +113,7 @@ data Span { first: Size, last: Size, error: F64, depth: Int }
 
 // Splitting at the farthest point can peel off one point at a time, as on a zigzag that narrows,
 // and take quadratic time. So spans this deep are split in the middle, which keeps the tolerance
-// too, at the cost of a few more points.
+// too, but can keep several points for each corner.
 const max_uneven_depth = 48
 
 // Runs the Douglas-Peucker algorithm once for all levels, by noting the largest tolerance at which
