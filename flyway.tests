@@ -48,8 +48,8 @@ test "an upload with an invalid fix is refused whole" {
 }
 
 test "a journey can run from the start of the year 1 to the end of 9999" {
-  first = Fix { ..at(0, 0.0, 0.0), time: first_second() }
-  last = Fix { ..at(0, 0.0, 1.0), time: last_second() }
+  first = Fix { ..at(0, 0.0, 1.0), time: first_second() }
+  last = Fix { ..at(0, 0.0, 2.0), time: last_second() }
   var store = Store(usual)
   store.add(7, [last, first])
   expect store.track(7, 0.0).map(point => point.fix) == [first, last]
@@ -70,17 +70,17 @@ test "a setting that isn't above zero is refused" {
 
 test "late fixes can change which fix is set aside" {
   var store = Store(usual)
-  store.add(7, [at(1, 0.0, 0.0), at(2, 0.5, 0.0), at(3, 50.0, 4.0)])
+  store.add(7, [at(1, 0.0, 1.0), at(2, 0.5, 1.0), at(3, 50.0, 4.0)])
   expect store.set_aside(7) == [at(3, 50.0, 4.0)]
 
   store.add(7, [at(-1, 48.0, 4.0), at(0, 49.0, 4.0)])
-  expect store.set_aside(7) == [at(1, 0.0, 0.0), at(2, 0.5, 0.0)]
+  expect store.set_aside(7) == [at(1, 0.0, 1.0), at(2, 0.5, 1.0)]
   expect store.fixes(7).size == 5 and store.set_aside(8) == []
 }
 
 test "a late fix closes a gap, and one that's set aside doesn't" {
   var store = Store(usual)
-  store.add(7, [at(0, 50.0, 4.0), at(20, 52.0, 4.0), at(10, 0.0, 0.0)])
+  store.add(7, [at(0, 50.0, 4.0), at(20, 52.0, 4.0), at(10, 0.0, 1.0)])
   expect store.position_at(7, 5 * hour) is :in_gap(_)
 
   store.add(7, [at(10, 51.0, 4.0)])
@@ -92,7 +92,7 @@ test "a late fix from elsewhere splits a stopover, but an impossible one doesn't
   var store = Store(usual)
   fixes = [at(0, 50.0, 4.0), at(6, 50.0, 4.0), at(12, 50.0, 4.0), at(18, 50.0, 4.0)]
   store.add(7, fixes)
-  store.add(7, [at(8, 0.0, 0.0)])
+  store.add(7, [at(8, 0.0, 1.0)])
   expect store.stopovers(7).map(stop => (stop.arrival, stop.departure)) == [(fixes[0], fixes[3])]
 
   store.add(7, [at(9, 51.0, 4.0)])
@@ -122,10 +122,10 @@ test "the order of uploads makes no difference" (steps: List<Step>, wild: List<C
 
 test "a late fix shows up in the track at the scales where it matters" {
   var store = Store(usual)
-  store.add(7, [at(0, 0.0, 0.0), at(4, 0.0, 2.0)])
+  store.add(7, [at(0, 0.0, 1.0), at(4, 0.0, 3.0)])
   expect store.track(7, 1000.0).size == 2
 
-  store.add(7, [at(2, 0.1, 1.0)])
+  store.add(7, [at(2, 0.1, 2.0)])
   expect store.track(7, 1000.0).size == 3 and store.track(7, 20_000.0).size == 2
   expect store.track(8, 1000.0) == []
 }

@@ -46,11 +46,11 @@ static flyway_Fix dense(long i) {
 }
 
 // Leaves just before each stay would count.
-static flyway_Fix restless(long i) { return fix(i, 0, i * 0.0451 / (48 * HOUR) * 1.01); }
+static flyway_Fix restless(long i) { return fix(i, 0, 1 + i * 0.0451 / (48 * HOUR) * 1.01); }
 
 // Sits still, but for one quick trip that spoils each stay.
 static flyway_Fix quick_trips(long i) {
-  return fix(2 * i, 0, fmax(0, 0.1 - 0.0002 * labs(2 * i % (47 * HOUR) - HOUR)));
+  return fix(2 * i, 0, 1 + fmax(0, 0.1 - 0.0002 * labs(2 * i % (47 * HOUR) - HOUR)));
 }
 
 static flyway_Fix zigzag(long i) {

@@ -79,7 +79,7 @@ static void a_missing_setting_is_refused(void) {
 }
 
 static void a_jump_is_set_aside(void) {
-  flyway_Fix sent[] = {at(1, 50, 4), at(2, 0, 0), at(3, 51, 4)};
+  flyway_Fix sent[] = {at(1, 50, 4), at(2, 0, 1), at(3, 51, 4)};
   flyway_Store store = store_with(sent, COUNT(sent));
 
   flyway_FixList jumps = flyway_Store_set_aside(&store, BIRD);
