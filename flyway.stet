@@ -1,7 +1,7 @@
 // A store of bird journeys, for a C program that receives the fixes and draws the maps.
 
 import ./src/bird { Bird, is_journey_of, journey_of }
-import ./src/fix { Fix, in_order }
+import ./src/fix { Fix, in_order, with_positions }
 import ./src/journey { Journey, Stopover, is_among, is_flyable }
 import ./src/odometer { Distance, covers, sum_of_hops }
 import ./src/settings { InvalidSetting, Settings }
@@ -116,8 +116,15 @@ export fn Store.set_aside(edit self, bird: Int) -> List<Fix> {
     result.has(fix) == (@uploaded(bird).has(fix) and not is_among(fix, believed))
   }
 
-  // **A journey that could be flown loses nothing.**
-  claim if is_flyable(in_order(@uploaded(bird)), @settings.max_speed_mps) { result.is_empty() }
+  // **A fix with no position is never believed.**
+  claim every fix in @uploaded(bird) {
+    if fix.latitude_e7 == 0 and fix.longitude_e7 == 0 { result.has(fix) }
+  }
+
+  // **A journey that could be flown loses nothing else.**
+  claim if is_flyable(with_positions(in_order(@uploaded(bird))), @settings.max_speed_mps) {
+    every fix in result { fix.latitude_e7 == 0 and fix.longitude_e7 == 0 }
+  }
 
   @refresh(bird)
   @journey(bird).set_aside
@@ -144,7 +151,9 @@ export fn Store.position_at(edit self, bird: Int, time: Int) -> Whereabouts {
   // **No fix is lost.**
   claim @has_same_fixes_and_settings(old self)
 
-  claim is_right(result, journey_of(@uploaded(bird), @settings).points, time, @settings.max_gap_s)
+  spec believed = old journey_of(@uploaded(bird), @settings).points
+  claim result == whereabouts(believed, time, @settings.max_gap_s)
+  claim is_right(result, believed, time, @settings.max_gap_s)
 
   // **No guess across a gap.** An estimate lies between two uploaded fixes that are close in time.
   claim if result is :estimated(estimate) {
@@ -166,8 +175,10 @@ export fn Store.distance(edit self, bird: Int, from: Int, to: Int) -> Distance {
   // **No fix is lost.**
   claim @has_same_fixes_and_settings(old self)
 
-  // **Each hop counts once,** as flight, as a gap or as part of a stopover.
   spec journey = old journey_of(@uploaded(bird), @settings)
+  claim identical(result, journey.distance(from, to))
+
+  // **Each hop counts once,** as flight, as a gap or as part of a stopover.
   claim if covers(from, to, journey.points) {
     last = journey.points.size - 1
     identical(result, sum_of_hops(journey.points, journey.stays, @settings.max_gap_s, last))
@@ -187,6 +198,9 @@ export fn Store.track(edit self, bird: Int, meters_per_pixel: F64) -> List<Track
   claim @has_same_fixes_and_settings(old self)
 
   claim succeeds == (meters_per_pixel >= 0.0)
+  claim if succeeds {
+    result == journey_of(@uploaded(bird), @settings).track(meters_per_pixel)
+  }
 
   // **Real fixes, in time order.**
   claim if succeeds {

@@ -3,7 +3,7 @@
 // A late fix can change any part of a journey, so it's always worked out from all of the fixes.
 // That waits for the next question, so a run of uploads pays for it only once.
 
-import ./fix { Fix, in_order }
+import ./fix { Fix, in_order, with_positions }
 import ./journey { Journey, is_flyable }
 import ./settings { Settings }
 
@@ -22,7 +22,9 @@ pub fn journey_of(uploaded: [Fix], settings: Settings) -> Journey {
   claim result.settings == settings
   claim every point in result.points { uploaded.has(point.fix) }
   claim result.sets_aside_the_rest(uploaded)
-  claim if is_flyable(in_order(uploaded), settings.max_speed_mps) { result.set_aside.is_empty() }
+  claim if is_flyable(with_positions(in_order(uploaded)), settings.max_speed_mps) {
+    every fix in result.set_aside { not fix.has_position() }
+  }
 
   Journey(in_order(uploaded), settings)
 }

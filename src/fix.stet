@@ -40,6 +40,11 @@ spec fn start_of_year(year: Int) -> Int { (days_in_years(year - 1) - days_in_yea
 
 spec fn days_in_years(years: Int) -> Int { 365 * years + years / 4 - years / 100 + years / 400 }
 
+// A tag that doesn't know where it is sends exactly latitude 0, longitude 0.
+pub fn Fix.has_position(self) -> Bool { @latitude_e7 != 0 or @longitude_e7 != 0 }
+
+pub fn with_positions(fixes: [Fix]) -> List<Fix> { fixes.filter(fix => fix.has_position()) }
+
 // Sorts by time and then by place, and drops repeats. That leaves no trace of the upload order.
 pub fn in_order(fixes: [Fix]) -> List<Fix> {
   claim every fix in result { fixes.has(fix) }

@@ -1,7 +1,7 @@
 // All that's worked out from one bird's fixes.
 
 import ./detail { is_level, keeps_each_end, keeps_tolerance, level_for, tolerances_m }
-import ./fix { Fix }
+import ./fix { Fix, with_positions }
 import ./jumps { believable, has_no_jump }
 import ./odometer { Distance, covers, sum_of_hops }
 import ./settings { Settings }
@@ -38,6 +38,8 @@ pub type Journey {
   claim every level in @levels { keeps_each_end(level, @points, @settings.max_gap_s) }
   claim every n, level in @levels { keeps_tolerance(level, @points, tolerances_m[n]) }
   claim @levels[0] == range_list(0, @points.size)
+  // **Only real positions.**
+  claim every point in @points { point.fix.has_position() }
   // **No impossible jumps.**
   claim every i in 1..@points.size {
     seconds = @points[i].fix.time - @points[i - 1].fix.time
@@ -70,10 +72,13 @@ pub fn Journey.new(fixes: [Fix], settings: Settings) -> Journey {
   claim result.settings == settings
   claim every point in result.points { fixes.has(point.fix) }
   claim result.sets_aside_the_rest(fixes)
-  claim if is_flyable(fixes, settings.max_speed_mps) { result.set_aside.is_empty() }
+  claim if is_flyable(with_positions(fixes), settings.max_speed_mps) {
+    every fix in result.set_aside { not fix.has_position() }
+  }
 
   given = fixes.map(fix => Point(fix))
   prove if is_flyable(fixes, settings.max_speed_mps) { has_no_jump(given, settings.max_speed_mps) }
+
   points = believable(given, settings.max_speed_mps)
   set_aside = left_out(fixes, points)
   stays = find_stays(points, settings)
@@ -130,6 +135,11 @@ pub fn Journey.track(self, meters_per_pixel: F64) -> List<TrackPoint> {
   // This step saves a long search.
   prove every at in kept { shows(path, @points[at].fix) }
   path
+}
+
+// The two journeys differ only in the fixes that they set aside.
+pub spec fn Journey.has_same_course(self, other: Journey) -> Bool {
+  identical(self, Journey { ..other, set_aside: @set_aside })
 }
 
 // The fixes that are set aside are just those of these that aren't believed.

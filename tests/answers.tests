@@ -92,7 +92,7 @@ test "the believed fixes are the most that can be flown at the store's top speed
   for i in 1..route.size { expect is_flyable(route[i - 1], route[i], speed) }
 
   // longest[i] counts the fixes of the longest route that ends at all[i].
-  all = store.fixes(bird)
+  all = store.fixes(bird).filter(fix => (fix.latitude_e7, fix.longitude_e7) != (0, 0))
   var longest = List.filled(all.size, 1)
   for to in 0..all.size {
     for from in 0..to {
@@ -101,7 +101,7 @@ test "the believed fixes are the most that can be flown at the store's top speed
   }
 
   expect route.size == (longest.max() else 0)
-  expect store.set_aside(bird) == all.filter(fix => not route.has(fix))
+  expect store.set_aside(bird) == store.fixes(bird).filter(fix => not route.has(fix))
 }
 
 // Returns the time of a fix, a second to either side of one, any time between two, or an extreme.
@@ -193,6 +193,32 @@ test "a new store that's given the saved fixes has the same journey" (seed: Int)
   expect restored.set_aside(bird) == store.set_aside(bird)
   for scale in scales() {
     expect restored.track(bird, scale) == store.track(bird, scale)
+  }
+}
+
+test "fixes with no position are set aside, and change no other answer" (seed: Int) {
+  trip = trip_from(seed)
+  var store = store_with(trip), rng = random.new(seed), lost = List<Fix>()
+
+  // They come in runs that can outnumber the real fixes, before, among and after those.
+  for _ in 0..rng.below(5) {
+    start = rng.choice(trip.fixes)?.time else 0
+    pace_s = rng.between(-1, 1) * (1 << rng.below(24))
+    for i in 0..rng.below(100) {
+      lost.push(Fix { ..at(0, 0.0, 0.0), time: start + i * pace_s })
+    }
+  }
+
+  var failed = store_with(Trip { ..trip, fixes: trip.fixes + lost })
+  expect Set.of(failed.set_aside(bird)) == Set.of(store.set_aside(bird) + lost)
+  expect failed.stopovers(bird) == store.stopovers(bird)
+  for scale in scales() { expect failed.track(bird, scale) == store.track(bird, scale) }
+
+  all = failed.fixes(bird)
+  for _ in 0..20 {
+    (from, to) = (any_time(edit rng, all), any_time(edit rng, all))
+    expect failed.position_at(bird, from) == store.position_at(bird, from)
+    expect failed.distance(bird, from, to) == store.distance(bird, from, to)
   }
 }
 
