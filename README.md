@@ -20,10 +20,13 @@ out/flyway.h documents them. Times are seconds since 1970 (UTC), and coordinates
 | `stopovers(&store, bird)` | Returns each stopover's arrival, departure and center. |
 | `position_at(&store, bird, time)` | Returns a fix or an estimate, or says that the time is in a gap or outside the journey. |
 | `distance(&store, bird, from, to)` | Returns the meters flown, and apart from those, the meters across gaps and within stopovers. |
-| `set_aside(&store, bird)` | Returns the fixes that are left out as impossible jumps. |
+| `set_aside(&store, bird)` | Returns the fixes that are left out: those with no position, and impossible jumps. |
 | `birds(&store)`, `fixes(&store, bird)` | Return all that's stored. The store is in memory, so save these to keep it. |
 
 Free the store and each list with its `flyway_drop_…` function. Asking about a journey edits the store, so use it from one thread at a time. Running out of memory aborts the program. Inside `flyway_TRY` the program carries on, but the store is lost with every bird's fixes, so rebuild it from your saved copy.
+
+## Tags that lose their position
+A fix at exactly latitude 0, longitude 0 means "no position". It's accepted, stored and read back, and its bird is listed. But it's always set aside, and has no say in which other fixes are believed. Any other fix is ordinary, however near to that place, and an estimate or a stopover's center can still fall there.
 
 ## Speed
 An upload only stores its new fixes, so sending one again takes no room. After a new fix, the next question about that bird works its journey out again, which takes about 0.7 s for a million fixes, or 6 s if they're all noise and a minute apart. After that, a position takes under a microsecond, and a track takes time in proportion to its points. A million fixes need about 250 MB at the peak.
@@ -37,7 +40,8 @@ These hold for every call that returns. The flyway.h that `stet release` writes 
 - `birds` and `fixes` give back just what was uploaded, and `set_aside` lists just the fixes that aren't believed.
 - An upload is accepted exactly when all of its fixes are in the years 1 to 9999 and have coordinates in range, and settings exactly when all are above zero.
 - With the same settings, the same fixes give the same stopovers, however they were ordered, split up or repeated, and whatever was asked in between.
-- No hop of a journey is faster than the top speed. If the bird could have flown from each of its fixes to the next, none is set aside.
+- A fix at latitude 0, longitude 0 is always set aside. Adding any number of them changes no track, stopover, position or distance.
+- No hop of a journey is faster than the top speed. If the bird could have flown from each of its fixes that has a position to the next, none of those is set aside.
 - A stopover lasts at least the least time, has no gap, and has all of its believed fixes within the radius of its center. Stopovers don't overlap.
 - If the bird remains within the radius of a believed fix from then on for the least time, with no gap, that fix is in a stopover. A stay that only fits a circle around some other place can be missed. Each stopover runs on both ways until a gap, a fix outside its circle, the stopover before it or the journey's end.
 - At every scale, a track has only uploaded fixes, in time order, and has each stopover's arrival and departure. With its `turns` added, no step is more than 180 degrees of longitude.

@@ -102,8 +102,8 @@ export fn Store.fixes(self, bird: Int) -> List<Fix> {
   in_order(known.uploaded.keys())
 }
 
-// Returns the fixes that are left out of a bird's journey as impossible jumps, in time order. A
-// later upload can change which they are.
+// Returns the fixes that are left out of a bird's journey, in time order: those with no position,
+// and impossible jumps. A later upload can change which fixes are jumps.
 export fn Store.set_aside(edit self, bird: Int) -> List<Fix> {
   claim terminates
 

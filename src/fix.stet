@@ -11,7 +11,8 @@ const earliest_time = -62_135_596_800
 const latest_time = 253_402_300_799
 
 // Where a bird was at one time. The fields have no ranges of their own, since a value that broke
-// one would abort the C program, and a faulty tag can send anything.
+// one would abort the C program, and a faulty tag can send anything. A fix at exactly latitude 0,
+// longitude 0 means that the tag had no position. It's stored, but always set aside.
 pub data Fix {
   // Seconds since the start of 1970 (UTC).
   time: Int,

@@ -76,8 +76,12 @@ pub fn Journey.new(fixes: [Fix], settings: Settings) -> Journey {
     every fix in result.set_aside { not fix.has_position() }
   }
 
-  given = fixes.map(fix => Point(fix))
-  prove if is_flyable(fixes, settings.max_speed_mps) { has_no_jump(given, settings.max_speed_mps) }
+  // Fixes with no position are left out first, so that they can't outnumber the real ones.
+  located = with_positions(fixes)
+  given = located.map(fix => Point(fix))
+  prove if is_flyable(located, settings.max_speed_mps) {
+    has_no_jump(given, settings.max_speed_mps)
+  }
 
   points = believable(given, settings.max_speed_mps)
   set_aside = left_out(fixes, points)

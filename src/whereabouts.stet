@@ -10,7 +10,7 @@ pub data Hop { before: Fix, after: Fix }
 pub data Estimate { position: Position, between: Hop }
 
 pub type Whereabouts =
-  // The time is before the first believed fix or after the last, or there are no fixes.
+  // The time is before the first believed fix or after the last, or no fix is believed.
   | outside_journey
   // The fixes on each side are further apart than `max_gap_s`.
   | in_gap(Hop)
