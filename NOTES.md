@@ -3,7 +3,6 @@
 ## Open questions
 - **Should the store keep its data on disk?** SPEC.md doesn't say. It's in memory, and the C program can read every fix back, save it, and add it again after a restart.
 - **Which end of an impossible jump is wrong?** SPEC.md doesn't say. The library believes as many fixes as it can. So if a faulty tag sends more wrong fixes that agree with each other than right ones over the same hours, the wrong ones win. Two minutes of wrong fixes, a second apart and 3,000 km away, displace 43 hours of hourly real ones. The alternative is to believe the route that covers the most time.
-- **Did a bird stay put while its tag was silent?** We assume not, since it could have migrated and come back. A gap longer than the limit ends a stopover. So a solar tag that's silent for 14 hours each night never shows a two-day stopover under a 12-hour limit. The alternative is a separate limit for stopovers.
 - **Does a stay count if it only fits a circle around a place where the bird never was?** It doesn't now, since a stopover has to start within the radius of one fix. With a 5 km radius, a bird that roosts and feeds 6 km apart for 20 days has no stopover, and its trips count as flown. The alternative is the smallest circle that holds the fixes, which would also join stays that are now split.
 - **Does the map join a track's points by great circles?** We assume so. A steady flight from 60°N 160°W to 60°N 110°E is two points even at 1 km a pixel, and a straight line between them on a flat map passes 870 km south of its midpoint. The alternative is to keep more fixes, for one projection.
 
@@ -13,24 +12,27 @@
 3. A journey never has a jump that the bird couldn't have flown.
 4. At a stopover, the bird really stayed within the small area for long enough.
 5. A simplified track has only real fixes, in time order, and keeps each stopover's arrival and departure.
-6. No position is estimated across a gap longer than the limit that I chose.
+6. Whatever silence I allow in a stopover, no position is estimated across a gap longer than my gap limit.
 7. A bird that crosses the date line goes the short way, and not round the world.
-8. A track is true to within a pixel, and marks just the gaps that are longer than my limit.
+8. A track is true to within a pixel, and marks just the gaps that are longer than my gap limit.
 9. Each hop of a journey counts once in its distance, and one across a gap never counts as flown.
 10. Adding fixes at latitude 0, longitude 0 never changes a bird's track, stopovers, positions or distances.
+11. A stopover never holds a silence longer than the one that I allow, and is never missed or cut short because of one that I allow.
 
 ## Other rules
 - A valid fix is in the years 1 to 9999, at latitude -90 to 90 and longitude -180 to 180. Longitudes from 0 to 360 have to be converted first.
-- The settings are fixed when a store is made, and each has to be above zero. Species that need different ones go in different stores.
+- The settings are fixed when a store is made, and the first four have to be above zero. Species that need different ones go in different stores.
+- The fifth setting is the longest silence within a stopover, which may be above or below the gap limit. Zero means the gap limit, and a negative one is refused by name, after the other four are checked.
 - A bird that has no fixes, or none with a position, has an empty journey, and isn't an error.
 - A fix that's sent twice counts once, and is stored once. Of different fixes in the same second, at most one is believed.
 - Of the fixes that have a position, the believed ones are the most that a bird could fly through at the top speed, and of several such choices, the shortest route. The speed has no allowance for a tag's error.
 - If none of them can be reached from any other, the earliest is believed. In the same second, that's the one furthest south, and then the one with the lowest longitude.
 - A wrong fix that the bird could have reached, such as one alone in a long silence, is believed.
 - Fixes that are set aside count for nothing else, so they neither close a gap nor end a stopover. A late upload can bring one back, and can change or remove a stopover that was already reported.
-- A stopover starts where the bird remains within the radius of one fix for the least time. Its center is the mean of those fixes, or that first fix if the mean's circle wouldn't hold them all. It then extends both ways for as long as the bird is in that circle.
+- A stopover starts where the bird remains within the radius of one fix for the least time. Its center is the mean of those fixes, or that first fix if the mean's circle wouldn't hold them all. It then extends both ways for as long as the bird is in that circle, and no silence is too long.
 - One believed fix outside the circle ends a stopover, so the radius should cover the tag's scatter and the bird's daily trips.
-- A silence of exactly the gap limit isn't a gap. A hop at exactly the top speed, a fix at exactly the radius and a stay of exactly the least time all count.
+- A gap is a silence over the gap limit, also inside a stopover. It has no estimate, every track marks it, and its distance counts only as across gaps.
+- A silence of exactly the gap limit isn't a gap. One of exactly the longest silence doesn't end a stopover, and counts toward its least time. A hop at exactly the top speed, a fix at exactly the radius and a stay of exactly the least time all count.
 - The Earth is a sphere of radius 6,371,008.8 m, so distances can be 0.6% off. An estimate assumes a steady speed along the great circle.
 - A period that cuts a hop gets its share of the distance. A gap's whole distance counts at the moment when the bird is next seen.
 - There are ten levels of detail: every believed fix, and then tolerances from 4 m to 262 km in steps of four. A track uses the coarsest whose tolerance is at most a pixel. A scale that's negative or isn't a number is refused.
