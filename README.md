@@ -14,7 +14,7 @@ out/flyway.h documents them. Times are seconds since 1970 (UTC), and coordinates
 
 | `flyway_Store_…` | What it does |
 |-|-|
-| `new(&settings)` | Makes a store, with a top speed, the longest gap to estimate across, and a stopover's radius and least time. |
+| `new(&settings)` | Makes a store, with a top speed, the longest gap to estimate across, and a stopover's radius, least time and longest silence. |
 | `add(&store, bird, fixes)` | Adds a burst. If a fix isn't valid, it gives that fix's index and adds nothing. |
 | `track(&store, bird, meters_per_pixel)` | Returns a track that's true to within a pixel, if its points are joined by great circles. It marks gaps, and counts crossings of the date line. |
 | `stopovers(&store, bird)` | Returns each stopover's arrival, departure and center. |
@@ -28,6 +28,11 @@ Free the store and each list with its `flyway_drop_…` function. Asking about a
 ## Tags that lose their position
 A fix at exactly latitude 0, longitude 0 means "no position". It's accepted, stored and read back, and its bird is listed. But it's always set aside, and has no say in which other fixes are believed. Any other fix is ordinary, however near to that place, and an estimate or a stopover's center can still fall there.
 
+## Tags that sleep at night
+`max_stopover_silence_s` is the longest silence within a stopover. For a solar tag that's silent for 14 hours a night, set it to 14 hours or more. A silence up to that length counts toward the least time, and a longer one ends the stopover. The bird is taken to have stayed put, so a trip away and back in one such silence isn't noticed. Allowing more can also start a stopover earlier, which moves its circle and can change where it ends.
+
+It may be above or below the gap limit, `max_gap_s`. Zero means the same as that limit, so an initializer can leave it out, and a negative value is refused. A silence over the gap limit is still a gap inside a stopover: no position is estimated in it, every track marks it, and its distance counts only as across gaps.
+
 ## Speed
 An upload only stores its new fixes, so sending one again takes no room. After a new fix, the next question about that bird works its journey out again, which takes about 0.7 s for a million fixes, or 6 s if they're all noise and a minute apart. After that, a position takes under a microsecond, and a track takes time in proportion to its points. A million fixes need about 250 MB at the peak.
 
@@ -38,16 +43,16 @@ These hold for every call that returns. The flyway.h that `stet release` writes 
 - No uploaded fix is lost, an upload doesn't change another bird's fixes, and one that's refused changes nothing.
 - Each of a bird's fixes is stored once, and an upload with no new fix changes nothing.
 - `birds` and `fixes` give back just what was uploaded, and `set_aside` lists just the fixes that aren't believed.
-- An upload is accepted exactly when all of its fixes are in the years 1 to 9999 and have coordinates in range, and settings exactly when all are above zero.
+- An upload is accepted exactly when all of its fixes are in the years 1 to 9999 and have coordinates in range, and settings exactly when the first four are above zero and the longest silence isn't negative.
 - With the same settings, the same fixes give the same stopovers, however they were ordered, split up or repeated, and whatever was asked in between.
 - A fix at latitude 0, longitude 0 is always set aside. Adding any number of them changes no track, stopover, position or distance.
 - No hop of a journey is faster than the top speed. If the bird could have flown from each of its fixes that has a position to the next, none of those is set aside.
-- A stopover lasts at least the least time, has no gap, and has all of its believed fixes within the radius of its center. Stopovers don't overlap.
-- If the bird remains within the radius of a believed fix from then on for the least time, with no gap, that fix is in a stopover. A stay that only fits a circle around some other place can be missed. Each stopover runs on both ways until a gap, a fix outside its circle, the stopover before it or the journey's end.
+- A stopover lasts at least the least time, has no silence longer than you allow, and has all of its believed fixes within the radius of its center. Stopovers don't overlap.
+- If the bird remains within the radius of a believed fix from then on for the least time, with no silence longer than you allow, that fix is in a stopover. A stay that only fits a circle around some other place can be missed. Each stopover runs on both ways until a longer silence, a fix outside its circle, the stopover before it or the journey's end.
 - At every scale, a track has only uploaded fixes, in time order, and has each stopover's arrival and departure. With its `turns` added, no step is more than 180 degrees of longitude.
 - A track also has the first and last believed fixes and those on each side of a gap, and a point is marked exactly when a gap comes before it.
 - No believed fix that a track leaves out is measured as more than a pixel from the step that passes it, and a scale of 0 leaves none out.
-- A position is estimated only between two uploaded fixes that are no further apart than the gap limit. It's only refused in a longer gap between believed fixes, or outside them.
+- Whatever silence a stopover may hold, a position is estimated only between two uploaded fixes that are no further apart than the gap limit. It's only refused in a longer gap between believed fixes, or outside them.
 - The distance of a period that starts before a journey and takes in all of it counts each hop once: as a gap if it's over the gap limit, as part of a stopover if it's in one, and otherwise as flight.
 - No index or sum can go out of range, and no call loops forever.
 

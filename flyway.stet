@@ -29,7 +29,7 @@ pub type Store { pub readonly settings: Settings, birds: Map<Int, Bird>, empty_j
 // Makes an empty store.
 export fn Store.new(settings: Settings) -> Store fails InvalidSetting {
   claim terminates
-  claim succeeds == settings.are_all_above_zero()
+  claim succeeds == settings.are_valid()
   claim if succeeds { result.settings == settings and result.birds.is_empty() }
 
   settings.check()

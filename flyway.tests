@@ -60,12 +60,21 @@ test "the poles and both names of the date line are valid" {
   expect at(0, each(-90.0, 90.0), each(-180.0, 180.0)).is_valid()
 }
 
-test "a setting that isn't above zero is refused" {
+test "each of the first four settings has to be above zero" {
   bad = each(0, -1)
   expect Store(Settings { ..usual, max_speed_mps: bad }) fails :max_speed_mps
   expect Store(Settings { ..usual, max_gap_s: bad }) fails :max_gap_s
   expect Store(Settings { ..usual, stopover_radius_m: bad }) fails :stopover_radius_m
   expect Store(Settings { ..usual, min_stay_s: bad }) fails :min_stay_s
+}
+
+test "a negative silence is refused, once the other settings have been checked" {
+  negative = Settings { ..usual, max_stopover_silence_s: each(-1, Int.min_value()) }
+  expect Store(negative) fails :max_stopover_silence_s
+  expect Store(Settings { ..negative, max_speed_mps: 0 }) fails :max_speed_mps
+  expect Store(Settings { ..negative, max_gap_s: 0 }) fails :max_gap_s
+  expect Store(Settings { ..negative, stopover_radius_m: 0 }) fails :stopover_radius_m
+  expect Store(Settings { ..negative, min_stay_s: 0 }) fails :min_stay_s
 }
 
 test "late fixes can change which fix is set aside" {

@@ -16,7 +16,8 @@ import ./track {
 pub data Stopover {
   // The first fix there.
   arrival: Fix,
-  // The last fix there. If a gap follows it, or nothing does yet, the bird may have stayed longer.
+  // The last fix there. If a long silence follows it, or nothing does yet, the bird may have stayed
+  // longer.
   departure: Fix,
   center: Position,
 }

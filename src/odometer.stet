@@ -8,9 +8,9 @@ import ./whereabouts { ends_a_gap, is_gap }
 pub data Distance {
   // Travel that the tag followed.
   flown_m: F64 = 0.0,
-  // The least that the bird can have flown while its tag was silent.
+  // The least that the bird can have flown while its tag was silent, even during a stopover.
   across_gaps_m: F64 = 0.0,
-  // Moves inside stopovers, which include the tag's own scatter.
+  // The other moves inside stopovers, which include the tag's own scatter.
   within_stopovers_m: F64 = 0.0,
 }
 

@@ -2,25 +2,27 @@
 
 import ./settings { Settings }
 import ./sphere { Place, Point, Position, is_in_time_order, meters_between, place_at, position_of }
-import ./whereabouts { is_gap }
 
 // A stopover, as the indexes of its first and last points.
 pub data Stay { first: Size, last: Size, center: Position }
 
-// The stay lasts long enough, has no gap, and never leaves its circle.
+// The stay lasts long enough, has no silence that's too long, and never leaves its circle.
 pub spec fn is_stay(stay: Stay, points: [Point], settings: Settings) -> Bool {
   center = place_at(stay.center.latitude_e7, stay.center.longitude_e7)
   stay.first <= stay.last < points.size
     and points[stay.last].fix.time - points[stay.first].fix.time >= settings.min_stay_s
-    and has_no_gap(points, stay.first, stay.last, settings.max_gap_s)
+    and is_unbroken(points, stay.first, stay.last, settings)
     and every i in stay.first..stay.last + 1 {
       meters_between(center, points[i].place) <= F64(settings.stopover_radius_m)
     }
 }
 
-spec fn has_no_gap(points: [Point], first: Int, last: Int, max_gap_s: Int) -> Bool {
+// This doesn't call `allowed_silence_s`, so that the claims check that too.
+spec fn is_unbroken(points: [Point], first: Int, last: Int, settings: Settings) -> Bool {
+  chosen = settings.max_stopover_silence_s
+  limit = if chosen == 0 { settings.max_gap_s } else { chosen }
   0 <= first <= last < points.size
-    and every i in first..last { points[i + 1].fix.time - points[i].fix.time <= max_gap_s }
+    and every i in first..last { points[i + 1].fix.time - points[i].fix.time <= limit }
 }
 
 // Of the points before `end`, each one at which the bird starts to linger is in a stay.
@@ -34,9 +36,9 @@ pub spec fn misses_none(stays: [Stay], points: [Point], end: Int, settings: Sett
   }
 }
 
-// The bird remains near the first of these points, with no gap, for long enough.
+// The bird remains near the first of these points for long enough, and no silence is too long.
 spec fn lingers(points: [Point], first: Int, last: Int, settings: Settings) -> Bool {
-  has_no_gap(points, first, last, settings.max_gap_s)
+  is_unbroken(points, first, last, settings)
     and points[last].fix.time - points[first].fix.time >= settings.min_stay_s
     and every i in first..last + 1 {
       meters_between(points[first].place, points[i].place) <= F64(settings.stopover_radius_m)
@@ -52,10 +54,10 @@ pub spec fn cuts_none_short(stays: [Stay], points: [Point], settings: Settings) 
   }
 }
 
-// The point `to` is in the stay's circle, and no gap parts it from the stay's `end`.
+// The point `to` is in the stay's circle, and is close enough in time to the stay's `end`.
 spec fn could_extend(stay: Stay, end: Int, to: Int, points: [Point], settings: Settings) -> Bool {
   center = place_at(stay.center.latitude_e7, stay.center.longitude_e7)
-  has_no_gap(points, min(end, to), max(end, to), settings.max_gap_s)
+  is_unbroken(points, min(end, to), max(end, to), settings)
     and meters_between(center, points[to].place) <= F64(settings.stopover_radius_m)
 }
 
@@ -80,7 +82,7 @@ pub fn find_stays(points: [Point], settings: Settings) -> List<Stay> {
   var stays = List<Stay>(), free = 0, first = 0, last = 0, stray = 0
   while first < points.size {
     // The window's end never moves back, so the hops that it has passed needn't be checked again.
-    invariant last <= first or has_no_gap(points, first, last, settings.max_gap_s)
+    invariant last <= first or is_unbroken(points, first, last, settings)
 
     // The window is the shortest that could last, so a point that spoils it spoils every other.
     invariant every i in first..last { not lasts(points[first], points[i], settings) }
@@ -128,9 +130,10 @@ fn lasts(first: Point, last: Point, settings: Settings) -> Bool {
   last.fix.time - first.fix.time >= settings.min_stay_s
 }
 
-// Returns whether another point follows this one, with no gap.
+// Returns whether another point follows this one soon enough to be in the same stay.
 fn continues(points: [Point], at: Size, settings: Settings) -> Bool {
-  at + 1 < points.size and not is_gap(points[at], points[at + 1], settings.max_gap_s)
+  at + 1 < points.size
+    and points[at + 1].fix.time - points[at].fix.time <= settings.allowed_silence_s()
 }
 
 // The first point of a window is often on the way in, at the edge of the area. A circle around it

@@ -27,10 +27,29 @@ test "a bird that keeps drifting has no stay" {
   expect spans(List.filled_by(50, i => at(i, 0.0, F64(i) * 0.01))) == []
 }
 
-test "a gap ends a stay, and doesn't count as one" {
+test "by default a gap ends a stay, and doesn't count as one" {
   expect spans([at(0, 0.0, 1.0), at(13, 0.0, 1.0)]) == []
   expect spans([at(0, 0.0, 1.0), at(12, 0.0, 1.0), at(25, 0.0, 1.0), at(31, 0.0, 1.0)])
     == [(0, 1), (2, 3)]
+}
+
+test "a stay extends both ways across just the silence that's allowed" {
+  // The first fix can't start the stay, since it's too far from the one at hour 3.
+  silence = each(4, 14)
+  day = List.filled_by(25, i => at(i, 0.0, if i == 3 { 1.03 } else { 1.0 }))
+  points = points_of(day + [at(-silence, 0.0, 0.97), at(24 + silence, 0.0, 1.0)])
+
+  var settings = Settings { ..usual, min_stay_s: 24 * hour, max_stopover_silence_s: silence * hour }
+  expect find_stays(points, settings).map(stay => (stay.first, stay.last)) == [(0, 26)]
+  settings.max_stopover_silence_s -= 1
+  expect find_stays(points, settings).map(stay => (stay.first, stay.last)) == [(1, 25)]
+}
+
+test "a silence that's allowed can start a stay earlier, and so move its circle" {
+  points = points_of([at(-14, 0.0, 0.97), at(0, 0.0, 1.0), at(3, 0.0, 1.03), at(9, 0.0, 1.0)])
+  expect find_stays(points, usual).map(stay => (stay.first, stay.last)) == [(1, 3)]
+  longer = Settings { ..usual, max_stopover_silence_s: 14 * hour }
+  expect find_stays(points, longer).map(stay => (stay.first, stay.last)) == [(0, 1), (2, 3)]
 }
 
 test "a fix on the way in doesn't cut a stay in two" {
@@ -75,7 +94,9 @@ fn plain_stays(points: [Point], settings: Settings) -> List<Stay> {
 
 fn fits(run: [Point], center: Place, settings: Settings) -> Bool {
   for i in 1..run.size {
-    if run[i].fix.time - run[i - 1].fix.time > settings.max_gap_s { return false }
+    silence = run[i].fix.time - run[i - 1].fix.time
+    if settings.max_stopover_silence_s == 0 and silence > settings.max_gap_s { return false }
+    if 0 < settings.max_stopover_silence_s < silence { return false }
   }
 
   run.all(point => meters_between(center, point.place) <= F64(settings.stopover_radius_m))

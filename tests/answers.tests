@@ -172,14 +172,18 @@ test "an estimate is where a steady flight by the shortest way would be" (seed: 
   }
 }
 
-test "a stopover keeps the store's radius and least time" (seed: Int) {
+test "a stopover keeps the store's radius, least time and longest silence" (seed: Int) {
   trip = trip_from(seed)
+  chosen_s = trip.settings.max_stopover_silence_s
+  allowed_s = if chosen_s > 0 { chosen_s } else { trip.settings.max_gap_s }
   var store = store_with(trip)
   fixes = believed(edit store)
   for stop in store.stopovers(bird) {
     expect stop.departure.time - stop.arrival.time >= trip.settings.min_stay_s
     center = spot_at(stop.center.latitude_e7, stop.center.longitude_e7)
-    for fix in fixes.filter(fix => stop.arrival.time <= fix.time <= stop.departure.time) {
+    held = fixes.filter(fix => stop.arrival.time <= fix.time <= stop.departure.time)
+    for i in 1..held.size { expect held[i].time - held[i - 1].time <= allowed_s }
+    for fix in held {
       expect meters(center, spot_of(fix)) <= F64(trip.settings.stopover_radius_m)
     }
   }
@@ -224,7 +228,7 @@ test "fixes with no position are set aside, and change no other answer" (seed: I
 
 // Otherwise the tests above could pass without trying much.
 test "the generated trips often have each thing that the rules are about" {
-  var stopped = 0, jumped = 0, silent = 0, crossed = 0, simplified = 0
+  var stopped = 0, jumped = 0, silent = 0, crossed = 0, simplified = 0, slept = 0
   for seed in 0..100 {
     var store = store_with(trip_from(seed))
     full = store.track(bird, 0.0)
@@ -233,7 +237,12 @@ test "the generated trips often have each thing that the rules are about" {
     if full.any(point => point.follows_gap) { silent += 1 }
     if full.any(point => point.turns != 0) { crossed += 1 }
     if drawn(edit store, 1e6).size < drawn(edit store, 64.0).size { simplified += 1 }
+    woken = full.filter(point => point.follows_gap).map(point => point.fix.time)
+    stops = store.stopovers(bird)
+    if stops.any(stop => woken.any(time => stop.arrival.time < time <= stop.departure.time)) {
+      slept += 1
+    }
   }
 
-  for count in [stopped, jumped, silent, crossed, simplified] { expect count >= 20 }
+  for count in [stopped, jumped, silent, crossed, simplified, slept] { expect count >= 20 }
 }

@@ -1,4 +1,4 @@
-// Tags that lose their position.
+// Tags that lose their position, and tags that sleep at night.
 
 import /flyway { Store }
 import /src/fix { Fix }
@@ -17,8 +17,8 @@ const two_day_stays = Settings {
   min_stay_s: 48 * hour,
 }
 
-fn store_with(fixes: [Fix]) -> Store {
-  var store = Store(two_day_stays)
+fn store_with(fixes: [Fix], max_stopover_silence_s: Int = 0) -> Store {
+  var store = Store(Settings { ..two_day_stays, max_stopover_silence_s })
   store.add(bird, fixes)
   store
 }
@@ -81,4 +81,54 @@ test "a fix that's a centimeter from latitude 0, longitude 0 is ordinary" {
   near = Fix { time: hour, latitude_e7: i32(latitude_e7), longitude_e7: i32(longitude_e7) }
   var store = store_with([at(0, 0.0, -0.1), near, at(2, 0.0, 0.1)])
   expect store.set_aside(bird) == [] and store.position_at(bird, hour) == :seen(near)
+}
+
+// Twenty days of a tag that's silent for 14 hours each night, while its bird moves a kilometer.
+fn solar_fixes() -> List<Fix> {
+  var fixes = List<Fix>()
+  for day in 0..20 {
+    fixes.append(hourly(24 * day + 7, 24 * day + 17, if day % 2 == 0 { 52.0 } else { 52.01 }, 4.0))
+  }
+
+  fixes
+}
+
+test "a solar tag shows a stopover only if the whole of its nightly silence is allowed" {
+  var store = store_with(solar_fixes(), each(14 * hour, Int.max_value()))
+  expect stopover_hours(edit store) == [(7, 473)]
+
+  store = store_with(solar_fixes(), each(14 * hour - 1, 0))
+  expect stopover_hours(edit store) == []
+}
+
+test "a solar tag's nights are gaps, whether or not they're in a stopover" {
+  var store = store_with(solar_fixes(), each(14 * hour, 14 * hour - 1, 0))
+  expect store.position_at(bird, 24 * hour)
+    == :in_gap(Hop { before: at(17, 52.0, 4.0), after: at(31, 52.01, 4.0) })
+
+  whole = whole_distance(edit store)
+  expect whole.across_gaps_m.is_near(21_127.1, 0.1)
+  expect whole.flown_m == 0.0 and whole.within_stopovers_m == 0.0
+
+  track = store.track(bird, 1_000_000.0)
+  expect track.size == 40 and track.count(point => point.follows_gap) == 19
+}
+
+test "a bird that moves on during a silence that's allowed has two stopovers" {
+  var store = store_with(hourly(0, 48, 52.0, 4.0) + hourly(62, 110, 53.0, 4.0), 14 * hour)
+  expect stopover_hours(edit store) == [(0, 48), (62, 110)]
+}
+
+test "a silence that isn't a gap can end a stopover, until a fix with a position fills it" {
+  var store = store_with(hourly(0, 48, 52.0, 4.0) + hourly(51, 99, 52.0, 4.0), 2 * hour)
+  expect stopover_hours(edit store) == [(0, 48), (51, 99)]
+  estimate = store.position_at(bird, 49 * hour)
+  expect estimate is :estimated(_)
+
+  store.add(bird, [at(50, 0.0, 0.0)])
+  expect stopover_hours(edit store) == [(0, 48), (51, 99)]
+  expect store.position_at(bird, 49 * hour) == estimate
+
+  store.add(bird, [at(50, 52.0, 4.0)])
+  expect stopover_hours(edit store) == [(0, 99)]
 }

@@ -20,6 +20,7 @@ pub fn trip_from(seed: Int) -> Trip {
     max_gap_s: rng.between(pace_s, 6 * pace_s),
     stopover_radius_m: 1 + speed * pace_s / of_any_size(edit rng, 10),
     min_stay_s: rng.between(1, 6 * pace_s),
+    max_stopover_silence_s: if rng.chance(0.3) { 0 } else { rng.between(1, 12 * pace_s) },
   }
 
   var fixes = wander(edit rng, settings, pace_s)
@@ -31,6 +32,7 @@ pub fn trip_from(seed: Int) -> Trip {
     1 => settings.max_gap_s = extreme
     2 => settings.stopover_radius_m = extreme
     3 => settings.min_stay_s = extreme
+    4 => settings.max_stopover_silence_s = extreme
     else => {}
   }
 
@@ -38,12 +40,22 @@ pub fn trip_from(seed: Int) -> Trip {
 }
 
 fn wander(edit rng: Rng, settings: Settings, pace_s: Int) -> List<Fix> {
-  Settings { max_speed_mps, max_gap_s, stopover_radius_m, min_stay_s } = settings
-  awkward_waits = [0, max_gap_s, max_gap_s + 1, 9 * max_gap_s, min_stay_s, min_stay_s - 1]
+  Settings { max_speed_mps, max_gap_s, stopover_radius_m, min_stay_s, max_stopover_silence_s } =
+    settings
+  awkward_waits = [
+    0,
+    max_gap_s,
+    max_gap_s + 1,
+    9 * max_gap_s,
+    min_stay_s,
+    min_stay_s - 1,
+    max_stopover_silence_s,
+    max_stopover_silence_s + 1,
+  ]
   var fixes = List<Fix>(), time = rng.between(-60_000_000_000, 240_000_000_000)
   var spot = anywhere(edit rng), heading = tau * rng.float(), is_resting = rng.chance(0.5)
   for _ in 0..rng.below(80) {
-    wait = if rng.chance(0.15) { awkward_waits[rng.below(6)] } else { rng.between(1, pace_s) }
+    wait = if rng.chance(0.2) { awkward_waits[rng.below(8)] } else { rng.between(1, pace_s) }
     time += wait
     if rng.chance(0.12) { is_resting = not is_resting }
 

@@ -78,6 +78,14 @@ static void a_missing_setting_is_refused(void) {
   EXPECT(made.failed == flyway_InvalidSetting_max_speed_mps);
 }
 
+static void a_negative_silence_is_refused(void) {
+  flyway_Settings settings = usual;
+  settings.max_stopover_silence_s = -1;
+  flyway_StoreOrInvalidSetting made = flyway_Store_new(&settings);
+  EXPECT(made.kind == flyway_StoreOrInvalidSetting_failed);
+  EXPECT(made.failed == flyway_InvalidSetting_max_stopover_silence_s);
+}
+
 static void a_jump_is_set_aside(void) {
   flyway_Fix sent[] = {at(1, 50, 4), at(2, 0, 1), at(3, 51, 4)};
   flyway_Store store = store_with(sent, COUNT(sent));
@@ -115,6 +123,29 @@ static void a_stopover_is_found(void) {
   flyway_drop_Store(&store);
 }
 
+static void a_stopover_can_hold_a_gap(void) {
+  flyway_Settings settings = usual;
+  settings.max_stopover_silence_s = 14 * HOUR;
+  flyway_StoreOrInvalidSetting made = flyway_Store_new(&settings);
+  EXPECT(made.kind == flyway_StoreOrInvalidSetting_ok);
+  flyway_Fix sent[] = {at(17, 50, 4), at(24, 0, 0), at(31, 50, 4)};
+  flyway_FixSlice burst = {sent, COUNT(sent)};
+  EXPECT(flyway_Store_add(&made.ok, BIRD, burst).kind == flyway_NothingOrInvalidFix_ok);
+
+  flyway_StopoverList stops = flyway_Store_stopovers(&made.ok, BIRD);
+  EXPECT(stops.size == 1);
+  EXPECT(flyway_Store_position_at(&made.ok, BIRD, 24 * HOUR).kind == flyway_Whereabouts_in_gap);
+  flyway_drop_StopoverList(&stops);
+  flyway_drop_Store(&made.ok);
+
+  // The initializer of `usual` leaves that setting out.
+  flyway_Store store = store_with(sent, COUNT(sent));
+  stops = flyway_Store_stopovers(&store, BIRD);
+  EXPECT(stops.size == 0);
+  flyway_drop_StopoverList(&stops);
+  flyway_drop_Store(&store);
+}
+
 static void a_jump_adds_no_distance(void) {
   flyway_Fix sent[] = {at(0, 0, 179.5), at(1, 40, 0), at(2, 0, -179.5)};
   flyway_Store store = store_with(sent, COUNT(sent));
@@ -144,9 +175,11 @@ int main(void) {
   late_fixes_come_back_in_order();
   an_invalid_fix_is_refused();
   a_missing_setting_is_refused();
+  a_negative_silence_is_refused();
   a_jump_is_set_aside();
   positions_are_estimated_but_not_in_a_gap();
   a_stopover_is_found();
+  a_stopover_can_hold_a_gap();
   a_jump_adds_no_distance();
   a_track_is_simplified_across_the_date_line();
   puts("The C tests passed.");
