@@ -65,6 +65,6 @@ The proofs stop at the geometry. They take the library's measure of the distance
 - Which center a stopover gets, against a plain version.
 - That a track is simplified at all: on short trips, it has just the points that the textbook Douglas-Peucker keeps. A long, regular zigzag can keep seven times as many.
 - The order of `birds` and `set_aside`, and which fix or setting a refusal names.
-- The C interface, and journeys of 200,000 fixes in seven awkward shapes, each under a time limit.
+- The C interface, and journeys of 200,000 fixes in eight awkward shapes, each under a time limit.
 
 Three cases that should be impossible are checked at run time, and would abort: an angle out of range, a place at the center of the Earth, and a journey that wasn't worked out.

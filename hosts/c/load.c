@@ -57,6 +57,12 @@ static flyway_Fix zigzag(long i) {
   return fix(i * HOUR, (i % 2 ? 0.5 : -0.5) * (2 - (double)i / count) / 2, 10.0 * i / count);
 }
 
+// Stays in one place, with a tag that sleeps for 14 hours a night and often has no position.
+static flyway_Fix solar(long i) {
+  long time = (i / 11 * 24 + i % 11) * HOUR;
+  return i % 11 % 2 ? fix(time, 0, 0) : fix(time, 52 + noise(0.003), 4 + noise(0.003));
+}
+
 static flyway_Fix stuck_clock(long i) { return fix(0, 50 * sin(i), i * 0.001); }
 
 static flyway_Fix only_noise(long i) { return anywhere(i * 60); }
@@ -144,6 +150,7 @@ static void run(const char *name, flyway_Fix (*shape)(long), long least_believed
     .max_gap_s = 12 * HOUR,
     .stopover_radius_m = 5000,
     .min_stay_s = 48 * HOUR,
+    .max_stopover_silence_s = 14 * HOUR,
   };
   flyway_Store store = flyway_Store_new(&settings).ok;
   start_time_limit();
@@ -179,6 +186,7 @@ int main(int argc, char **argv) {
   run("restless", restless, count);
   run("quick trips", quick_trips, count);
   run("zigzag", zigzag, count);
+  run("solar", solar, count / 2);
   run("stuck clock", stuck_clock, 1);
   run("only noise", only_noise, 1);
 }
