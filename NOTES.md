@@ -1,10 +1,7 @@
 # Notes
 
 ## Open questions
-- **Should the store keep its data on disk?** SPEC.md doesn't say. It's in memory, and the C program can read every fix back, save it, and add it again after a restart.
-- **Which end of an impossible jump is wrong?** SPEC.md doesn't say. The library believes as many fixes as it can. So if a faulty tag sends more wrong fixes that agree with each other than right ones over the same hours, the wrong ones win. Two minutes of wrong fixes, a second apart and 3,000 km away, displace 43 hours of hourly real ones. The alternative is to believe the route that covers the most time.
-- **Does a stay count if it only fits a circle around a place where the bird never was?** It doesn't now, since a stopover has to start within the radius of one fix. With a 5 km radius, a bird that roosts and feeds 6 km apart for 20 days has no stopover, and its trips count as flown. The alternative is the smallest circle that holds the fixes, which would also join stays that are now split.
-- **Does the map join a track's points by great circles?** We assume so. A steady flight from 60°N 160°W to 60°N 110°E is two points even at 1 km a pixel, and a straight line between them on a flat map passes 870 km south of its midpoint. The alternative is to keep more fixes, for one projection.
+- **May allowing a longer silence move a stopover's circle?** It can now, as raising the gap limit always could. We take rule 11 to mean that an allowed silence is never what ends or prevents a stopover. But a fix before that silence can start the stopover earlier, with another center, so that a later fix is outside its circle. With a 5 km radius, a least time of 6 hours and a site 6.7 km wide, allowing 14 hours split one stopover in two. The alternative is to find stopovers by the gap limit first, and then join them.
 
 ## Rules that must always hold
 1. No fix that I uploaded is lost, however late it came, and an upload that's refused changes nothing.
@@ -20,20 +17,22 @@
 11. A stopover never holds a silence longer than the one that I allow, and is never missed or cut short because of one that I allow.
 
 ## Other rules
+- The store is in memory only. The C program can read every fix back, save it, and add it again after a restart.
 - A valid fix is in the years 1 to 9999, at latitude -90 to 90 and longitude -180 to 180. Longitudes from 0 to 360 have to be converted first.
 - The settings are fixed when a store is made, and the first four have to be above zero. Species that need different ones go in different stores.
 - The fifth setting is the longest silence within a stopover, which may be above or below the gap limit. Zero means the gap limit, and a negative one is refused by name, after the other four are checked.
 - A bird that has no fixes, or none with a position, has an empty journey, and isn't an error.
 - A fix that's sent twice counts once, and is stored once. Of different fixes in the same second, at most one is believed.
-- Of the fixes that have a position, the believed ones are the most that a bird could fly through at the top speed, and of several such choices, the shortest route. The speed has no allowance for a tag's error.
+- Of the fixes that have a position, the believed ones are the most that a bird could fly through at the top speed, and of several such choices, the shortest route. So a dense burst of wrong fixes can displace real ones. The speed has no allowance for a tag's error.
 - If none of them can be reached from any other, the earliest is believed. In the same second, that's the one furthest south, and then the one with the lowest longitude.
 - A wrong fix that the bird could have reached, such as one alone in a long silence, is believed.
 - Fixes that are set aside count for nothing else, so they neither close a gap nor end a stopover. A late upload can bring one back, and can change or remove a stopover that was already reported.
 - A stopover starts where the bird remains within the radius of one fix for the least time. Its center is the mean of those fixes, or that first fix if the mean's circle wouldn't hold them all. It then extends both ways for as long as the bird is in that circle, and no silence is too long.
-- One believed fix outside the circle ends a stopover, so the radius should cover the tag's scatter and the bird's daily trips.
+- A stay that only fits a circle around a place where the bird never was isn't a stopover, and one believed fix outside the circle ends one. So the radius should be the whole width of a site, with the tag's scatter and the bird's daily trips.
 - A gap is a silence over the gap limit, also inside a stopover. It has no estimate, every track marks it, and its distance counts only as across gaps.
 - A silence of exactly the gap limit isn't a gap. One of exactly the longest silence doesn't end a stopover, and counts toward its least time. A hop at exactly the top speed, a fix at exactly the radius and a stay of exactly the least time all count.
 - The Earth is a sphere of radius 6,371,008.8 m, so distances can be 0.6% off. An estimate assumes a steady speed along the great circle.
 - A period that cuts a hop gets its share of the distance. A gap's whole distance counts at the moment when the bird is next seen.
+- A track's points are joined by great circles, and straight lines on a flat map can be far off.
 - There are ten levels of detail: every believed fix, and then tolerances from 4 m to 262 km in steps of four. A track uses the coarsest whose tolerance is at most a pixel. A scale that's negative or isn't a number is refused.
 - Every level keeps the first and last believed fixes, and those on each side of a gap.

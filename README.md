@@ -21,7 +21,7 @@ out/flyway.h documents them. Times are seconds since 1970 (UTC), and coordinates
 | `position_at(&store, bird, time)` | Returns a fix or an estimate, or says that the time is in a gap or outside the journey. |
 | `distance(&store, bird, from, to)` | Returns the meters flown, and apart from those, the meters across gaps and within stopovers. |
 | `set_aside(&store, bird)` | Returns the fixes that are left out: those with no position, and impossible jumps. |
-| `birds(&store)`, `fixes(&store, bird)` | Return all that's stored. The store is in memory, so save these to keep it. |
+| `birds(&store)`, `fixes(&store, bird)` | Return all that's stored, including the fixes that are set aside. |
 
 Free the store and each list with its `flyway_drop_…` function. Asking about a journey edits the store, so use it from one thread at a time. Running out of memory aborts the program. Inside `flyway_TRY` the program carries on, but the store is lost with every bird's fixes, so rebuild it from your saved copy.
 
@@ -32,6 +32,12 @@ A fix at exactly latitude 0, longitude 0 means "no position". It's accepted, sto
 `max_stopover_silence_s` is the longest silence within a stopover. For a solar tag that's silent for 14 hours a night, set it to 14 hours or more. A silence up to that length counts toward the least time, and a longer one ends the stopover. The bird is taken to have stayed put, so a trip away and back in one such silence isn't noticed. Allowing more can also start a stopover earlier, which moves its circle and can change where it ends.
 
 It may be above or below the gap limit, `max_gap_s`. Zero means the same as that limit, so an initializer can leave it out, and a negative value is refused. A silence over the gap limit is still a gap inside a stopover: no position is estimated in it, every track marks it, and its distance counts only as across gaps.
+
+## Limits
+- **The store is in memory only.** To keep it, save what `birds` and `fixes` return, and add that again after a restart.
+- **A dense burst of wrong fixes can displace real ones,** since the route through the most fixes is believed. Two minutes of wrong fixes, a second apart and 3,000 km away, displace 43 hours of hourly real ones.
+- **Choose a radius as large as the whole width of a site,** since a stopover starts within the radius of one fix. With a 5 km radius, a bird that roosts and feeds 6 km apart for 20 days has no stopover, and its trips count as flown.
+- **Join a track's points by great circles.** Straight lines on a flat map can be far off. A steady flight from 60°N 160°W to 60°N 110°E is two points even at 1 km a pixel, and a straight line between them passes 870 km south of its midpoint.
 
 ## Speed
 An upload only stores its new fixes, so sending one again takes no room. After a new fix, the next question about that bird works its journey out again, which takes about 0.7 s for a million fixes, or 6 s if they're all noise and a minute apart. After that, a position takes under a microsecond, and a track takes time in proportion to its points. A million fixes need about 250 MB at the peak.
