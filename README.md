@@ -63,13 +63,13 @@ These hold for every call that returns. The flyway.h that `stet release` writes 
 - No index or sum can go out of range, and no call loops forever.
 
 ## What's only tested
-The proofs stop at the geometry. They take the library's measure of the distance between two places, and of the farthest fix from a line, as given. So tests/ checks a store's answers against separate formulas, on generated trips all over the globe, each with its own settings.
+The proofs stop at the geometry. They take the library's measure of the distance between two places, and of the farthest fix from a line, as given. So tests/ checks a store's answers against separate formulas, on generated journeys all over the globe, each with its own settings.
 - Those two measures, which the speed, the radius, the pixel and the distances rely on.
 - Where an estimate lies, and that it and a distance go the short way across the date line.
 - The distance of any other period.
 - That as few fixes as possible are set aside when some have to be, against a search of every subset.
 - Which center a stopover gets, against a plain version.
-- That a track is simplified at all: on short trips, it has just the points that the textbook Douglas-Peucker keeps. A long, regular zigzag can keep seven times as many.
+- That a track is simplified at all: on short journeys, it has just the points that the textbook Douglas-Peucker keeps. A long, regular zigzag can keep seven times as many.
 - The order of `birds` and `set_aside`, and which fix or setting a refusal names.
 - The C interface, and journeys of 200,000 fixes in eight awkward shapes, each under a time limit.
 

@@ -1,4 +1,4 @@
-import /tests/trips { Trip, trip_from }
+import /tests/scenarios { Scenario, scenario_from }
 import ./fix { Fix }
 import ./jumps { believable }
 import ./samples { Step, at, points_of, usual, walk }
@@ -94,7 +94,7 @@ fn plain_kept(points: [Point], first: Size, last: Size, tolerance: F64) -> List<
 }
 
 test "a level keeps no more than a run of the plain version for its tolerance" (seed: Int) {
-  Trip { settings, fixes } = trip_from(seed)
+  Scenario { settings, fixes } = scenario_from(seed)
   points = believable(points_of(fixes), settings.max_speed_mps)
   stays = find_stays(points, settings)
   for n, level in levels(points, stays, settings.max_gap_s) {

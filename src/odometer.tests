@@ -5,7 +5,7 @@ import ./stays { find_stays }
 const meters_per_degree = 111_195.08
 
 // Two degrees across the date line, a stopover with a little moving, a degree, and a gap of five.
-const trip = [
+const journey = [
   at(0, 0.0, 179.0),
   at(4, 0.0, -179.0),
   at(8, 0.0, -178.99),
@@ -26,21 +26,21 @@ fn Distance.is_degrees(self, flown: F64, across_gaps: F64, within_stopovers: F64
 }
 
 test "each hop counts as flight, as a gap or as part of a stopover" {
-  expect measure(trip, Int.min_value(), Int.max_value()).is_degrees(3.0, 5.0, 0.02)
+  expect measure(journey, Int.min_value(), Int.max_value()).is_degrees(3.0, 5.0, 0.02)
 }
 
 test "a period that cuts a hop gets its share" {
-  expect measure(trip, 1 * hour, 6 * hour).is_degrees(1.5, 0.0, 0.005)
+  expect measure(journey, 1 * hour, 6 * hour).is_degrees(1.5, 0.0, 0.005)
 }
 
 test "a gap counts in the period in which the bird is seen again" {
-  expect measure(trip, 14 * hour, 40 * hour - 1) == Distance {}
-  expect measure(trip, 40 * hour - 1, 40 * hour).is_degrees(0.0, 5.0, 0.0)
+  expect measure(journey, 14 * hour, 40 * hour - 1) == Distance {}
+  expect measure(journey, 40 * hour - 1, 40 * hour).is_degrees(0.0, 5.0, 0.0)
 }
 
 test "an empty period or journey has no distance" {
-  expect measure(trip, 6 * hour, each(6 * hour, 0)) == Distance {}
-  expect measure(trip.first_items(each(0, 1)), -hour, hour) == Distance {}
+  expect measure(journey, 6 * hour, each(6 * hour, 0)) == Distance {}
+  expect measure(journey.first_items(each(0, 1)), -hour, hour) == Distance {}
 }
 
 test "two periods that meet add up to the plain sum of the hops" (steps: List<Step>, cut: u16) {

@@ -1,4 +1,4 @@
-import /tests/trips { trip_from }
+import /tests/scenarios { scenario_from }
 import ./fix { Fix }
 import ./jumps { believable }
 import ./samples { Step, at, e7, hour, points_of, usual, walk }
@@ -108,9 +108,9 @@ test "the stays are those that the plain version finds" (steps: List<Step>) {
 }
 
 test "the plain version finds the same stays under any settings" (seed: Int) {
-  trip = trip_from(seed)
-  points = believable(points_of(trip.fixes), trip.settings.max_speed_mps)
-  expect find_stays(points, trip.settings) == plain_stays(points, trip.settings)
+  scenario = scenario_from(seed)
+  points = believable(points_of(scenario.fixes), scenario.settings.max_speed_mps)
+  expect find_stays(points, scenario.settings) == plain_stays(points, scenario.settings)
 }
 
 test "no time that a bird spends near one fix is missed, if it's long enough" (steps: List<Step>) {

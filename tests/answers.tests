@@ -6,13 +6,13 @@ import /src/fix { Fix }
 import /src/odometer { Distance }
 import /src/samples { at, usual }
 import ./globe { fix_at, fly, meters, meters_off_course, spot_at, spot_of }
-import ./trips { Trip, trip_from }
+import ./scenarios { Scenario, scenario_from }
 
 const bird = 7
 
-fn store_with(trip: Trip) -> Store {
-  var store = Store(trip.settings)
-  for burst in trip.fixes.chunks(10) { store.add(bird, burst) }
+fn store_with(scenario: Scenario) -> Store {
+  var store = Store(scenario.settings)
+  for burst in scenario.fixes.chunks(10) { store.add(bird, burst) }
   store
 }
 
@@ -30,7 +30,7 @@ fn scales() -> List<F64> {
 }
 
 test "no believed fix is more than a pixel from its part of the track" (seed: Int) {
-  var store = store_with(trip_from(seed))
+  var store = store_with(scenario_from(seed))
   fixes = believed(edit store)
   for scale in scales() {
     track = drawn(edit store, scale)
@@ -50,21 +50,21 @@ test "a track uses the coarsest level whose tolerance is at most a pixel" {
   within = fix_at(middle.time, fly(spot_of(middle), 0.0, tolerance - 0.05))
   beyond = fix_at(middle.time, fly(spot_of(middle), 0.0, tolerance + 0.05))
 
-  var store = store_with(Trip { settings: usual, fixes: [start, within, end] })
+  var store = store_with(Scenario { settings: usual, fixes: [start, within, end] })
   expect drawn(edit store, tolerance - 0.01) == [start, within, end]
   expect drawn(edit store, tolerance) == [start, end]
 
-  store = store_with(Trip { settings: usual, fixes: [start, beyond, end] })
+  store = store_with(Scenario { settings: usual, fixes: [start, beyond, end] })
   expect drawn(edit store, 4.0 * tolerance - 0.01) == [start, beyond, end]
 }
 
 test "a track marks just the silences that are over the store's limit" (seed: Int) {
-  trip = trip_from(seed)
-  var store = store_with(trip), gaps = List<(Fix, Fix)>()
+  scenario = scenario_from(seed)
+  var store = store_with(scenario), gaps = List<(Fix, Fix)>()
   fixes = believed(edit store)
   for i in 1..fixes.size {
     silence = fixes[i].time - fixes[i - 1].time
-    if silence > trip.settings.max_gap_s { gaps.push((fixes[i - 1], fixes[i])) }
+    if silence > scenario.settings.max_gap_s { gaps.push((fixes[i - 1], fixes[i])) }
   }
 
   for scale in scales() {
@@ -85,9 +85,9 @@ fn is_flyable(from: Fix, to: Fix, speed: Int) -> Bool {
 }
 
 test "the believed fixes are the most that can be flown at the store's top speed" (seed: Int) {
-  trip = trip_from(seed)
-  speed = trip.settings.max_speed_mps
-  var store = store_with(trip)
+  scenario = scenario_from(seed)
+  speed = scenario.settings.max_speed_mps
+  var store = store_with(scenario)
   route = believed(edit store)
   for i in 1..route.size { expect is_flyable(route[i - 1], route[i], speed) }
 
@@ -137,12 +137,12 @@ fn plain_distance(edit store: Store, max_gap_s: Int, from: Int, to: Int) -> Dist
 }
 
 test "a period gets its share of each hop, by the store's gap limit and stopovers" (seed: Int) {
-  trip = trip_from(seed)
-  var store = store_with(trip), rng = random.new(seed)
+  scenario = scenario_from(seed)
+  var store = store_with(scenario), rng = random.new(seed)
   for _ in 0..40 {
-    (from, to) = (any_time(edit rng, trip.fixes), any_time(edit rng, trip.fixes))
+    (from, to) = (any_time(edit rng, scenario.fixes), any_time(edit rng, scenario.fixes))
     given = store.distance(bird, from, to)
-    plain = plain_distance(edit store, trip.settings.max_gap_s, from, to)
+    plain = plain_distance(edit store, scenario.settings.max_gap_s, from, to)
     expect given.flown_m.is_near(plain.flown_m, 0.0001)
     expect given.across_gaps_m.is_near(plain.across_gaps_m, 0.0001)
     expect given.within_stopovers_m.is_near(plain.within_stopovers_m, 0.0001)
@@ -151,8 +151,8 @@ test "a period gets its share of each hop, by the store's gap limit and stopover
 }
 
 test "an estimate is where a steady flight by the shortest way would be" (seed: Int) {
-  trip = trip_from(seed)
-  var store = store_with(trip), rng = random.new(seed)
+  scenario = scenario_from(seed)
+  var store = store_with(scenario), rng = random.new(seed)
   fixes = believed(edit store)
   for i in 1..fixes.size {
     (from, to) = (spot_of(fixes[i - 1]), spot_of(fixes[i]))
@@ -161,7 +161,7 @@ test "an estimate is where a steady flight by the shortest way would be" (seed: 
 
     elapsed = rng.between(1, silence - 1)
     answer = store.position_at(bird, fixes[i - 1].time + elapsed)
-    expect (answer is :estimated(_)) == (silence <= trip.settings.max_gap_s)
+    expect (answer is :estimated(_)) == (silence <= scenario.settings.max_gap_s)
     :estimated(estimate) = answer else continue
 
     // A position is rounded to about a centimeter.
@@ -173,26 +173,27 @@ test "an estimate is where a steady flight by the shortest way would be" (seed: 
 }
 
 test "a stopover keeps the store's radius, least time and longest silence" (seed: Int) {
-  trip = trip_from(seed)
-  chosen_s = trip.settings.max_stopover_silence_s
-  allowed_s = if chosen_s > 0 { chosen_s } else { trip.settings.max_gap_s }
-  var store = store_with(trip)
+  scenario = scenario_from(seed)
+  chosen_s = scenario.settings.max_stopover_silence_s
+  allowed_s = if chosen_s > 0 { chosen_s } else { scenario.settings.max_gap_s }
+  var store = store_with(scenario)
   fixes = believed(edit store)
   for stop in store.stopovers(bird) {
-    expect stop.departure.time - stop.arrival.time >= trip.settings.min_stay_s
+    expect stop.departure.time - stop.arrival.time >= scenario.settings.min_stay_s
     center = spot_at(stop.center.latitude_e7, stop.center.longitude_e7)
     held = fixes.filter(fix => stop.arrival.time <= fix.time <= stop.departure.time)
     for i in 1..held.size { expect held[i].time - held[i - 1].time <= allowed_s }
     for fix in held {
-      expect meters(center, spot_of(fix)) <= F64(trip.settings.stopover_radius_m)
+      expect meters(center, spot_of(fix)) <= F64(scenario.settings.stopover_radius_m)
     }
   }
 }
 
 test "a new store that's given the saved fixes has the same journey" (seed: Int) {
-  trip = trip_from(seed)
-  var store = store_with(Trip { ..trip, fixes: trip.fixes + trip.fixes.first_items(5) })
-  var restored = store_with(Trip { ..trip, fixes: store.fixes(bird) })
+  scenario = scenario_from(seed)
+  var store =
+    store_with(Scenario { ..scenario, fixes: scenario.fixes + scenario.fixes.first_items(5) })
+  var restored = store_with(Scenario { ..scenario, fixes: store.fixes(bird) })
   expect restored.stopovers(bird) == store.stopovers(bird)
   expect restored.set_aside(bird) == store.set_aside(bird)
   for scale in scales() {
@@ -201,19 +202,19 @@ test "a new store that's given the saved fixes has the same journey" (seed: Int)
 }
 
 test "fixes with no position are set aside, and change no other answer" (seed: Int) {
-  trip = trip_from(seed)
-  var store = store_with(trip), rng = random.new(seed), lost = List<Fix>()
+  scenario = scenario_from(seed)
+  var store = store_with(scenario), rng = random.new(seed), lost = List<Fix>()
 
   // They come in runs that can outnumber the real fixes, before, among and after those.
   for _ in 0..rng.below(5) {
-    start = rng.choice(trip.fixes)?.time else 0
+    start = rng.choice(scenario.fixes)?.time else 0
     pace_s = rng.between(-1, 1) * (1 << rng.below(24))
     for i in 0..rng.below(100) {
       lost.push(Fix { ..at(0, 0.0, 0.0), time: start + i * pace_s })
     }
   }
 
-  var failed = store_with(Trip { ..trip, fixes: trip.fixes + lost })
+  var failed = store_with(Scenario { ..scenario, fixes: scenario.fixes + lost })
   expect Set.of(failed.set_aside(bird)) == Set.of(store.set_aside(bird) + lost)
   expect failed.stopovers(bird) == store.stopovers(bird)
   for scale in scales() { expect failed.track(bird, scale) == store.track(bird, scale) }
@@ -227,10 +228,10 @@ test "fixes with no position are set aside, and change no other answer" (seed: I
 }
 
 // Otherwise the tests above could pass without trying much.
-test "the generated trips often have each thing that the rules are about" {
+test "the generated journeys often have each thing that the rules are about" {
   var stopped = 0, jumped = 0, silent = 0, crossed = 0, simplified = 0, slept = 0
   for seed in 0..100 {
-    var store = store_with(trip_from(seed))
+    var store = store_with(scenario_from(seed))
     full = store.track(bird, 0.0)
     if store.stopovers(bird).size > 1 { stopped += 1 }
     if store.set_aside(bird).size > 1 { jumped += 1 }

@@ -6,10 +6,10 @@ import /src/fix { Fix }
 import /src/settings { Settings }
 import ./globe { Spot, fix_at, fly, spot_at }
 
-pub data Trip { settings: Settings, fixes: List<Fix> }
+pub data Scenario { settings: Settings, fixes: List<Fix> }
 
 // The bird rests and flies in turn. Some of its fixes are wild, and they come in any order.
-pub fn trip_from(seed: Int) -> Trip {
+pub fn scenario_from(seed: Int) -> Scenario {
   var rng = random.new(seed)
 
   // The settings are in proportion to the time between fixes, so that each of them matters.
@@ -36,7 +36,7 @@ pub fn trip_from(seed: Int) -> Trip {
     else => {}
   }
 
-  Trip { settings, fixes }
+  Scenario { settings, fixes }
 }
 
 fn wander(edit rng: Rng, settings: Settings, pace_s: Int) -> List<Fix> {
