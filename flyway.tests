@@ -77,6 +77,14 @@ test "a negative silence is refused, once the other settings have been checked" 
   expect Store(Settings { ..negative, min_stay_s: 0 }) fails :min_stay_s
 }
 
+test "a negative trip is refused, once the other settings have been checked" {
+  negative = Settings { ..usual, max_trip_s: each(-1, Int.min_value()) }
+  expect Store(negative) fails :max_trip_s
+  expect Store(Settings { ..negative, max_speed_mps: 0 }) fails :max_speed_mps
+  expect Store(Settings { ..negative, min_stay_s: 0 }) fails :min_stay_s
+  expect Store(Settings { ..negative, max_stopover_silence_s: -1 }) fails :max_stopover_silence_s
+}
+
 test "late fixes can change which fix is set aside" {
   var store = Store(usual)
   store.add(7, [at(1, 0.0, 1.0), at(2, 0.5, 1.0), at(3, 50.0, 4.0)])

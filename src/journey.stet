@@ -12,7 +12,7 @@ import ./track {
   track_through,
 }
 
-// A time that a bird spent within `stopover_radius_m` of one place.
+// A time that a bird spent within `stopover_radius_m` of one place, apart from trips.
 pub data Stopover {
   // The first fix there.
   arrival: Fix,

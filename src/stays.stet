@@ -1,28 +1,51 @@
 // Finds where a bird stayed within a small area.
 
+import ./circle {
+  continues, is_away_between, is_inside, is_near, is_unbroken, keeps_to, lingers, next_inside,
+  previous_inside, seconds_inside, stretch_end,
+}
 import ./settings { Settings }
-import ./sphere { Place, Point, Position, is_in_time_order, meters_between, place_at, position_of }
+import ./sphere { Place, Point, Position, is_in_time_order, place_at, position_of }
 
-// A stopover, as the indexes of its first and last points.
-pub data Stay { first: Size, last: Size, center: Position }
+// A trip, as the indexes of the last point in the circle and the first one back.
+pub data Absence { left: Size, back: Size }
 
-// The stay lasts long enough, has no silence that's too long, and never leaves its circle.
+// A stopover, as the indexes of its first and last points. `away_s` is the time of all its trips.
+pub data Stay { first: Size, last: Size, center: Position, trips: List<Absence>, away_s: Int }
+
+pub fn Stay.place(self) -> Place { place_at(@center.latitude_e7, @center.longitude_e7) }
+
+// The stay has no silence that's too long, only leaves its circle on the trips that it lists, and
+// lasts long enough without them.
 pub spec fn is_stay(stay: Stay, points: [Point], settings: Settings) -> Bool {
-  center = place_at(stay.center.latitude_e7, stay.center.longitude_e7)
-  stay.first <= stay.last < points.size
-    and points[stay.last].fix.time - points[stay.first].fix.time >= settings.min_stay_s
-    and is_unbroken(points, stay.first, stay.last, settings)
-    and every i in stay.first..stay.last + 1 {
-      meters_between(center, points[i].place) <= F64(settings.stopover_radius_m)
+  is_unbroken(points, stay.first, stay.last, settings)
+    and lists_its_trips(stay, points, settings)
+    and points[stay.last].fix.time - points[stay.first].fix.time - stay.away_s
+      >= settings.min_stay_s
+}
+
+spec fn lists_its_trips(stay: Stay, points: [Point], settings: Settings) -> Bool {
+  stay.trips.all(trip => is_trip(trip, stay, points, settings))
+    and stay.away_s == stay.trips.sum(trip => seconds_of(trip, points))
+    and (every i in 1..stay.trips.size { stay.trips[i - 1].back <= stay.trips[i].left })
+    and every at in stay.first..stay.last + 1 {
+      is_inside(stay.place(), points, at, settings)
+        or stay.trips.any(trip => trip.left < at < trip.back)
     }
 }
 
-// This doesn't call `allowed_silence_s`, so that the claims check that too.
-spec fn is_unbroken(points: [Point], first: Int, last: Int, settings: Settings) -> Bool {
-  chosen = settings.max_stopover_silence_s
-  limit = if chosen == 0 { settings.max_gap_s } else { chosen }
-  0 <= first <= last < points.size
-    and every i in first..last { points[i + 1].fix.time - points[i].fix.time <= limit }
+// It's a run of points outside the stay's circle, between two inside it, and isn't too long.
+spec fn is_trip(trip: Absence, stay: Stay, points: [Point], settings: Settings) -> Bool {
+  stay.first <= trip.left < trip.back - 1 < stay.last
+    and is_inside(stay.place(), points, trip.left, settings)
+    and is_inside(stay.place(), points, trip.back, settings)
+    and is_away_between(stay.place(), points, trip.left, trip.back, settings)
+    and seconds_of(trip, points) <= settings.max_trip_s
+}
+
+spec fn seconds_of(trip: Absence, points: [Point]) -> Int {
+  if not (trip.left < trip.back < points.size) { return 0 }
+  points[trip.back].fix.time - points[trip.left].fix.time
 }
 
 // Of the points before `end`, each one at which the bird starts to linger is in a stay.
@@ -36,37 +59,25 @@ pub spec fn misses_none(stays: [Stay], points: [Point], end: Int, settings: Sett
   }
 }
 
-// The bird remains near the first of these points for long enough, and no silence is too long.
-spec fn lingers(points: [Point], first: Int, last: Int, settings: Settings) -> Bool {
-  is_unbroken(points, first, last, settings)
-    and points[last].fix.time - points[first].fix.time >= settings.min_stay_s
-    and every i in first..last + 1 {
-      meters_between(points[first].place, points[i].place) <= F64(settings.stopover_radius_m)
-    }
-}
-
 // No stay could end later, or start earlier without running into the one before it.
 pub spec fn cuts_none_short(stays: [Stay], points: [Point], settings: Settings) -> Bool {
   every i, stay in stays {
-    follows_a_stay = i > 0 and stays[i - 1].last == stay.first - 1
-    (follows_a_stay or not could_extend(stay, stay.first, stay.first - 1, points, settings))
-      and not could_extend(stay, stay.last, stay.last + 1, points, settings)
+    is_widest(stay, points, if i > 0 { stays[i - 1].last + 1 } else { 0 }, settings)
   }
 }
 
-// The point `to` is in the stay's circle, and is close enough in time to the stay's `end`.
-spec fn could_extend(stay: Stay, end: Int, to: Int, points: [Point], settings: Settings) -> Bool {
-  center = place_at(stay.center.latitude_e7, stay.center.longitude_e7)
-  is_unbroken(points, min(end, to), max(end, to), settings)
-    and meters_between(center, points[to].place) <= F64(settings.stopover_radius_m)
+// No allowed hop or trip leads on from the stay, or up to it from a point that's `free` or later.
+spec fn is_widest(stay: Stay, points: [Point], free: Int, settings: Settings) -> Bool {
+  (every from in free..stay.first {
+    not keeps_to(stay.place(), points, from, stay.first, settings)
+  })
+    and every to in stay.last + 1..points.size {
+      not keeps_to(stay.place(), points, stay.last, to, settings)
+    }
 }
 
-fn is_near(center: Place, point: Point, settings: Settings) -> Bool {
-  meters_between(center, point.place) <= F64(settings.stopover_radius_m)
-}
-
-// Goes through points that are in time order, and starts a stay wherever the bird remains near one
-// of them for long enough.
+// Goes through points that are in time order, and starts a stay wherever the bird spends long
+// enough near one of them.
 pub fn find_stays(points: [Point], settings: Settings) -> List<Stay> {
   proved require is_in_time_order(points)
   claim every stay in result { is_stay(stay, points, settings) }
@@ -79,7 +90,7 @@ pub fn find_stays(points: [Point], settings: Settings) -> List<Stay> {
   }
 
   // The window is first..=last, and the points before `free` are taken by earlier stays.
-  var stays = List<Stay>(), free = 0, first = 0, last = 0, stray = 0
+  var stays = List<Stay>(), free = 0, first = 0, last = 0, stray: Size = 0
   while first < points.size {
     // The window's end never moves back, so the hops that it has passed needn't be checked again.
     invariant last <= first or is_unbroken(points, first, last, settings)
@@ -103,24 +114,20 @@ pub fn find_stays(points: [Point], settings: Settings) -> List<Stay> {
       continue
     }
 
-    // The latest point that spoiled one window usually spoils the next too, which saves a search.
-    anchor = points[first].place
-    if first < stray <= last and not is_near(anchor, points[stray], settings) {
+    if settings.max_trip_s == 0 and strays(points, first, last, edit stray, settings) {
       first += 1
       continue
     }
 
-    window = points[first..last + 1]
-    if window.find_last_where(point => not is_near(anchor, point, settings)) is some(at) {
-      stray = first + at
+    end = stretch_end(points, first, settings) else {
       first += 1
       continue
     }
 
-    stay = widen(Stay { first, last, center: center_of(window, settings) }, points, free, settings)
-    stays.push(stay)
+    stay = stay_from(points, first, end, free, settings)
     free = stay.last + 1
     first = free
+    stays.push(stay)
   }
 
   stays
@@ -130,52 +137,75 @@ fn lasts(first: Point, last: Point, settings: Settings) -> Bool {
   last.fix.time - first.fix.time >= settings.min_stay_s
 }
 
-// Returns whether another point follows this one soon enough to be in the same stay.
-fn continues(points: [Point], at: Size, settings: Settings) -> Bool {
-  at + 1 < points.size
-    and points[at + 1].fix.time - points[at].fix.time <= settings.allowed_silence_s()
+// Returns whether a point of the window is outside the circle around its first. The latest one that
+// spoiled a window usually spoils the next too, so keeping it in `stray` saves a search.
+fn strays(points: [Point], first: Size, last: Size, edit stray: Size, settings: Settings) -> Bool {
+  proved require first <= last < points.size
+
+  anchor = points[first].place
+  if first < stray <= last and not is_near(anchor, points[stray], settings) { return true }
+
+  window = points[first..last + 1]
+  at = window.find_last_where(point => not is_near(anchor, point, settings)) else return false
+  stray = first + at
+  true
 }
 
-// The first point of a window is often on the way in, at the edge of the area. A circle around it
-// would cut the stay short at the bird's first trip to the far side, so the mean is tried first.
-fn center_of(window: [Point], settings: Settings) -> Position {
-  proved require window.size > 0
-  proved require every point in window { is_near(window[0].place, point, settings) }
-  claim every point in window {
-    is_near(place_at(result.latitude_e7, result.longitude_e7), point, settings)
-  }
-
-  var sum = Place.zero()
-  for point in window { sum += point.place }
-  mean = position_of(sum)
-  center = place_at(mean.latitude_e7, mean.longitude_e7)
-  if window.all(point => is_near(center, point, settings)) { return mean }
-
-  Position { latitude_e7: window[0].fix.latitude_e7, longitude_e7: window[0].fix.longitude_e7 }
-}
-
-// Extends a stay both ways for as long as the bird is in its circle, but not back past `free`.
-fn widen(stay: Stay, points: [Point], free: Size, settings: Settings) -> Stay {
+// The first point of a stretch is often on the way in, at the edge of the area. A circle around it
+// would cut the stay short at the bird's first move to the far side, so the mean is tried first.
+fn stay_from(points: [Point], start: Size, end: Size, free: Size, settings: Settings) -> Stay {
   proved require is_in_time_order(points)
-  proved require is_stay(stay, points, settings) and free <= stay.first
-  claim is_stay(result, points, settings) and free <= result.first and result.last >= stay.last
-  claim result.first <= stay.first
-  claim result.first == free
-    or not could_extend(result, result.first, result.first - 1, points, settings)
-  claim not could_extend(result, result.last, result.last + 1, points, settings)
+    and free <= start
+    and lingers(points, start, end, settings)
+  claim is_stay(result, points, settings) and is_widest(result, points, free, settings)
+  claim free <= result.first <= start and end <= result.last
 
-  center = place_at(stay.center.latitude_e7, stay.center.longitude_e7)
-  var wide = stay
-  while wide.first > free
-      and continues(points, wide.first - 1, settings)
-      and is_near(center, points[wide.first - 1], settings) {
-    wide.first -= 1
+  anchor = points[start]
+  var sum = Place.zero()
+  for point in points[start..end + 1] {
+    if is_near(anchor.place, point, settings) { sum += point.place }
   }
 
-  while continues(points, wide.last, settings)
-      and is_near(center, points[wide.last + 1], settings) {
-    wide.last += 1
+  mean = position_of(sum)
+  if is_near(place_at(mean.latitude_e7, mean.longitude_e7), anchor, settings) {
+    stay = widen(mean, points, start, free, settings)
+    seconds = points[stay.last].fix.time - points[stay.first].fix.time - stay.away_s
+    if stay.last >= end and seconds >= settings.min_stay_s { return stay }
   }
 
-  wide
+  center = Position { latitude_e7: anchor.fix.latitude_e7, longitude_e7: anchor.fix.longitude_e7 }
+  widen(center, points, start, free, settings)
+}
+
+// Extends both ways from `start` for as long as the bird keeps to a circle, but not back past
+// `free`. The result may be too short to be a stopover.
+fn widen(center: Position, points: [Point], start: Size, free: Size, settings: Settings) -> Stay {
+  proved require is_in_time_order(points) and free <= start
+  proved require is_inside(
+    place_at(center.latitude_e7, center.longitude_e7),
+    points,
+    start,
+    settings,
+  )
+  claim result.center == center and free <= result.first <= start <= result.last
+  claim is_unbroken(points, result.first, result.last, settings)
+  claim lists_its_trips(result, points, settings) and is_widest(result, points, free, settings)
+  claim points[result.last].fix.time - points[result.first].fix.time - result.away_s
+    == seconds_inside(result.place(), points, result.first, result.last, settings)
+
+  place = place_at(center.latitude_e7, center.longitude_e7)
+  var first: Size = start
+  while previous_inside(place, points, first, free, settings) is some(previous) { first = previous }
+
+  var stay = Stay { first, last: first, center, trips: [], away_s: 0 }
+  while next_inside(place, points, stay.last, settings) is some(next) {
+    if next > stay.last + 1 {
+      stay.trips.push(Absence { left: stay.last, back: next })
+      stay.away_s += points[next].fix.time - points[stay.last].fix.time
+    }
+
+    stay.last = next
+  }
+
+  stay
 }

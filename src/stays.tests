@@ -2,6 +2,7 @@ import /tests/scenarios { scenario_from }
 import ./fix { Fix }
 import ./jumps { believable }
 import ./samples { Step, at, e7, hour, points_of, usual, walk }
+import ./sphere { meters_between }
 
 // The usual radius of 5 km is about 0.045 degrees at the equator, and a stay takes 6 hours.
 fn spans(fixes: [Fix]) -> List<(Int, Int)> {
@@ -63,48 +64,134 @@ test "a stay on the date line has its center there" {
   expect (stay.center.longitude_e7 - e7(-179.99)).abs() <= 1
 }
 
-// The plain version, which searches afresh from every point.
+// The first and last points of each stay, and of each of its trips.
+fn outline(fixes: [Fix], max_trip_hours: Int) -> List<(Int, Int, List<(Int, Int)>)> {
+  stays = find_stays(points_of(fixes), Settings { ..usual, max_trip_s: max_trip_hours * hour })
+  stays.map(stay => (stay.first, stay.last, stay.trips.map(trip => (trip.left, trip.back))))
+}
+
+test "a trip pauses the count toward the least time, and doesn't restart it" {
+  fixes = hourly([1.0, 1.0, 1.0, 1.0, 1.5, 1.0, 1.5, 1.0, 1.0, 1.0, 1.0])
+  expect outline(fixes, 2) == [(0, 10, [(3, 5), (5, 7)])]
+  expect outline(fixes, 1) == [] and outline(fixes[..10], 2) == []
+}
+
+test "a stay doesn't extend back through a trip into the stay before it" {
+  fixes = hourly([1.0, 1.5, 1.0].list() + List.filled(6, 1.0) + [1.5, 1.0] + List.filled(7, 1.5))
+  expect outline(fixes, 2) == [(0, 10, [(0, 2), (8, 10)]), (11, 17, [])]
+}
+
+test "a rest during an allowed trip isn't a stay of its own" {
+  fixes = hourly(List.filled(7, 1.0) + List.filled(7, 1.5) + [1.0])
+  expect outline(fixes, 8) == [(0, 14, [(6, 14)])]
+  expect outline(fixes, 7) == [(0, 6, []), (7, 13, [])]
+}
+
+test "the mean is the center only if its own stay spans the stretch, and has the least time" {
+  // The mean is too far east to hold the point at hour 2, which then costs two hours.
+  fixes = hourly([1.0, 1.04, 0.96, 1.04, 1.04, 1.04, 1.04, 1.04, 1.04])
+  (max_trip_s, size, center) = each((2 * hour, 9, 1.0228571), (2 * hour, 8, 1.0), (hour, 9, 1.0))
+  stays = find_stays(points_of(fixes[..size]), Settings { ..usual, max_trip_s })
+  expect stays.map(stay => (stay.first, stay.last, stay.center.longitude_e7))
+    == [(0, size - 1, e7(center))]
+}
+
+test "a trip that's allowed can start a stay earlier, and so split it" {
+  fixes = hourly([0.97, 1.5].list() + List.filled(4, 1.0) + [1.03] + List.filled(4, 1.0))
+  whole = fixes + List.filled_by(7, i => at(11 + i, 0.0, 1.042))
+  expect outline(whole, 0) == [(2, 17, [])]
+  expect outline(whole, 2) == [(0, 10, [(0, 2)]), (11, 17, [])]
+}
+
+// The plain version, which searches afresh from every point, and tries every end.
 fn plain_stays(points: [Point], settings: Settings) -> List<Stay> {
   var stays = List<Stay>(), free = 0
-  for start in 0..points.size {
+  for start, point in points {
     if start < free { continue }
-    began = points[start].fix.time
-    end = points.find_where(point => point.fix.time - began >= settings.min_stay_s) else break
-    if not fits(points[start..end + 1], points[start].place, settings) { continue }
+    own = Position { latitude_e7: point.fix.latitude_e7, longitude_e7: point.fix.longitude_e7 }
+    marks = inside(points, own, settings)
+    end = List.filled_by(points.size - start, i => start + i).first_where(last => {
+      fits(points, marks, start, last, settings) and is_long(points, marks, start, last, settings)
+    }) else continue
 
     var sum = Place.zero()
-    for point in points[start..end + 1] { sum += point.place }
-    var center = position_of(sum)
-    mean = place_at(center.latitude_e7, center.longitude_e7)
-    if not fits(points[start..end + 1], mean, settings) {
-      fix = points[start].fix
-      center = Position { latitude_e7: fix.latitude_e7, longitude_e7: fix.longitude_e7 }
+    for i in start..=end {
+      if marks[i] { sum += points[i].place }
     }
 
-    place = place_at(center.latitude_e7, center.longitude_e7)
-    var first = start, last = end
-    while first > free and fits(points[first - 1..last + 1], place, settings) { first -= 1 }
-    while last + 1 < points.size and fits(points[first..last + 2], place, settings) { last += 1 }
-    stays.push(Stay { first, last, center })
-    free = last + 1
+    var stay = plain_stay(points, own, start, free, settings)
+    mean_marks = inside(points, position_of(sum), settings)
+    if mean_marks[start] {
+      other = plain_stay(points, position_of(sum), start, free, settings)
+      if other.last >= end and is_long(points, mean_marks, other.first, other.last, settings) {
+        stay = other
+      }
+    }
+
+    free = stay.last + 1
+    stays.push(stay)
   }
 
   stays
 }
 
-fn fits(run: [Point], center: Place, settings: Settings) -> Bool {
-  for i in 1..run.size {
-    silence = run[i].fix.time - run[i - 1].fix.time
+fn plain_stay(
+  points: [Point],
+  center: Position,
+  start: Int,
+  free: Int,
+  settings: Settings,
+) -> Stay {
+  marks = inside(points, center, settings)
+  var first = start, last = start
+  for i in free..points.size {
+    if i < first and fits(points, marks, i, start, settings) { first = i }
+    if i > last and fits(points, marks, start, i, settings) { last = i }
+  }
+
+  trips = plain_trips(marks, first, last)
+  Stay { first, last, center, trips, away_s: trips.sum(trip => seconds(points, trip)) }
+}
+
+fn inside(points: [Point], center: Position, settings: Settings) -> List<Bool> {
+  place = place_at(center.latitude_e7, center.longitude_e7)
+  points.map(point => meters_between(place, point.place) <= F64(settings.stopover_radius_m))
+}
+
+fn plain_trips(marks: [Bool], first: Int, last: Int) -> List<Absence> {
+  var trips = List<Absence>(), left = first
+  for i in first + 1..=last {
+    if marks[i] and not marks[i - 1] { trips.push(Absence { left, back: i }) }
+    if marks[i] { left = i }
+  }
+
+  trips
+}
+
+fn seconds(points: [Point], trip: Absence) -> Int {
+  points[trip.back].fix.time - points[trip.left].fix.time
+}
+
+fn fits(points: [Point], marks: [Bool], first: Int, last: Int, settings: Settings) -> Bool {
+  if not marks[first] or not marks[last] { return false }
+  for i in first + 1..=last {
+    silence = points[i].fix.time - points[i - 1].fix.time
     if settings.max_stopover_silence_s == 0 and silence > settings.max_gap_s { return false }
     if 0 < settings.max_stopover_silence_s < silence { return false }
   }
 
-  run.all(point => meters_between(center, point.place) <= F64(settings.stopover_radius_m))
+  plain_trips(marks, first, last).all(trip => seconds(points, trip) <= settings.max_trip_s)
+}
+
+fn is_long(points: [Point], marks: [Bool], first: Int, last: Int, settings: Settings) -> Bool {
+  away_s = plain_trips(marks, first, last).sum(trip => seconds(points, trip))
+  points[last].fix.time - points[first].fix.time - away_s >= settings.min_stay_s
 }
 
 test "the stays are those that the plain version finds" (steps: List<Step>) {
   points = points_of(walk(steps))
-  expect find_stays(points, usual) == plain_stays(points, usual)
+  settings = Settings { ..usual, max_trip_s: each(0, 4, 24) * hour }
+  expect find_stays(points, settings) == plain_stays(points, settings)
 }
 
 test "the plain version finds the same stays under any settings" (seed: Int) {
@@ -115,12 +202,14 @@ test "the plain version finds the same stays under any settings" (seed: Int) {
 
 test "no time that a bird spends near one fix is missed, if it's long enough" (steps: List<Step>) {
   points = points_of(walk(steps))
-  stays = find_stays(points, usual)
-  for first in 0..points.size {
+  settings = Settings { ..usual, max_trip_s: each(0, 4) * hour }
+  stays = find_stays(points, settings)
+  for first, anchor in points {
+    marks = points.map(point => meters_between(anchor.place, point.place) <= 5000.0)
     for last in first..points.size {
-      if not fits(points[first..last + 1], points[first].place, usual) { break }
-      if points[last].fix.time - points[first].fix.time < 6 * hour { continue }
-      expect stays.any(stay => stay.first <= last and first <= stay.last)
+      if not fits(points, marks, first, last, settings) { continue }
+      if not is_long(points, marks, first, last, settings) { continue }
+      expect stays.any(stay => stay.first <= first <= stay.last)
     }
   }
 }

@@ -172,20 +172,32 @@ test "an estimate is where a steady flight by the shortest way would be" (seed: 
   }
 }
 
-test "a stopover keeps the store's radius, least time and longest silence" (seed: Int) {
+test "a stopover keeps the store's radius, least time, longest silence and longest trip" (
+  seed: Int,
+) {
   scenario = scenario_from(seed)
   chosen_s = scenario.settings.max_stopover_silence_s
   allowed_s = if chosen_s > 0 { chosen_s } else { scenario.settings.max_gap_s }
   var store = store_with(scenario)
   fixes = believed(edit store)
   for stop in store.stopovers(bird) {
-    expect stop.departure.time - stop.arrival.time >= scenario.settings.min_stay_s
     center = spot_at(stop.center.latitude_e7, stop.center.longitude_e7)
     held = fixes.filter(fix => stop.arrival.time <= fix.time <= stop.departure.time)
     for i in 1..held.size { expect held[i].time - held[i - 1].time <= allowed_s }
-    for fix in held {
-      expect meters(center, spot_of(fix)) <= F64(scenario.settings.stopover_radius_m)
+
+    radius_m = F64(scenario.settings.stopover_radius_m)
+    inside = held.filter(fix => meters(center, spot_of(fix)) <= radius_m)
+    expect inside.first() == stop.arrival and inside.last() == stop.departure
+
+    var away_s = 0
+    for i in 1..inside.size {
+      (left, back) = (inside[i - 1], inside[i])
+      if not held.any(fix => left.time < fix.time < back.time) { continue }
+      expect back.time - left.time <= scenario.settings.max_trip_s
+      away_s += back.time - left.time
     }
+
+    expect stop.departure.time - stop.arrival.time - away_s >= scenario.settings.min_stay_s
   }
 }
 

@@ -8,7 +8,8 @@ import ./globe { Spot, fix_at, fly, spot_at }
 
 pub data Scenario { settings: Settings, fixes: List<Fix> }
 
-// The bird rests and flies in turn. Some of its fixes are wild, and they come in any order.
+// The bird rests and flies in turn, and makes short trips as it rests. Some of its fixes are wild,
+// and they come in any order.
 pub fn scenario_from(seed: Int) -> Scenario {
   var rng = random.new(seed)
 
@@ -21,6 +22,7 @@ pub fn scenario_from(seed: Int) -> Scenario {
     stopover_radius_m: 1 + speed * pace_s / of_any_size(edit rng, 10),
     min_stay_s: rng.between(1, 6 * pace_s),
     max_stopover_silence_s: if rng.chance(0.3) { 0 } else { rng.between(1, 12 * pace_s) },
+    max_trip_s: if rng.chance(0.3) { 0 } else { rng.between(1, 8 * pace_s) },
   }
 
   var fixes = wander(edit rng, settings, pace_s)
@@ -33,6 +35,7 @@ pub fn scenario_from(seed: Int) -> Scenario {
     2 => settings.stopover_radius_m = extreme
     3 => settings.min_stay_s = extreme
     4 => settings.max_stopover_silence_s = extreme
+    5 => settings.max_trip_s = extreme
     else => {}
   }
 
@@ -40,7 +43,7 @@ pub fn scenario_from(seed: Int) -> Scenario {
 }
 
 fn wander(edit rng: Rng, settings: Settings, pace_s: Int) -> List<Fix> {
-  Settings { max_speed_mps, max_gap_s, stopover_radius_m, min_stay_s, max_stopover_silence_s } =
+  Settings { max_speed_mps, max_gap_s, stopover_radius_m, min_stay_s, max_stopover_silence_s, .. } =
     settings
   awkward_waits = [
     0,
@@ -61,6 +64,8 @@ fn wander(edit rng: Rng, settings: Settings, pace_s: Int) -> List<Fix> {
 
     if rng.chance(0.05) {
       fixes.push(fix_at(time, anywhere(edit rng)))
+    } else if is_resting and rng.chance(0.15) {
+      fixes.push(fix_at(time, fly(spot, tau * rng.float(), 3.0 * F64(stopover_radius_m))))
     } else if is_resting {
       scatter_m = 1.2 * F64(stopover_radius_m) * rng.float().powi(3)
       fixes.push(fix_at(time, fly(spot, tau * rng.float(), scatter_m)))
