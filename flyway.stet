@@ -2,12 +2,13 @@
 
 import ./src/bird { Bird, is_journey_of, journey_of }
 import ./src/fix { Fix, in_order, with_positions }
-import ./src/journey { Journey, Stopover, is_among, is_flyable }
+import ./src/journey { Journey, Stopover, is_among, is_flyable, lists_each_trip }
 import ./src/odometer { Distance, covers, sum_of_hops }
 import ./src/settings { InvalidSetting, Settings }
 import ./src/track {
   TrackPoint, is_within, marks_just_the_gaps, shows, shows_each_end, takes_the_short_way,
 }
+import ./src/trips { Trip }
 import ./src/whereabouts { Whereabouts, is_right, whereabouts }
 
 // A panic would abort the C program.
@@ -142,6 +143,23 @@ export fn Store.stopovers(edit self, bird: Int) -> List<Stopover> {
 
   @refresh(bird)
   @journey(bird).stopovers()
+}
+
+// Returns the trips that a bird made from its stopovers, in time order.
+export fn Store.trips(edit self, bird: Int) -> List<Trip> {
+  claim terminates
+
+  // **No fix is lost.**
+  claim @has_same_fixes_and_settings(old self)
+
+  spec journey = old journey_of(@uploaded(bird), @settings)
+  claim identical(result, journey.trips())
+
+  // **At a stopover, the bird is only outside the circle on listed trips.**
+  claim lists_each_trip(result, journey.stopovers(), journey.points, @settings)
+
+  @refresh(bird)
+  @journey(bird).trips()
 }
 
 // Says where a bird was at a time, or why that isn't known.

@@ -119,11 +119,12 @@ test "a late fix from elsewhere splits a stopover, but an impossible one doesn't
 
 test "the order of uploads makes no difference" (steps: List<Step>, wild: List<Cell>, seed: Int) {
   fixes = walk(steps) + wild.map(cell => cell.fix())
-  var at_once = Store(usual)
+  settings = Settings { ..usual, max_trip_s: each(0, 6 * hour) }
+  var at_once = Store(settings)
   at_once.add(7, fixes)
 
   // This store gets some fixes twice, another bird's too, and questions between the bursts.
-  var rng = random.new(seed), piecemeal = Store(usual)
+  var rng = random.new(seed), piecemeal = Store(settings)
   var shuffled = fixes + fixes.first_items(3)
   rng.shuffle(edit shuffled)
   for burst in shuffled.chunks(1 + rng.below(5)) {
@@ -133,6 +134,7 @@ test "the order of uploads makes no difference" (steps: List<Step>, wild: List<C
   }
 
   expect piecemeal.stopovers(7) == at_once.stopovers(7)
+  expect piecemeal.trips(7) == at_once.trips(7)
   expect piecemeal.set_aside(7) == at_once.set_aside(7)
   expect piecemeal.track(7, 2000.0) == at_once.track(7, 2000.0)
 }

@@ -33,7 +33,7 @@ spec fn same_positions(a: [Fix], b: [Fix]) -> Bool {
 }
 
 // **A fix with no position changes no answer.** Two stores whose fixes for a bird differ only in
-// those give the same stopovers, positions, tracks and distances.
+// those give the same stopovers, trips, positions, tracks and distances.
 pub fn journeys_agree(
   edit a: Store,
   edit b: Store,
@@ -48,10 +48,17 @@ pub fn journeys_agree(
 
   proof only_positions_matter(a.uploaded(bird), b.uploaded(bird), a.settings)
   same_stopovers = a.stopovers(bird) == b.stopovers(bird)
+  (trips_a, trips_b) = (a.trips(bird), b.trips(bird))
   same_position = a.position_at(bird, from) == b.position_at(bird, from)
   same_track = a.track(bird, meters_per_pixel) == b.track(bird, meters_per_pixel)
   (in_a, in_b) = (a.distance(bird, from, to), b.distance(bird, from, to))
-  proof_only(same_stopovers and same_position and same_track and identical(in_a, in_b))
+  proof_only(
+    same_stopovers
+      and identical(trips_a, trips_b)
+      and same_position
+      and same_track
+      and identical(in_a, in_b)
+  )
 }
 
 proof fn only_positions_matter(a: [Fix], b: [Fix], settings: Settings) {

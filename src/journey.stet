@@ -11,15 +11,19 @@ import ./track {
   TrackPoint, is_within, marks_just_the_gaps, shows, shows_each_end, takes_the_short_way,
   track_through,
 }
+import ./trips { Trip, trips_of }
 
 // A time that a bird spent within `stopover_radius_m` of one place, apart from trips.
 pub data Stopover {
   // The first fix there.
   arrival: Fix,
-  // The last fix there. If a long silence follows it, or nothing does yet, the bird may have stayed
-  // longer.
+  // The last fix there. If a long silence follows it, or the bird isn't back from a trip yet, or
+  // nothing follows it yet, the bird may have stayed longer.
   departure: Fix,
   center: Position,
+  // How many trips the bird made from there, and their total seconds.
+  trip_count: Size,
+  on_trips_s: Int,
 }
 
 pub type Journey {
@@ -53,6 +57,30 @@ pub type Journey {
   // **No stopover is missed or cut short.**
   claim misses_none(@stays, @points, @points.size, @settings)
   claim cuts_none_short(@stays, @points, @settings)
+
+// At each stopover, the bird is outside the circle just when it's on one of the trips. None of them
+// is too long, and the bird spends the least time there without them.
+pub spec fn lists_each_trip(
+  trips: [Trip],
+  stopovers: [Stopover],
+  points: [Point],
+  settings: Settings,
+) -> Bool {
+  trips.all(trip => trip.stopover < stopovers.size and trip.seconds() <= settings.max_trip_s)
+    and every i, stop in stopovers {
+      own = trips.filter(trip => trip.stopover == i)
+      center = place_at(stop.center.latitude_e7, stop.center.longitude_e7)
+      stop.trip_count == own.size
+        and stop.on_trips_s == own.sum(trip => trip.seconds())
+        and stop.departure.time - stop.arrival.time - stop.on_trips_s >= settings.min_stay_s
+        and every point in points {
+          time = point.fix.time
+          is_inside = meters_between(center, point.place) <= F64(settings.stopover_radius_m)
+          own.any(trip => trip.last_inside.time < time < trip.first_back.time)
+            == (stop.arrival.time <= time <= stop.departure.time and not is_inside)
+        }
+    }
+}
 
 // A bird could fly from each of these fixes to the next in time.
 pub spec fn is_flyable(fixes: [Fix], max_speed_mps: Int) -> Bool {
@@ -98,13 +126,23 @@ pub fn Journey.stopovers(self) -> List<Stopover> {
     result[i].arrival == @points[stay.first].fix
       and result[i].departure == @points[stay.last].fix
       and result[i].center == stay.center
+      and result[i].trip_count == stay.trips.size
+      and result[i].on_trips_s == stay.away_s
   }
 
   @stays.map(stay => Stopover {
     arrival: @points[stay.first].fix,
     departure: @points[stay.last].fix,
     center: stay.center,
+    trip_count: stay.trips.size,
+    on_trips_s: stay.away_s,
   })
+}
+
+pub fn Journey.trips(self) -> List<Trip> {
+  claim lists_each_trip(result, @stopovers(), @points, @settings)
+
+  trips_of(@points, @stays)
 }
 
 pub fn Journey.distance(self, from: Int, to: Int) -> Distance {

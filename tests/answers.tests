@@ -172,15 +172,14 @@ test "an estimate is where a steady flight by the shortest way would be" (seed: 
   }
 }
 
-test "a stopover keeps the store's radius, least time, longest silence and longest trip" (
-  seed: Int,
-) {
+test "a stopover keeps the store's settings, and lists each trip outside its circle" (seed: Int) {
   scenario = scenario_from(seed)
   chosen_s = scenario.settings.max_stopover_silence_s
   allowed_s = if chosen_s > 0 { chosen_s } else { scenario.settings.max_gap_s }
   var store = store_with(scenario)
   fixes = believed(edit store)
-  for stop in store.stopovers(bird) {
+  var listed = store.trips(bird).reversed()
+  for index, stop in store.stopovers(bird) {
     center = spot_at(stop.center.latitude_e7, stop.center.longitude_e7)
     held = fixes.filter(fix => stop.arrival.time <= fix.time <= stop.departure.time)
     for i in 1..held.size { expect held[i].time - held[i - 1].time <= allowed_s }
@@ -189,16 +188,27 @@ test "a stopover keeps the store's radius, least time, longest silence and longe
     inside = held.filter(fix => meters(center, spot_of(fix)) <= radius_m)
     expect inside.first() == stop.arrival and inside.last() == stop.departure
 
-    var away_s = 0
+    var trip_count = 0, away_s = 0
     for i in 1..inside.size {
       (left, back) = (inside[i - 1], inside[i])
-      if not held.any(fix => left.time < fix.time < back.time) { continue }
+      away = held.filter(fix => left.time < fix.time < back.time)
+      if away.is_empty() { continue }
       expect back.time - left.time <= scenario.settings.max_trip_s
+      trip_count += 1
       away_s += back.time - left.time
+
+      trip = listed.pop() else panic("a trip isn't listed")
+      expect (trip.stopover, trip.last_inside, trip.first_back) == (index, left, back)
+      expect away.has(trip.farthest)
+      expect trip.farthest_m.is_near(meters(center, spot_of(trip.farthest)), 0.0001)
+      expect away.all(fix => meters(center, spot_of(fix)) <= trip.farthest_m + 0.0001)
     }
 
+    expect (stop.trip_count, stop.on_trips_s) == (trip_count, away_s)
     expect stop.departure.time - stop.arrival.time - away_s >= scenario.settings.min_stay_s
   }
+
+  expect listed == []
 }
 
 test "a new store that's given the saved fixes has the same journey" (seed: Int) {
@@ -207,6 +217,7 @@ test "a new store that's given the saved fixes has the same journey" (seed: Int)
     store_with(Scenario { ..scenario, fixes: scenario.fixes + scenario.fixes.first_items(5) })
   var restored = store_with(Scenario { ..scenario, fixes: store.fixes(bird) })
   expect restored.stopovers(bird) == store.stopovers(bird)
+  expect restored.trips(bird) == store.trips(bird)
   expect restored.set_aside(bird) == store.set_aside(bird)
   for scale in scales() {
     expect restored.track(bird, scale) == store.track(bird, scale)
@@ -229,6 +240,7 @@ test "fixes with no position are set aside, and change no other answer" (seed: I
   var failed = store_with(Scenario { ..scenario, fixes: scenario.fixes + lost })
   expect Set.of(failed.set_aside(bird)) == Set.of(store.set_aside(bird) + lost)
   expect failed.stopovers(bird) == store.stopovers(bird)
+  expect failed.trips(bird) == store.trips(bird)
   for scale in scales() { expect failed.track(bird, scale) == store.track(bird, scale) }
 
   all = failed.fixes(bird)
@@ -241,11 +253,12 @@ test "fixes with no position are set aside, and change no other answer" (seed: I
 
 // Otherwise the tests above could pass without trying much.
 test "the generated journeys often have each thing that the rules are about" {
-  var stopped = 0, jumped = 0, silent = 0, crossed = 0, simplified = 0, slept = 0
+  var stopped = 0, jumped = 0, silent = 0, crossed = 0, simplified = 0, slept = 0, returned = 0
   for seed in 0..100 {
     var store = store_with(scenario_from(seed))
     full = store.track(bird, 0.0)
     if store.stopovers(bird).size > 1 { stopped += 1 }
+    if store.trips(bird).size > 0 { returned += 1 }
     if store.set_aside(bird).size > 1 { jumped += 1 }
     if full.any(point => point.follows_gap) { silent += 1 }
     if full.any(point => point.turns != 0) { crossed += 1 }
@@ -257,5 +270,7 @@ test "the generated journeys often have each thing that the rules are about" {
     }
   }
 
-  for count in [stopped, jumped, silent, crossed, simplified, slept] { expect count >= 20 }
+  for count in [stopped, jumped, silent, crossed, simplified, slept, returned] {
+    expect count >= 20
+  }
 }

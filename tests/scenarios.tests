@@ -22,7 +22,7 @@ pub fn scenario_from(seed: Int) -> Scenario {
     stopover_radius_m: 1 + speed * pace_s / of_any_size(edit rng, 10),
     min_stay_s: rng.between(1, 6 * pace_s),
     max_stopover_silence_s: if rng.chance(0.3) { 0 } else { rng.between(1, 12 * pace_s) },
-    max_trip_s: if rng.chance(0.3) { 0 } else { rng.between(1, 8 * pace_s) },
+    max_trip_s: if rng.chance(0.3) { 0 } else { rng.between(1, 16 * pace_s) },
   }
 
   var fixes = wander(edit rng, settings, pace_s)
@@ -64,7 +64,7 @@ fn wander(edit rng: Rng, settings: Settings, pace_s: Int) -> List<Fix> {
 
     if rng.chance(0.05) {
       fixes.push(fix_at(time, anywhere(edit rng)))
-    } else if is_resting and rng.chance(0.15) {
+    } else if is_resting and rng.chance(0.25) {
       fixes.push(fix_at(time, fly(spot, tau * rng.float(), 3.0 * F64(stopover_radius_m))))
     } else if is_resting {
       scatter_m = 1.2 * F64(stopover_radius_m) * rng.float().powi(3)

@@ -1,0 +1,53 @@
+// Describes the trips that a bird made from its stopovers.
+
+import ./fix { Fix }
+import ./sphere { Place, Point, meters_between }
+import ./stays { Absence, Stay }
+
+// A run of believed fixes outside a stopover's circle, between two inside it. It lasts from
+// `last_inside` to `first_back`.
+pub data Trip {
+  // The index of its stopover in the bird's list, from 0.
+  stopover: Size,
+  last_inside: Fix,
+  first_back: Fix,
+  // The fix that's farthest from the stopover's center, or the earliest of several.
+  farthest: Fix,
+  // How many meters that fix is from the center.
+  farthest_m: F64,
+}
+
+pub spec fn Trip.seconds(self) -> Int { @first_back.time - @last_inside.time }
+
+// Places that are equally far from a center, such as on opposite sides of it, can be measured some
+// nanometers apart.
+const rounding_m = 1e-6
+
+// Lists the trips of each stay in turn.
+pub fn trips_of(points: [Point], stays: [Stay]) -> List<Trip> {
+  proved require every stay in stays {
+    every absence in stay.trips { absence.left + 1 < absence.back < points.size }
+  }
+
+  var trips = List<Trip>()
+  for stopover, stay in stays {
+    center = stay.place()
+    for absence in stay.trips { trips.push(trip_of(absence, stopover, center, points)) }
+  }
+
+  trips
+}
+
+fn trip_of(absence: Absence, stopover: Size, center: Place, points: [Point]) -> Trip {
+  proved require absence.left + 1 < absence.back < points.size
+
+  away = points[absence.left + 1..absence.back]
+  var farthest = away[0].fix, farthest_m = meters_between(center, away[0].place)
+  for point in away[1..] {
+    meters = meters_between(center, point.place)
+    if meters > farthest_m + rounding_m { (farthest, farthest_m) = (point.fix, meters) }
+  }
+
+  (last_inside, first_back) = (points[absence.left].fix, points[absence.back].fix)
+  Trip { stopover, last_inside, first_back, farthest, farthest_m }
+}
