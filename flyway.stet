@@ -196,7 +196,7 @@ export fn Store.distance(edit self, bird: Int, from: Int, to: Int) -> Distance {
   spec journey = old journey_of(@uploaded(bird), @settings)
   claim identical(result, journey.distance(from, to))
 
-  // **Each hop counts once,** as flight, as a gap or as part of a stopover.
+  // **Each hop counts once,** as flight, as a gap, on a trip or within a stopover.
   claim if covers(from, to, journey.points) {
     last = journey.points.size - 1
     identical(result, sum_of_hops(journey.points, journey.stays, @settings.max_gap_s, last))

@@ -1,17 +1,20 @@
 // Adds up how far a bird went.
 
 import ./sphere { Point, meters_between }
-import ./stays { Stay }
+import ./stays { Absence, Stay }
 import ./whereabouts { ends_a_gap, is_gap }
 
-// Meters along the shortest way from each believed fix to the next. The three parts don't overlap.
+// Meters along the shortest way from each believed fix to the next. The four parts don't overlap.
 pub data Distance {
   // Travel that the tag followed.
   flown_m: F64 = 0.0,
-  // The least that the bird can have flown while its tag was silent, even during a stopover.
+  // The least that the bird can have flown while its tag was silent, even during a stopover
+  // or a trip.
   across_gaps_m: F64 = 0.0,
-  // The other moves inside stopovers, which include the tag's own scatter.
+  // Moves inside a stopover's circle, which include the tag's own scatter.
   within_stopovers_m: F64 = 0.0,
+  // The hops of trips away from stopovers, including those out and back.
+  on_trips_m: F64 = 0.0,
 }
 
 // The sum of the hops up to a point, with each in the one part that it belongs to.
@@ -21,11 +24,17 @@ pub spec fn sum_of_hops(points: [Point], stays: [Stay], max_gap_s: Int, up_to: I
   meters = meters_between(points[up_to - 1].place, points[up_to].place)
   if ends_a_gap(points, up_to, max_gap_s) {
     Distance { ..earlier, across_gaps_m: earlier.across_gaps_m + meters }
+  } else if stays.any(stay => has_hop(stay.trips, up_to)) {
+    Distance { ..earlier, on_trips_m: earlier.on_trips_m + meters }
   } else if stays.any(stay => stay.first < up_to <= stay.last) {
     Distance { ..earlier, within_stopovers_m: earlier.within_stopovers_m + meters }
   } else {
     Distance { ..earlier, flown_m: earlier.flown_m + meters }
   }
+}
+
+spec fn has_hop(trips: [Absence], to: Int) -> Bool {
+  trips.any(trip => trip.left < to <= trip.back)
 }
 
 // The period starts before the first point, and ends no earlier than the last.
@@ -37,11 +46,13 @@ pub spec fn covers(from: Int, to: Int, points: [Point]) -> Bool {
 pub fn readings(points: [Point], stays: [Stay], max_gap_s: Int) -> List<Distance> {
   proved require every stay in stays { stay.first <= stay.last }
   proved require every i in 1..stays.size { stays[i - 1].last < stays[i].first }
+  proved require every stay in stays { stay.trips.all(trip => trip.back < points.size) }
   claim result.size == points.size
   claim every at, reading in result {
     identical(reading, sum_of_hops(points, stays, max_gap_s, at))
   }
 
+  is_on_trip = trip_hops(points.size, stays)
   var all = List<Distance>(), so_far = Distance {}, next_stay = 0
   for at, point in points {
     invariant identical(so_far, sum_of_hops(points, stays, max_gap_s, at - 1))
@@ -52,6 +63,8 @@ pub fn readings(points: [Point], stays: [Stay], max_gap_s: Int) -> List<Distance
       meters = meters_between(points[at - 1].place, point.place)
       if is_gap(points[at - 1], point, max_gap_s) {
         so_far.across_gaps_m += meters
+      } else if is_on_trip[at] {
+        so_far.on_trips_m += meters
       } else if stays.get(next_stay) is some(stay) and stay.first < at {
         so_far.within_stopovers_m += meters
       } else {
@@ -63,6 +76,22 @@ pub fn readings(points: [Point], stays: [Stay], max_gap_s: Int) -> List<Distance
   }
 
   all
+}
+
+// Marks each point that a trip's hop leads to.
+fn trip_hops(size: Size, stays: [Stay]) -> List<Bool> {
+  proved require every stay in stays { stay.trips.all(trip => trip.back < size) }
+  claim result.size == size
+  claim every at in 0..size { result[at] == stays.any(stay => has_hop(stay.trips, at)) }
+
+  var marks = List.filled(size, false)
+  for stay in stays {
+    for trip in stay.trips {
+      for from in trip.left..trip.back { marks[from + 1] = true }
+    }
+  }
+
+  marks
 }
 
 // Returns the distance between two times, which is zero unless `from` is the earlier.
@@ -77,6 +106,7 @@ pub fn distance(points: [Point], readings: [Distance], from: Int, to: Int) -> Di
     flown_m: end.flown_m - start.flown_m,
     across_gaps_m: end.across_gaps_m - start.across_gaps_m,
     within_stopovers_m: end.within_stopovers_m - start.within_stopovers_m,
+    on_trips_m: end.on_trips_m - start.on_trips_m,
   }
 }
 
@@ -94,6 +124,7 @@ fn reading_at(points: [Point], readings: [Distance], time: Int) -> Distance {
     flown_m: mix(before.flown_m, after.flown_m, fraction),
     across_gaps_m: before.across_gaps_m,
     within_stopovers_m: mix(before.within_stopovers_m, after.within_stopovers_m, fraction),
+    on_trips_m: mix(before.on_trips_m, after.on_trips_m, fraction),
   }
 }
 

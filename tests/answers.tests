@@ -116,7 +116,7 @@ fn any_time(edit rng: Rng, fixes: [Fix]) -> Int {
 }
 
 fn plain_distance(edit store: Store, max_gap_s: Int, from: Int, to: Int) -> Distance {
-  (fixes, stops) = (believed(edit store), store.stopovers(bird))
+  (fixes, stops, trips) = (believed(edit store), store.stopovers(bird), store.trips(bird))
   var total = Distance {}
   for i in 1..fixes.size {
     (before, after) = (fixes[i - 1], fixes[i])
@@ -126,6 +126,8 @@ fn plain_distance(edit store: Store, max_gap_s: Int, from: Int, to: Int) -> Dist
     share_m = hop_m(before, after) * F64(end - start) / F64(after.time - before.time)
     if after.time - before.time > max_gap_s {
       if end == after.time { total.across_gaps_m += hop_m(before, after) }
+    } else if trips.any(trip => trip.last_inside.time <= start and end <= trip.first_back.time) {
+      total.on_trips_m += share_m
     } else if stops.any(stop => stop.arrival.time <= start and end <= stop.departure.time) {
       total.within_stopovers_m += share_m
     } else {
@@ -136,7 +138,9 @@ fn plain_distance(edit store: Store, max_gap_s: Int, from: Int, to: Int) -> Dist
   total
 }
 
-test "a period gets its share of each hop, by the store's gap limit and stopovers" (seed: Int) {
+test "a period gets its share of each hop, by the store's gap limit, stopovers and trips" (
+  seed: Int,
+) {
   scenario = scenario_from(seed)
   var store = store_with(scenario), rng = random.new(seed)
   for _ in 0..40 {
@@ -146,6 +150,7 @@ test "a period gets its share of each hop, by the store's gap limit and stopover
     expect given.flown_m.is_near(plain.flown_m, 0.0001)
     expect given.across_gaps_m.is_near(plain.across_gaps_m, 0.0001)
     expect given.within_stopovers_m.is_near(plain.within_stopovers_m, 0.0001)
+    expect given.on_trips_m.is_near(plain.on_trips_m, 0.0001) and given.on_trips_m >= 0.0
     expect given.flown_m >= 0.0 and given.across_gaps_m >= 0.0 and given.within_stopovers_m >= 0.0
   }
 }

@@ -2,6 +2,7 @@
 
 import /flyway { Store }
 import /src/fix { Fix }
+import /src/odometer { Distance }
 import /src/samples { at, e7, hour }
 import /src/settings { Settings }
 import /src/sphere { Position }
@@ -55,6 +56,19 @@ fn trips(edit store: Store) -> List<(Int, Int, Int, Int)> {
   })
 }
 
+fn expect_distance(
+  edit store: Store,
+  expected: Distance,
+  from: Int = Int.min_value(),
+  to: Int = Int.max_value(),
+) {
+  given = store.distance(bird, from, to)
+  expect given.flown_m.is_near(expected.flown_m, 0.1)
+  expect given.across_gaps_m.is_near(expected.across_gaps_m, 0.1)
+  expect given.within_stopovers_m.is_near(expected.within_stopovers_m, 0.1)
+  expect given.on_trips_m.is_near(expected.on_trips_m, 0.1)
+}
+
 fn one_trip() -> List<Fix> {
   away = [at(60, field, 4.0), at(61, far_field, 4.0), at(62, field, 4.0)]
   replacing(hourly(0, 100, home), away)
@@ -67,6 +81,8 @@ test "a stopover carries on through a trip of up to the longest" {
     == Position { latitude_e7: e7(home), longitude_e7: e7(4.0) }
   expect trips(edit store) == [(0, 59, 61, 63)]
   expect store.trips(bird)[0].farthest_m.is_near(33_358.5, 0.1)
+  expect_distance(edit store, Distance { on_trips_m: 66_717.0 })
+  expect_distance(edit store, Distance { on_trips_m: 22_239.0 }, 59 * hour + hour / 2, 61 * hour)
 }
 
 test "a trip's fixes are believed, and show in a track at a fine scale" {
@@ -80,6 +96,7 @@ test "a trip's fixes are believed, and show in a track at a fine scale" {
 test "a trip that's too long ends a stopover" {
   var store = store_with(one_trip(), allowing(each(4 * hour - 1, 0)))
   expect stopovers(edit store) == [(0, 59, 0, 0.0)] and trips(edit store) == []
+  expect_distance(edit store, Distance { flown_m: 66_717.0 })
 }
 
 test "a bird that feeds elsewhere each day has a stopover only if trips are allowed" {
@@ -89,6 +106,7 @@ test "a bird that feeds elsewhere each day has a stopover only if trips are allo
   expect trips(edit store)
     == List.filled_by(10, day => (0, 24 * day + 9, 24 * day + 10, 24 * day + 13))
   expect store.trips(bird)[0].farthest_m.is_near(22_239.0, 0.1)
+  expect_distance(edit store, Distance { on_trips_m: 444_780.3 })
 
   store = store_with(fixes, allowing(0))
   expect stopovers(edit store) == []
@@ -97,21 +115,26 @@ test "a bird that feeds elsewhere each day has a stopover only if trips are allo
 test "time on a trip doesn't count toward the least time" {
   var store = store_with(replacing(hourly(0, 49, home), [at(20, field, 4.0)]))
   expect stopovers(edit store) == [] and trips(edit store) == []
+  expect_distance(edit store, Distance { flown_m: 44_478.0 })
 
   store.add(bird, [at(50, home, 4.0)])
   expect stopovers(edit store) == [(0, 50, 1, 2.0)] and trips(edit store) == [(0, 19, 20, 21)]
+  expect_distance(edit store, Distance { on_trips_m: 44_478.0 })
 }
 
 test "a bird that isn't back yet has departed, until an upload shows it back in time" {
   (fixes, back) = (hourly(0, 60, home) + hourly(61, 63, field), at(66, home, 4.0))
   var store = store_with(fixes)
   expect stopovers(edit store) == [(0, 60, 0, 0.0)] and trips(edit store) == []
+  expect_distance(edit store, Distance { flown_m: 22_239.0 })
 
   store.add(bird, [back])
   expect stopovers(edit store) == [(0, 66, 1, 6.0)] and trips(edit store) == [(0, 60, 61, 66)]
+  expect_distance(edit store, Distance { on_trips_m: 44_478.0 })
 
   store = store_with(fixes + [Fix { ..back, time: back.time + 1 }])
   expect stopovers(edit store) == [(0, 60, 0, 0.0)] and trips(edit store) == []
+  expect_distance(edit store, Distance { flown_m: 44_478.0 })
 }
 
 test "a trip can hold a gap, but a silence that's too long ends its stopover" {
@@ -120,9 +143,11 @@ test "a trip can hold a gap, but a silence that's too long ends its stopover" {
     store_with(fixes, Settings { ..allowing(24 * hour), max_stopover_silence_s: 14 * hour })
   expect stopovers(edit store) == [(0, 70, 1, 15.0)] and trips(edit store) == [(0, 48, 62, 63)]
   expect store.position_at(bird, 55 * hour) is :in_gap(_)
+  expect_distance(edit store, Distance { on_trips_m: 55_597.5, across_gaps_m: 11_119.5 })
 
   store = store_with(fixes, allowing(24 * hour))
   expect stopovers(edit store) == [(0, 48, 0, 0.0)] and trips(edit store) == []
+  expect_distance(edit store, Distance { flown_m: 55_597.5, across_gaps_m: 11_119.5 })
 }
 
 test "an allowed silence in the circle isn't a trip, even if it's longer than one may be" {
@@ -135,6 +160,7 @@ test "a stopover extends back through a trip" {
   var store = store_with(arriving + hourly(2, 30, home) + hourly(31, 60, 51.99))
   expect stopovers(edit store) == [(0, 60, 1, 2.0)] and trips(edit store) == [(0, 0, 1, 2)]
   expect store.stopovers(bird)[0].center.latitude_e7 == e7(51.9959184)
+  expect_distance(edit store, Distance { on_trips_m: 40_030.2, within_stopovers_m: 1112.0 })
 }
 
 test "fixes that are set aside make no trip, and a trip can cross the date line" {
@@ -145,6 +171,7 @@ test "fixes that are set aside make no trip, and a trip can cross the date line"
   expect stopovers(edit store) == [(0, 60, 0, 0.0), (62, 130, 1, 2.0)]
   expect trips(edit store) == [(1, 99, 100, 101)]
   expect store.trips(bird)[0].farthest_m.is_near(22_239.0, 0.1)
+  expect_distance(edit store, Distance { flown_m: 100_075.6, on_trips_m: 44_478.0 })
 }
 
 test "a bird with no fixes has no trips" {
