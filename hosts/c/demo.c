@@ -1,4 +1,5 @@
-// Follows a godwit from Alaska to New Zealand. Its tag uploads the middle of the flight last.
+// Follows a godwit from Alaska to New Zealand. It makes a feeding trip before it sets out, and its
+// tag uploads the middle of the flight last.
 #include <math.h>
 #include <stdio.h>
 #include <stdlib.h>
@@ -70,18 +71,28 @@ static void print_journey(flyway_Store *store) {
   flyway_StopoverList stops = flyway_Store_stopovers(store, GODWIT);
   for (size_t i = 0; i < stops.size; i++) {
     flyway_Stopover stop = stops.data[i];
-    printf("  Stopover at %.2f, %.2f from day %g to day %g\n", degrees(stop.center.latitude_e7),
-           degrees(stop.center.longitude_e7), day_of(stop.arrival), day_of(stop.departure));
+    printf("  Stopover at %.2f, %.2f from day %g to day %g. Trips: %d, for %g hours\n",
+           degrees(stop.center.latitude_e7), degrees(stop.center.longitude_e7), day_of(stop.arrival),
+           day_of(stop.departure), (int)stop.trip_count, (double)stop.on_trips_s / HOUR);
   }
   flyway_drop_StopoverList(&stops);
+
+  flyway_TripList trips = flyway_Store_trips(store, GODWIT);
+  for (size_t i = 0; i < trips.size; i++) {
+    flyway_Trip trip = trips.data[i];
+    printf("  Trip from stopover %d, day %g to day %g, as far as %.0f km on day %g\n",
+           (int)trip.stopover, day_of(trip.last_inside), day_of(trip.first_back),
+           trip.farthest_m / 1000, day_of(trip.farthest));
+  }
+  flyway_drop_TripList(&trips);
 
   flyway_FixList jumps = flyway_Store_set_aside(store, GODWIT);
   for (size_t i = 0; i < jumps.size; i++) printf("  Set aside: day %g\n", day_of(jumps.data[i]));
   flyway_drop_FixList(&jumps);
 
   flyway_Distance distance = flyway_Store_distance(store, GODWIT, INT64_MIN, INT64_MAX);
-  printf("  Flown: %.0f km. Across gaps: %.0f km\n", distance.flown_m / 1000,
-         distance.across_gaps_m / 1000);
+  printf("  Flown: %.0f km. Across gaps: %.0f km. On trips: %.0f km\n", distance.flown_m / 1000,
+         distance.across_gaps_m / 1000, distance.on_trips_m / 1000);
   print_position(store, 8.5);
   print_track(store, 100000);
 }
@@ -92,14 +103,15 @@ int main(void) {
     .max_gap_s = 36 * HOUR,
     .stopover_radius_m = 10000,
     .min_stay_s = 2 * DAY,
+    .max_trip_s = 6 * HOUR,
   };
   flyway_StoreOrInvalidSetting made = flyway_Store_new(&settings);
   if (made.kind == flyway_StoreOrInvalidSetting_failed) return 1;
   flyway_Store *store = &made.ok;
 
   Reading alaska[] = {
-    {0, 59.80, -164.10}, {1, 59.82, -164.05}, {2, 59.79, -164.12}, {3, 59.81, -164.08},
-    {4, 48.5, -163.0},
+    {0, 59.80, -164.10}, {1, 59.82, -164.05}, {1.125, 60.05, -164.30}, {1.25, 59.81, -164.11},
+    {2, 59.79, -164.12}, {3, 59.81, -164.08}, {4, 48.5, -163.0},
   };
   Reading new_zealand[] = {
     {11, -28.0, 175.5}, {12, -37.17, 175.32}, {13, -37.15, 175.31}, {14, -37.18, 175.33},

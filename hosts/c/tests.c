@@ -86,6 +86,14 @@ static void a_negative_silence_is_refused(void) {
   EXPECT(made.failed == flyway_InvalidSetting_max_stopover_silence_s);
 }
 
+static void a_negative_trip_is_refused(void) {
+  flyway_Settings settings = usual;
+  settings.max_trip_s = -1;
+  flyway_StoreOrInvalidSetting made = flyway_Store_new(&settings);
+  EXPECT(made.kind == flyway_StoreOrInvalidSetting_failed);
+  EXPECT(made.failed == flyway_InvalidSetting_max_trip_s);
+}
+
 static void a_jump_is_set_aside(void) {
   flyway_Fix sent[] = {at(1, 50, 4), at(2, 0, 1), at(3, 51, 4)};
   flyway_Store store = store_with(sent, COUNT(sent));
@@ -146,6 +154,38 @@ static void a_stopover_can_hold_a_gap(void) {
   flyway_drop_Store(&store);
 }
 
+static void a_stopover_can_hold_a_trip(void) {
+  flyway_Settings settings = usual;
+  settings.max_trip_s = 2 * HOUR;
+  flyway_StoreOrInvalidSetting made = flyway_Store_new(&settings);
+  EXPECT(made.kind == flyway_StoreOrInvalidSetting_ok);
+  flyway_Fix sent[] = {at(0, 52, 4), at(3, 52, 4), at(4, 52.2, 4), at(5, 52, 4), at(8, 52, 4)};
+  flyway_FixSlice burst = {sent, COUNT(sent)};
+  EXPECT(flyway_Store_add(&made.ok, BIRD, burst).kind == flyway_NothingOrInvalidFix_ok);
+
+  flyway_StopoverList stops = flyway_Store_stopovers(&made.ok, BIRD);
+  EXPECT(stops.size == 1 && stops.data[0].trip_count == 1 && stops.data[0].on_trips_s == 2 * HOUR);
+  flyway_drop_StopoverList(&stops);
+
+  flyway_TripList trips = flyway_Store_trips(&made.ok, BIRD);
+  EXPECT(trips.size == 1);
+  flyway_Trip trip = trips.data[0];
+  EXPECT(trip.stopover == 0 && is_same(trip.last_inside, sent[1]) && is_same(trip.first_back, sent[3]));
+  EXPECT(is_same(trip.farthest, sent[2]) && lround(trip.farthest_m) == 22239);
+  flyway_drop_TripList(&trips);
+
+  flyway_Distance whole = flyway_Store_distance(&made.ok, BIRD, INT64_MIN, INT64_MAX);
+  EXPECT(lround(whole.on_trips_m) == 44478 && whole.flown_m == 0 && whole.within_stopovers_m == 0);
+  flyway_drop_Store(&made.ok);
+
+  // The initializer of `usual` leaves that setting out.
+  flyway_Store store = store_with(sent, COUNT(sent));
+  trips = flyway_Store_trips(&store, BIRD);
+  EXPECT(trips.size == 0);
+  flyway_drop_TripList(&trips);
+  flyway_drop_Store(&store);
+}
+
 static void a_jump_adds_no_distance(void) {
   flyway_Fix sent[] = {at(0, 0, 179.5), at(1, 40, 0), at(2, 0, -179.5)};
   flyway_Store store = store_with(sent, COUNT(sent));
@@ -176,10 +216,12 @@ int main(void) {
   an_invalid_fix_is_refused();
   a_missing_setting_is_refused();
   a_negative_silence_is_refused();
+  a_negative_trip_is_refused();
   a_jump_is_set_aside();
   positions_are_estimated_but_not_in_a_gap();
   a_stopover_is_found();
   a_stopover_can_hold_a_gap();
+  a_stopover_can_hold_a_trip();
   a_jump_adds_no_distance();
   a_track_is_simplified_across_the_date_line();
   puts("The C tests passed.");
