@@ -4,7 +4,7 @@
 import vectors { Vec3, vec3 }
 import ./fix { Fix, e7_per_degree, half_turn, quarter_turn }
 
-const earth_radius_m = 6_371_008.8
+pub const earth_radius_m = 6_371_008.8
 
 // A place on the Earth, in the same units as a fix.
 pub data Position { latitude_e7: i32, longitude_e7: i32 }

@@ -5,6 +5,7 @@ import ./circle {
   previous_inside, seconds_inside, stretch_end,
 }
 import ./settings { Settings }
+import ./sieve { Sieve }
 import ./sphere { Place, Point, Position, is_in_time_order, place_at, position_of }
 
 // A trip, as the indexes of the last point in the circle and the first one back.
@@ -89,6 +90,8 @@ pub fn find_stays(points: [Point], settings: Settings) -> List<Stay> {
     every i in 0..j { points[i].fix.time < points[j].fix.time }
   }
 
+  sieve: Sieve? = if settings.max_trip_s > 0 { Sieve(points, settings) } else { none }
+
   // The window is first..=last, and the points before `free` are taken by earlier stays.
   var stays = List<Stay>(), free = 0, first = 0, last = 0, stray: Size = 0
   while first < points.size {
@@ -114,7 +117,13 @@ pub fn find_stays(points: [Point], settings: Settings) -> List<Stay> {
       continue
     }
 
-    if settings.max_trip_s == 0 and strays(points, first, last, edit stray, settings) {
+    is_ruled_out = if sieve is some(made) {
+      made.rules_out(points, first, settings)
+    } else {
+      strays(points, first, last, edit stray, settings)
+    }
+
+    if is_ruled_out {
       first += 1
       continue
     }

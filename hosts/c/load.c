@@ -11,7 +11,7 @@
 
 #define EXPECT(condition) expect(condition, #condition, __LINE__)
 
-enum { HOUR = 3600, BIRD = 1, BURST = 100, MAX_SPEED = 40 };
+enum { HOUR = 3600, DAY = 24 * HOUR, BIRD = 1, BURST = 100, MAX_SPEED = 40 };
 
 static long count = 200000;
 
@@ -66,6 +66,24 @@ static flyway_Fix solar(long i) {
 static flyway_Fix stuck_clock(long i) { return fix(0, 50 * sin(i), i * 0.001); }
 
 static flyway_Fix only_noise(long i) { return anywhere(i * 60); }
+
+// The rest have a fix every 30 seconds, and are awkward when trips of six hours are allowed.
+static flyway_Fix flier(long i) { return fix(30 * i, 40 * sin(i * 0.00005), 1 + i * 0.004); }
+
+// Drifts only just too fast for a stay, with a tag that scatters its fixes by 100 m.
+static flyway_Fix drifter(long i) {
+  return fix(30 * i, noise(0.001), 1 + noise(0.001) + 30 * i * 0.045 / (48 * HOUR) * 1.03);
+}
+
+// Flies 20 km from its roost each day, and is outside the roost's circle for about these hours.
+static flyway_Fix commute(long i, double hours) {
+  double minutes_out = (hours / 2 * HOUR - labs(30 * i % DAY - DAY / 2)) / 60;
+  return fix(30 * i, 52 + noise(0.001) + fmin(fmax(0.045 + 0.01 * minutes_out, 0), 0.18), 4);
+}
+
+static flyway_Fix feeder(long i) { return commute(i, 3); }
+
+static flyway_Fix commuter(long i) { return commute(i, 7); }
 
 // The haversine formula, which the library doesn't use.
 static double meters(flyway_Fix a, flyway_Fix b) {
@@ -138,19 +156,42 @@ static long check_journey(flyway_Store *store) {
   }
 
   flyway_Distance whole = flyway_Store_distance(store, BIRD, INT64_MIN, INT64_MAX);
-  EXPECT(fabs(whole.flown_m + whole.across_gaps_m + whole.within_stopovers_m - sum) <= sum * 1e-6);
+  double parts = whole.flown_m + whole.across_gaps_m + whole.within_stopovers_m + whole.on_trips_m;
+  EXPECT(fabs(parts - sum) <= sum * 1e-6);
   long believed = full.size;
   flyway_drop_TrackPointList(&full);
   return believed;
 }
 
-static void run(const char *name, flyway_Fix (*shape)(long), long least_believed) {
+// Checks that each stopover has the trips that it counts, and returns how many there are in all.
+static size_t check_trips(flyway_Store *store, flyway_StopoverList stops, long max_trip_s) {
+  flyway_TripList trips = flyway_Store_trips(store, BIRD);
+  size_t next = 0;
+  for (size_t i = 0; i < stops.size; i++) {
+    long total_s = 0;
+    for (long n = 0; n < stops.data[i].trip_count; n++) {
+      EXPECT(next < trips.size);
+      flyway_Trip trip = trips.data[next++];
+      long seconds = trip.first_back.time - trip.last_inside.time;
+      EXPECT((size_t)trip.stopover == i && seconds <= max_trip_s);
+      total_s += seconds;
+    }
+    EXPECT(total_s == stops.data[i].on_trips_s);
+  }
+
+  EXPECT(next == trips.size);
+  flyway_drop_TripList(&trips);
+  return next;
+}
+
+static void run(const char *name, flyway_Fix (*shape)(long), long least_believed, long max_trip_s) {
   flyway_Settings settings = {
     .max_speed_mps = MAX_SPEED,
     .max_gap_s = 12 * HOUR,
     .stopover_radius_m = 5000,
     .min_stay_s = 48 * HOUR,
     .max_stopover_silence_s = 14 * HOUR,
+    .max_trip_s = max_trip_s,
   };
   flyway_Store store = flyway_Store_new(&settings).ok;
   start_time_limit();
@@ -167,12 +208,30 @@ static void run(const char *name, flyway_Fix (*shape)(long), long least_believed
   upload_again(&store);
   long believed = check_journey(&store);
   EXPECT(believed >= least_believed);
-  printf("%-12s %9ld %9zu %7zu | %6.0f %14.0f %6.1f %15.0f\n", name, believed, stops.size, track.size,
-         upload_ms, first_ms, track_ms, positions_ms);
+  size_t trips = check_trips(&store, stops, max_trip_s);
+  printf("%-12s %9ld %9zu %7zu %7zu | %6.0f %14.0f %6.1f %15.0f\n", name, believed, stops.size, trips,
+         track.size, upload_ms, first_ms, track_ms, positions_ms);
   fflush(stdout);
   flyway_drop_StopoverList(&stops);
   flyway_drop_TrackPointList(&track);
   flyway_drop_Store(&store);
+}
+
+static void run_each_shape(long max_trip_s) {
+  printf("With trips of up to %ld hours:\n", max_trip_s / HOUR);
+  puts("              believed stopovers   trips   drawn | upload first question  track 100k positions");
+  run("migrant", migrant, count - count / 100 - 1, max_trip_s);
+  run("dense", dense, count - count / 100 - 1, max_trip_s);
+  run("restless", restless, count, max_trip_s);
+  run("quick trips", quick_trips, count, max_trip_s);
+  run("zigzag", zigzag, count, max_trip_s);
+  run("solar", solar, count / 2, max_trip_s);
+  run("stuck clock", stuck_clock, 1, max_trip_s);
+  run("only noise", only_noise, 1, max_trip_s);
+  run("flier", flier, count, max_trip_s);
+  run("drifter", drifter, count, max_trip_s);
+  run("feeder", feeder, count, max_trip_s);
+  run("commuter", commuter, count, max_trip_s);
 }
 
 int main(int argc, char **argv) {
@@ -180,13 +239,6 @@ int main(int argc, char **argv) {
   EXPECT(count > 0);
   srand48(1);
   printf("%ld fixes in each journey. Times are in milliseconds.\n", count);
-  puts("              believed stopovers   drawn | upload first question  track 100k positions");
-  run("migrant", migrant, count - count / 100 - 1);
-  run("dense", dense, count - count / 100 - 1);
-  run("restless", restless, count);
-  run("quick trips", quick_trips, count);
-  run("zigzag", zigzag, count);
-  run("solar", solar, count / 2);
-  run("stuck clock", stuck_clock, 1);
-  run("only noise", only_noise, 1);
+  run_each_shape(0);
+  run_each_shape(6 * HOUR);
 }
