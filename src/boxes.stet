@@ -6,8 +6,9 @@
 import ./sphere { Place, Point, earth_radius_m, meters_between }
 
 // A little over the Earth's radius.
-const max_cm = 640_000_000
+pub const max_cm = 640_000_000
 
+pub type Length = Int where 0 <= it <= 2 * max_cm
 type Coordinate = i32 where -max_cm <= it <= max_cm
 
 // The lowest and highest coordinates on one axis.
@@ -40,6 +41,15 @@ fn Extent.union(self, other: Extent) -> Extent {
   Extent { low: min(@low, other.low), high: max(@high, other.high) }
 }
 
+// Adds a margin on every side, but not beyond where any place can be.
+pub fn Bounds.grown(self, margin_cm: Length) -> Bounds {
+  Bounds { x: @x.grown(margin_cm), y: @y.grown(margin_cm), z: @z.grown(margin_cm) }
+}
+
+fn Extent.grown(self, margin_cm: Length) -> Extent {
+  Extent { low: i32(max(@low - margin_cm, -max_cm)), high: i32(min(@high + margin_cm, max_cm)) }
+}
+
 // Returns whether some part of the other box is within a radius of this one.
 pub fn Bounds.reaches_some(self, other: Bounds, radius_m: Int) -> Bool {
   is_within(@x.to_nearest(other.x), @y.to_nearest(other.y), @z.to_nearest(other.z), radius_m)
@@ -49,8 +59,6 @@ pub fn Bounds.reaches_some(self, other: Bounds, radius_m: Int) -> Bool {
 pub fn Bounds.reaches_all(self, other: Bounds, radius_m: Int) -> Bool {
   is_within(@x.to_farthest(other.x), @y.to_farthest(other.y), @z.to_farthest(other.z), radius_m)
 }
-
-type Length = Int where 0 <= it <= 2 * max_cm
 
 fn Extent.to_nearest(self, other: Extent) -> Length {
   max(max(@low - other.high, other.low - @high), 0)

@@ -35,7 +35,7 @@ fn roaming(seed: Int) -> Scenario {
 test "no point at which a stay can start is ruled out" (seed: Int) {
   Scenario { settings, fixes } = if each(true, false) { roaming(seed) } else { scenario_from(seed) }
   points = points_of(fixes).chunks_by(point => point.fix.time).map(same_time => same_time[0])
-  sieve = Sieve(points, settings)
+  var sieve = Sieve(points, settings)
   for start in 0..points.size {
     if sieve.rules_out(points, start, settings) {
       expect stretch_end(points, start, settings) is none
@@ -49,8 +49,27 @@ test "every other point is ruled out, unless a meter more of radius would let it
   Scenario { settings, fixes } = roaming(seed)
   points = points_of(fixes)
   wider = Settings { ..settings, stopover_radius_m: settings.stopover_radius_m + 1 }
-  sieve = Sieve(points, settings)
+  var sieve = Sieve(points, settings)
   for start in 0..points.size {
     expect sieve.rules_out(points, start, settings) or stretch_end(points, start, wider) is not none
   }
+}
+
+// Otherwise the tests above could pass without trying them.
+test "the generated birds often have starts that are ruled out by a dead end, and real ones" {
+  var reused = 0, mixed = 0
+  for seed in 0..100 {
+    Scenario { settings, fixes } = roaming(seed)
+    points = points_of(fixes)
+    var sieve = Sieve(points, settings), has_reused = false, has_start = false
+    for start in 0..points.size {
+      if sieve.is_in_dead_end(start) { has_reused = true }
+      if not sieve.rules_out(points, start, settings) { has_start = true }
+    }
+
+    if has_reused { reused += 1 }
+    if has_reused and has_start { mixed += 1 }
+  }
+
+  expect reused >= 20 and mixed >= 5
 }

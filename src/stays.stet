@@ -90,7 +90,7 @@ pub fn find_stays(points: [Point], settings: Settings) -> List<Stay> {
     every i in 0..j { points[i].fix.time < points[j].fix.time }
   }
 
-  sieve: Sieve? = if settings.max_trip_s > 0 { Sieve(points, settings) } else { none }
+  var sieve: Sieve? = if settings.max_trip_s > 0 { Sieve(points, settings) } else { none }
 
   // The window is first..=last, and the points before `free` are taken by earlier stays.
   var stays = List<Stay>(), free = 0, first = 0, last = 0, stray: Size = 0
@@ -117,7 +117,7 @@ pub fn find_stays(points: [Point], settings: Settings) -> List<Stay> {
       continue
     }
 
-    is_ruled_out = if sieve is some(made) {
+    is_ruled_out = if edit sieve is some(made) {
       made.rules_out(points, first, settings)
     } else {
       strays(points, first, last, edit stray, settings)

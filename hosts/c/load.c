@@ -85,6 +85,14 @@ static flyway_Fix feeder(long i) { return commute(i, 3); }
 
 static flyway_Fix commuter(long i) { return commute(i, 7); }
 
+// Flies round a loop of 90 km each hour, and so is near any one place for a ninth of the time. Its
+// tag misses a day just before that adds up to a stay.
+static flyway_Fix patrol(long i) {
+  double angle = 2 * M_PI * 30 * i / HOUR;
+  long time = 30 * i + 30 * i / (17 * DAY) * DAY;
+  return fix(time, 0.129 * sin(angle) + noise(0.0003), 1 + 0.129 * cos(angle) + noise(0.0003));
+}
+
 // The haversine formula, which the library doesn't use.
 static double meters(flyway_Fix a, flyway_Fix b) {
   double unit = M_PI / 180 / flyway_e7_per_degree;
@@ -232,6 +240,7 @@ static void run_each_shape(long max_trip_s) {
   run("drifter", drifter, count, max_trip_s);
   run("feeder", feeder, count, max_trip_s);
   run("commuter", commuter, count, max_trip_s);
+  run("patrol", patrol, count, max_trip_s);
 }
 
 int main(int argc, char **argv) {
