@@ -88,3 +88,14 @@ pub spec fn lines_are_shorter(points: [Point], radius_m: Int) -> Bool {
     }
   }
 }
+
+pub proof fn larger_boxes_reach(
+  a: Bounds,
+  b: Bounds,
+  around_a: Bounds,
+  around_b: Bounds,
+  radius_m: Int,
+) {
+  require around_a.holds(a) and around_b.holds(b)
+  claim if a.reaches_some(b, radius_m) { around_a.reaches_some(around_b, radius_m) }
+}

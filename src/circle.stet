@@ -1,7 +1,9 @@
 // Follows a bird in and out of the circle that has a stopover's radius, around some center.
 
 import ./settings { Settings }
-import ./sphere { Place, Point, is_in_time_order, meters_between }
+import ./sphere { Place, Point, is_in_time_order, meters_between, times_rise }
+
+part proofs/circle
 
 // This doesn't call `is_near`, so that the claims check that too.
 pub spec fn is_inside(center: Place, points: [Point], at: Int, settings: Settings) -> Bool {
@@ -72,6 +74,10 @@ pub spec fn lingers(points: [Point], first: Int, last: Int, settings: Settings) 
     and seconds_inside(points[first].place, points, first, last, settings) >= settings.min_stay_s
 }
 
+pub spec fn starts_nothing(points: [Point], start: Int, settings: Settings) -> Bool {
+  every last in start..points.size { not lingers(points, start, last, settings) }
+}
+
 pub fn is_near(center: Place, point: Point, settings: Settings) -> Bool {
   meters_between(center, point.place) <= F64(settings.stopover_radius_m)
 }
@@ -88,7 +94,7 @@ pub fn is_short_trip(left: Point, back: Point, settings: Settings) -> Bool {
 
 // Returns the next point in the circle, unless a silence or a trip that's too long comes first.
 pub fn next_inside(center: Place, points: [Point], from: Size, settings: Settings) -> Size? {
-  proved require is_inside(center, points, from, settings)
+  proved require is_in_time_order(points) and is_inside(center, points, from, settings)
   claim if result is some(to) {
     from < to
       and keeps_to(center, points, from, to, settings)
@@ -97,7 +103,11 @@ pub fn next_inside(center: Place, points: [Point], from: Size, settings: Setting
     every to in from + 1..points.size { not keeps_to(center, points, from, to, settings) }
   }
 
+  proof times_rise(points)
   for to in from + 1..points.size {
+    invariant is_away_between(center, points, from, to, settings)
+    invariant is_unbroken(points, from, to - 1, settings)
+
     if not continues(points, to - 1, settings) { return none }
     if to > from + 1 and not is_short_trip(points[from], points[to], settings) { return none }
     if is_near(center, points[to], settings) { return to }
@@ -114,14 +124,18 @@ pub fn previous_inside(
   earliest: Size,
   settings: Settings,
 ) -> Size? {
-  proved require is_inside(center, points, from, settings)
+  proved require is_in_time_order(points) and is_inside(center, points, from, settings)
   claim if result is some(to) {
     earliest <= to < from and keeps_to(center, points, to, from, settings)
   } else {
     every to in earliest..from { not keeps_to(center, points, to, from, settings) }
   }
 
+  proof times_rise(points)
   for to in reverse earliest..from {
+    invariant is_away_between(center, points, to - 1, from, settings)
+    invariant to > from or is_unbroken(points, to, from, settings)
+
     if not continues(points, to, settings) { return none }
     if to < from - 1 and not is_short_trip(points[to], points[from], settings) { return none }
     if is_near(center, points[to], settings) { return to }
@@ -136,7 +150,7 @@ pub fn stretch_end(points: [Point], start: Size, settings: Settings) -> Size? {
   claim if result is some(end) {
     lingers(points, start, end, settings)
   } else {
-    every end in start..points.size { not lingers(points, start, end, settings) }
+    starts_nothing(points, start, settings)
   }
 
   anchor = points[start].place
@@ -144,7 +158,23 @@ pub fn stretch_end(points: [Point], start: Size, settings: Settings) -> Size? {
 
   var end: Size = start, seconds = 0
   while seconds < settings.min_stay_s {
-    next = try next_inside(anchor, points, end, settings)
+    invariant keeps_to(anchor, points, start, end, settings)
+    invariant seconds == seconds_inside(anchor, points, start, end, settings)
+    invariant 0 <= seconds <= points[end].fix.time - points[start].fix.time
+
+    next = next_inside(anchor, points, end, settings) else {
+      prove every last in start..points.size { not lingers(points, start, last, settings) } by {
+        nothing_passes(anchor, points, start, end, last, settings)
+        if last <= end {
+          a_wider_span_has_more(anchor, points, start, start, last, end, settings)
+        }
+      }
+
+      return none
+    }
+
+    proof one_step_on(anchor, points, start, end, next, settings)
+    proof seconds_fit(anchor, points, start, next, settings)
     if next == end + 1 { seconds += points[next].fix.time - points[end].fix.time }
     end = next
   }

@@ -1,17 +1,20 @@
 // All that's worked out from one bird's fixes.
 
+import ./circle { is_inside }
 import ./detail { is_level, keeps_each_end, keeps_tolerance, level_for, tolerances_m }
 import ./fix { Fix, with_positions }
 import ./jumps { believable, has_no_jump }
 import ./odometer { Distance, covers, sum_of_hops }
 import ./settings { Settings }
-import ./sphere { Point, Position, is_in_time_order, meters_between, place_at }
-import ./stays { Stay, cuts_none_short, find_stays, is_stay, misses_none }
+import ./sphere { Point, Position, is_in_time_order, meters_between, place_at, times_rise }
+import ./stays { Stay, cuts_none_short, find_stays, is_stay, misses_none, seconds_of }
 import ./track {
   TrackPoint, is_within, marks_just_the_gaps, shows, shows_each_end, takes_the_short_way,
   track_through,
 }
-import ./trips { Trip, trips_of }
+import ./trips { Trip, describe, trips_from, trips_of }
+
+part proofs/journey
 
 // A time that a bird spent within `stopover_radius_m` of one place, apart from trips.
 pub data Stopover {
@@ -58,27 +61,30 @@ pub type Journey {
   claim misses_none(@stays, @points, @points.size, @settings)
   claim cuts_none_short(@stays, @points, @settings)
 
-// At each stopover, the bird is outside the circle just when it's on one of the trips. None of them
-// is too long, and the bird spends the least time there without them.
+// Each trip is of one of the stopovers, and each stopover has just its own.
 pub spec fn lists_each_trip(
   trips: [Trip],
   stopovers: [Stopover],
   points: [Point],
   settings: Settings,
 ) -> Bool {
-  trips.all(trip => trip.stopover < stopovers.size and trip.seconds() <= settings.max_trip_s)
-    and every i, stop in stopovers {
-      own = trips.filter(trip => trip.stopover == i)
-      center = place_at(stop.center.latitude_e7, stop.center.longitude_e7)
-      stop.trip_count == own.size
-        and stop.on_trips_s == own.sum(trip => trip.seconds())
-        and stop.departure.time - stop.arrival.time - stop.on_trips_s >= settings.min_stay_s
-        and every point in points {
-          time = point.fix.time
-          is_inside = meters_between(center, point.place) <= F64(settings.stopover_radius_m)
-          own.any(trip => trip.last_inside.time < time < trip.first_back.time)
-            == (stop.arrival.time <= time <= stop.departure.time and not is_inside)
-        }
+  trips.all(trip => trip.stopover < stopovers.size)
+    and every i, stop in stopovers { are_trips_of(stop, trips_from(i, trips), points, settings) }
+}
+
+// At the stopover, the bird is outside the circle just when it's on one of these trips. None of
+// them is too long, and the bird spends the least time there without them.
+spec fn are_trips_of(stop: Stopover, trips: [Trip], points: [Point], settings: Settings) -> Bool {
+  center = place_at(stop.center.latitude_e7, stop.center.longitude_e7)
+  stop.trip_count == trips.size
+    and stop.on_trips_s == trips.sum(trip => trip.seconds())
+    and trips.all(trip => trip.seconds() <= settings.max_trip_s)
+    and stop.departure.time - stop.arrival.time - stop.on_trips_s >= settings.min_stay_s
+    and every at, point in points {
+      time = point.fix.time
+      trips.any(trip => trip.last_inside.time < time < trip.first_back.time)
+        == (stop.arrival.time <= time <= stop.departure.time
+          and not is_inside(center, points, at, settings))
     }
 }
 
@@ -142,7 +148,13 @@ pub fn Journey.stopovers(self) -> List<Stopover> {
 pub fn Journey.trips(self) -> List<Trip> {
   claim lists_each_trip(result, @stopovers(), @points, @settings)
 
-  trips_of(@points, @stays)
+  trips = trips_of(@points, @stays)
+  spec stops = @stopovers()
+  prove every i, stop in stops { are_trips_of(stop, trips_from(i, trips), @points, @settings) } by {
+    times_say_the_same(stop, @stays[i], trips_from(i, trips), @points, @settings)
+  }
+
+  trips
 }
 
 pub fn Journey.distance(self, from: Int, to: Int) -> Distance {

@@ -4,16 +4,32 @@
 // would take thousands of steps for each. This follows it through whole runs of points at once. It
 // counts a point as inside whenever it's in doubt, so it never rules out a real start.
 
-import ./boxes { Bounds, Length, lines_are_shorter, max_cm }
-import ./circle { continues, is_short_trip, lingers }
+import ./boxes { Bounds, Length, larger_boxes_reach, lines_are_shorter, max_cm }
+import ./circle {
+  a_wider_span_has_more, continues, is_away_between, is_inside, is_short_trip, is_unbroken, lingers,
+  no_seconds_away, seconds_add_up, seconds_fit, seconds_inside, starts_nothing,
+}
 import ./settings { Settings }
-import ./sphere { Point, is_in_time_order }
+import ./sphere { Point, is_in_time_order, times_rise }
+
+part proofs/sieve
 
 // The points from some index to `last`, which have no long silence between them.
 data Run { last: Size, bounds: Bounds }
 
 // No stay starts at any of the points from `first` to `last` that are in `anchors`.
 data DeadEnd { first: Size, last: Size, anchors: Bounds }
+
+spec fn is_dead_end(end: DeadEnd, spots: [Bounds], points: [Point], settings: Settings) -> Bool {
+  end.last < spots.size and every start in end.first..end.last + 1 {
+    if end.anchors.holds(spots[start]) { starts_nothing(points, start, settings) }
+  }
+}
+
+spec fn is_run(first: Int, run: Run, spots: [Bounds]) -> Bool {
+  0 <= first <= run.last < spots.size
+    and every at in first..run.last + 1 { run.bounds.holds(spots[at]) }
+}
 
 // Each point may be compared with all of the dead ends, so only the latest are kept.
 const max_dead_ends = 4096
@@ -30,8 +46,23 @@ pub type Sieve {
   // How far around a point to try to rule out. It's doubled when that works, and halved when not.
   margin_cm: Length = 100,
 }
+  claim @runs.size == @spots.size and every first, run in @runs { is_run(first, run, @spots) }
+
+// The sieve was made from these points, and what it has found out about them is true.
+pub spec fn Sieve.is_for(self, points: [Point], settings: Settings) -> Bool {
+  are_spots_of(@spots, points)
+    and if lines_are_shorter(points, settings.stopover_radius_m) {
+      every end in @dead_ends { is_dead_end(end, @spots, points, settings) }
+    }
+}
+
+spec fn are_spots_of(spots: [Bounds], points: [Point]) -> Bool {
+  spots.size == points.size and every at, point in points { spots[at] == Bounds(point.place) }
+}
 
 pub fn Sieve.new(points: [Point], settings: Settings) -> Sieve {
+  claim result.is_for(points, settings)
+
   spots = points.map(point => Bounds(point.place))
   var runs = List.filled_by(points.size, at => Run { last: at, bounds: spots[at] })
   for at in reverse 0..points.size {
@@ -47,6 +78,12 @@ pub fn Sieve.new(points: [Point], settings: Settings) -> Sieve {
 }
 
 pub fn Sieve.rules_out(edit self, points: [Point], start: Size, settings: Settings) -> Bool {
+  proved require is_in_time_order(points) and @is_for(points, settings) and start < points.size
+  claim @is_for(points, settings)
+  claim if result and lines_are_shorter(points, settings.stopover_radius_m) {
+    starts_nothing(points, start, settings)
+  }
+
   if @is_in_dead_end(start) { return true }
 
   last = @hopeless_until(@spots[start], points, start, settings) else return false
@@ -56,6 +93,8 @@ pub fn Sieve.rules_out(edit self, points: [Point], start: Size, settings: Settin
 
 // The latest dead end is the likeliest, so this looks from the back.
 fn Sieve.is_in_dead_end(self, at: Size) -> Bool {
+  proved require at < @spots.size
+
   spot = @spots[at]
   @dead_ends.find_last_where(end => end.anchors.holds(spot) and end.first <= at <= end.last)
     is not none
@@ -64,6 +103,9 @@ fn Sieve.is_in_dead_end(self, at: Size) -> Bool {
 // A bird that keeps crossing a circle's edge has short runs, but then it also keeps coming back to
 // the same places. So this tries to rule out the later points around `start` along with it.
 fn Sieve.note_dead_end(edit self, points: [Point], start: Size, settings: Settings) {
+  proved require is_in_time_order(points) and @is_for(points, settings) and start < points.size
+  claim @is_for(points, settings)
+
   anchors = @spots[start].grown(@margin_cm)
   last = @hopeless_until(anchors, points, start, settings) else {
     @margin_cm = max(@margin_cm / 2, 1)
@@ -85,25 +127,56 @@ fn Sieve.hopeless_until(
   start: Size,
   settings: Settings,
 ) -> Size? {
-  radius_m = settings.stopover_radius_m
-  var at: Size = start, inside: Size = start, seconds = 0
-  while continues(points, at, settings) {
-    next = at + 1
-    if inside < at and not is_short_trip(points[inside], points[next], settings) { break }
-
-    run = @runs[next]
-    if not anchors.reaches_some(run.bounds, radius_m) {
-      at = run.last
-    } else if anchors.reaches_some(@spots[next], radius_m) {
-      since = if inside == at { at } else { next }
-      at = if anchors.reaches_all(run.bounds, radius_m) { run.last } else { next }
-      inside = at
-      seconds += points[at].fix.time - points[since].fix.time
-      if seconds >= settings.min_stay_s { return none }
-    } else {
-      at = next
-    }
+  proved require is_in_time_order(points) and are_spots_of(@spots, points) and start < points.size
+  claim if result is some(last) { start <= last }
+  claim if result is some(last) and lines_are_shorter(points, settings.stopover_radius_m) {
+    is_dead_end(DeadEnd { first: start, last, anchors }, @spots, points, settings)
   }
 
-  inside
+  radius_m = settings.stopover_radius_m
+  spec is_sure = lines_are_shorter(points, radius_m)
+  var at: Size = start, inside: Size = start, seconds = 0
+  while seconds < settings.min_stay_s {
+    invariant start <= inside <= at < points.size
+    invariant 0 <= seconds <= points[inside].fix.time - points[start].fix.time
+    invariant if is_sure {
+      is_generous(anchors, @spots, points, start, inside, at, seconds, settings)
+    }
+
+    next = at + 1
+    if not continues(points, at, settings)
+        or (inside < at and not is_short_trip(points[inside], points[next], settings)) {
+      proof if is_sure {
+        falling_short_is_final(anchors, @spots, points, start, inside, at, seconds, settings)
+      }
+
+      return inside
+    }
+
+    // The whole run is taken if it's all on one side, and otherwise just its first point.
+    whole = @runs[next]
+    is_mixed = anchors.reaches_some(whole.bounds, radius_m)
+      and not anchors.reaches_all(whole.bounds, radius_m)
+    run = if is_mixed { Run { last: next, bounds: @spots[next] } } else { whole }
+    if anchors.reaches_some(run.bounds, radius_m) {
+      proof if is_sure {
+        counting_is_generous(
+          anchors, @spots, points, start, inside, at, run.last, seconds, settings,
+        )
+      }
+
+      proof times_rise(points)
+      since = if inside == at { at } else { next }
+      seconds += points[run.last].fix.time - points[since].fix.time
+      inside = run.last
+    } else {
+      proof if is_sure {
+        skipping_is_generous(anchors, run, @spots, points, start, inside, at, seconds, settings)
+      }
+    }
+
+    at = run.last
+  }
+
+  none
 }

@@ -28,6 +28,13 @@ pub spec fn is_in_time_order(points: [Point]) -> Bool {
   every i in 1..points.size { points[i - 1].fix.time < points[i].fix.time }
 }
 
+pub proof fn times_rise(points: [Point]) {
+  require is_in_time_order(points)
+  claim every j in 0..points.size {
+    every i in 0..j { points[i].fix.time < points[j].fix.time }
+  }
+}
+
 pub fn place_at(latitude_e7: i32, longitude_e7: i32) -> Place {
   latitude = radians(latitude_e7)
   longitude = radians(longitude_e7)

@@ -1,12 +1,14 @@
 // Finds where a bird stayed within a small area.
 
+import ./boxes { lines_are_shorter }
 import ./circle {
-  continues, is_away_between, is_inside, is_near, is_unbroken, keeps_to, lingers, next_inside,
-  previous_inside, seconds_inside, stretch_end,
+  a_wider_span_has_more, continues, keeping_splits, no_trip_no_stray, nothing_passes, one_step_on,
+  seconds_fit, is_away_between, is_inside, is_near, is_unbroken, keeps_to, lingers, next_inside,
+  previous_inside, seconds_inside, starts_nothing, stretch_end,
 }
 import ./settings { Settings }
 import ./sieve { Sieve }
-import ./sphere { Place, Point, Position, is_in_time_order, place_at, position_of }
+import ./sphere { Place, Point, Position, is_in_time_order, place_at, position_of, times_rise }
 
 // A trip, as the indexes of the last point in the circle and the first one back.
 pub data Absence { left: Size, back: Size }
@@ -44,18 +46,17 @@ spec fn is_trip(trip: Absence, stay: Stay, points: [Point], settings: Settings) 
     and seconds_of(trip, points) <= settings.max_trip_s
 }
 
-spec fn seconds_of(trip: Absence, points: [Point]) -> Int {
+pub spec fn seconds_of(trip: Absence, points: [Point]) -> Int {
   if not (trip.left < trip.back < points.size) { return 0 }
   points[trip.back].fix.time - points[trip.left].fix.time
 }
 
-// Of the points before `end`, each one at which the bird starts to linger is in a stay.
+// Of the points before `end`, each one at which the bird starts to linger is in a stay. When trips
+// are allowed, the sieve's shortcuts rest on one fact of geometry.
 pub spec fn misses_none(stays: [Stay], points: [Point], end: Int, settings: Settings) -> Bool {
-  every first in 0..end {
-    every last in first..points.size {
-      if lingers(points, first, last, settings) {
-        stays.any(stay => stay.first <= first <= stay.last)
-      }
+  if settings.max_trip_s == 0 or lines_are_shorter(points, settings.stopover_radius_m) {
+    every first in 0..end {
+      starts_nothing(points, first, settings) or stays.any(stay => stay.first <= first <= stay.last)
     }
   }
 }
@@ -86,11 +87,16 @@ pub fn find_stays(points: [Point], settings: Settings) -> List<Stay> {
   claim misses_none(result, points, points.size, settings)
   claim cuts_none_short(result, points, settings)
 
-  prove every j in 0..points.size {
-    every i in 0..j { points[i].fix.time < points[j].fix.time }
+  proof times_rise(points)
+  prove every from in 0..points.size {
+    every to in from..points.size {
+      if lingers(points, from, to, settings) { lasts(points[from], points[to], settings) }
+    }
+  } by {
+    seconds_fit(points[from].place, points, from, to, settings)
   }
 
-  var sieve: Sieve? = if settings.max_trip_s > 0 { Sieve(points, settings) } else { none }
+  var sieve: Sieve? = if settings.max_trip_s == 0 { none } else { Sieve(points, settings) }
 
   // The window is first..=last, and the points before `free` are taken by earlier stays.
   var stays = List<Stay>(), free = 0, first = 0, last = 0, stray: Size = 0
@@ -103,6 +109,12 @@ pub fn find_stays(points: [Point], settings: Settings) -> List<Stay> {
 
     // A point is only passed over if it's in a stay, or can't start one.
     invariant misses_none(stays, points, first, settings)
+    invariant if sieve is some(made) {
+      made.is_for(points, settings)
+    } else {
+      settings.max_trip_s == 0
+    }
+
     invariant free == if stays.last() is some(latest) { latest.last + 1 } else { 0 }
 
     last = max(first, last)
@@ -113,6 +125,7 @@ pub fn find_stays(points: [Point], settings: Settings) -> List<Stay> {
     }
 
     if not lasts(points[first], points[last], settings) {
+      prove every from in first..last + 1 { starts_nothing(points, from, settings) }
       first = last + 1
       continue
     }
@@ -124,6 +137,10 @@ pub fn find_stays(points: [Point], settings: Settings) -> List<Stay> {
     }
 
     if is_ruled_out {
+      prove if settings.max_trip_s == 0 or lines_are_shorter(points, settings.stopover_radius_m) {
+        starts_nothing(points, first, settings)
+      }
+
       first += 1
       continue
     }
@@ -149,9 +166,21 @@ fn lasts(first: Point, last: Point, settings: Settings) -> Bool {
 // Returns whether a point of the window is outside the circle around its first. The latest one that
 // spoiled a window usually spoils the next too, so keeping it in `stray` saves a search.
 fn strays(points: [Point], first: Size, last: Size, edit stray: Size, settings: Settings) -> Bool {
-  proved require first <= last < points.size
+  proved require is_in_time_order(points)
+    and first <= last < points.size
+    and settings.max_trip_s == 0
+  proved require every end in first..last { not lingers(points, first, end, settings) }
+  claim if result { starts_nothing(points, first, settings) }
 
   anchor = points[first].place
+  prove every end in last..points.size {
+    every at in first..last + 1 {
+      if lingers(points, first, end, settings) { is_inside(anchor, points, at, settings) }
+    }
+  } by {
+    no_trip_no_stray(anchor, points, first, at, end, settings)
+  }
+
   if first < stray <= last and not is_near(anchor, points[stray], settings) { return true }
 
   window = points[first..last + 1]
@@ -178,12 +207,16 @@ fn stay_from(points: [Point], start: Size, end: Size, free: Size, settings: Sett
   mean = position_of(sum)
   if is_near(place_at(mean.latitude_e7, mean.longitude_e7), anchor, settings) {
     stay = widen(mean, points, start, free, settings)
+    proof seconds_fit(stay.place(), points, stay.first, stay.last, settings)
     seconds = points[stay.last].fix.time - points[stay.first].fix.time - stay.away_s
     if stay.last >= end and seconds >= settings.min_stay_s { return stay }
   }
 
   center = Position { latitude_e7: anchor.fix.latitude_e7, longitude_e7: anchor.fix.longitude_e7 }
-  widen(center, points, start, free, settings)
+  stay = widen(center, points, start, free, settings)
+  proof nothing_passes(anchor.place, points, start, stay.last, end, settings)
+  proof a_wider_span_has_more(anchor.place, points, stay.first, start, end, stay.last, settings)
+  stay
 }
 
 // Extends both ways from `start` for as long as the bird keeps to a circle, but not back past
@@ -197,17 +230,30 @@ fn widen(center: Position, points: [Point], start: Size, free: Size, settings: S
     settings,
   )
   claim result.center == center and free <= result.first <= start <= result.last
-  claim is_unbroken(points, result.first, result.last, settings)
+  claim keeps_to(result.place(), points, result.first, result.last, settings)
   claim lists_its_trips(result, points, settings) and is_widest(result, points, free, settings)
   claim points[result.last].fix.time - points[result.first].fix.time - result.away_s
     == seconds_inside(result.place(), points, result.first, result.last, settings)
 
   place = place_at(center.latitude_e7, center.longitude_e7)
   var first: Size = start
-  while previous_inside(place, points, first, free, settings) is some(previous) { first = previous }
+  while previous_inside(place, points, first, free, settings) is some(previous) {
+    invariant free <= first <= start and keeps_to(place, points, first, start, settings)
+
+    proof keeping_splits(place, points, previous, first, start, settings)
+    first = previous
+  }
 
   var stay = Stay { first, last: first, center, trips: [], away_s: 0 }
   while next_inside(place, points, stay.last, settings) is some(next) {
+    invariant stay.first == first and stay.center == center
+    invariant keeps_to(place, points, first, stay.last, settings)
+    invariant lists_its_trips(stay, points, settings)
+    invariant points[stay.last].fix.time - points[first].fix.time - stay.away_s
+      == seconds_inside(place, points, first, stay.last, settings)
+
+    proof one_step_on(place, points, first, stay.last, next, settings)
+    proof seconds_fit(place, points, first, next, settings)
     if next > stay.last + 1 {
       stay.trips.push(Absence { left: stay.last, back: next })
       stay.away_s += points[next].fix.time - points[stay.last].fix.time
@@ -216,5 +262,6 @@ fn widen(center: Position, points: [Point], start: Size, free: Size, settings: S
     stay.last = next
   }
 
+  proof nothing_passes(place, points, first, stay.last, start, settings)
   stay
 }

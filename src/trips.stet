@@ -19,6 +19,19 @@ pub data Trip {
 
 pub spec fn Trip.seconds(self) -> Int { @first_back.time - @last_inside.time }
 
+// The trips have the same ends as the absences, in the same order.
+pub spec fn describe(trips: [Trip], absences: [Absence], points: [Point]) -> Bool {
+  trips.size == absences.size and every n, absence in absences {
+    absence.left < absence.back < points.size
+      and trips[n].last_inside == points[absence.left].fix
+      and trips[n].first_back == points[absence.back].fix
+  }
+}
+
+pub spec fn trips_from(stopover: Int, trips: [Trip]) -> [Trip] {
+  trips.filter(trip => trip.stopover == stopover)
+}
+
 // Places that are equally far from a center, such as on opposite sides of it, can be measured some
 // nanometers apart.
 const rounding_m = 1e-6
@@ -29,10 +42,19 @@ pub fn trips_of(points: [Point], stays: [Stay]) -> List<Trip> {
     every absence in stay.trips { absence.left + 1 < absence.back < points.size }
   }
 
+  claim every trip in result { trip.stopover < stays.size }
+  claim every i, stay in stays { describe(trips_from(i, result), stay.trips, points) }
+
   var trips = List<Trip>()
   for stopover, stay in stays {
+    invariant every trip in trips { trip.stopover < stopover }
+    invariant every i in 0..stopover { describe(trips_from(i, trips), stays[i].trips, points) }
+
     center = stay.place()
-    for absence in stay.trips { trips.push(trip_of(absence, stopover, center, points)) }
+    own = stay.trips.map(absence => trip_of(absence, stopover, center, points))
+    prove identical(trips_from(stopover, trips + own), own)
+    prove every i in 0..stopover { identical(trips_from(i, trips + own), trips_from(i, trips)) }
+    trips.append(own)
   }
 
   trips
@@ -40,6 +62,9 @@ pub fn trips_of(points: [Point], stays: [Stay]) -> List<Trip> {
 
 fn trip_of(absence: Absence, stopover: Size, center: Place, points: [Point]) -> Trip {
   proved require absence.left + 1 < absence.back < points.size
+  claim result.stopover == stopover
+  claim result.last_inside == points[absence.left].fix
+    and result.first_back == points[absence.back].fix
 
   away = points[absence.left + 1..absence.back]
   var farthest = away[0].fix, farthest_m = meters_between(center, away[0].place)

@@ -1,0 +1,135 @@
+// Why the sieve never rules out a real start.
+//
+// Take any point in the box of anchors. Each point in its circle is in reach of the box, so the
+// sieve counts at least as much time as that circle gets, and never sees a longer trip.
+
+part of sieve
+
+// No anchor's circle has more than `seconds` from `start` to `at`, or holds a point after `inside`.
+spec fn is_generous(
+  anchors: Bounds,
+  spots: [Bounds],
+  points: [Point],
+  start: Int,
+  inside: Int,
+  at: Int,
+  seconds: Int,
+  settings: Settings,
+) -> Bool {
+  spots.size == points.size and every a in 0..points.size {
+    if anchors.holds(spots[a]) {
+      seconds_inside(points[a].place, points, start, at, settings) <= seconds
+        and is_away_between(points[a].place, points, inside, at + 1, settings)
+    }
+  }
+}
+
+proof fn out_of_reach(
+  anchors: Bounds,
+  bounds: Bounds,
+  spots: [Bounds],
+  points: [Point],
+  a: Int,
+  at: Int,
+  settings: Settings,
+) {
+  require are_spots_of(spots, points) and lines_are_shorter(points, settings.stopover_radius_m)
+  require 0 <= a < points.size and 0 <= at < points.size
+  require anchors.holds(spots[a]) and bounds.holds(spots[at])
+  require not anchors.reaches_some(bounds, settings.stopover_radius_m)
+  claim not is_inside(points[a].place, points, at, settings)
+
+  larger_boxes_reach(spots[a], spots[at], anchors, bounds, settings.stopover_radius_m)
+}
+
+proof fn skipping_is_generous(
+  anchors: Bounds,
+  run: Run,
+  spots: [Bounds],
+  points: [Point],
+  start: Int,
+  inside: Int,
+  at: Int,
+  seconds: Int,
+  settings: Settings,
+) {
+  require are_spots_of(spots, points) and lines_are_shorter(points, settings.stopover_radius_m)
+  require 0 <= start <= inside <= at and is_run(at + 1, run, spots)
+  require is_generous(anchors, spots, points, start, inside, at, seconds, settings)
+  require not anchors.reaches_some(run.bounds, settings.stopover_radius_m)
+  claim is_generous(anchors, spots, points, start, inside, run.last, seconds, settings)
+
+  prove every a in 0..points.size {
+    if anchors.holds(spots[a]) {
+      seconds_inside(points[a].place, points, start, run.last, settings) <= seconds
+        and is_away_between(points[a].place, points, inside, run.last + 1, settings)
+    }
+  } by {
+    prove every i in at + 1..run.last + 1 {
+      not is_inside(points[a].place, points, i, settings)
+    } by {
+      out_of_reach(anchors, run.bounds, spots, points, a, i, settings)
+    }
+
+    no_seconds_away(points[a].place, points, at, run.last, settings)
+    seconds_add_up(points[a].place, points, start, at, run.last, settings)
+  }
+}
+
+proof fn counting_is_generous(
+  anchors: Bounds,
+  spots: [Bounds],
+  points: [Point],
+  start: Int,
+  inside: Int,
+  at: Int,
+  last: Int,
+  seconds: Int,
+  settings: Settings,
+) {
+  require is_in_time_order(points) and 0 <= start <= inside <= at < last < points.size
+  require is_generous(anchors, spots, points, start, inside, at, seconds, settings)
+
+  spec since = if inside == at { at } else { at + 1 }
+  spec more = seconds + points[last].fix.time - points[since].fix.time
+  claim is_generous(anchors, spots, points, start, last, last, more, settings)
+
+  prove every a in 0..points.size {
+    if anchors.holds(spots[a]) {
+      seconds_inside(points[a].place, points, start, last, settings) <= more
+    }
+  } by {
+    prove seconds_inside(points[a].place, points, start, since, settings) <= seconds
+    seconds_add_up(points[a].place, points, start, since, last, settings)
+    seconds_fit(points[a].place, points, since, last, settings)
+  }
+}
+
+proof fn falling_short_is_final(
+  anchors: Bounds,
+  spots: [Bounds],
+  points: [Point],
+  start: Size,
+  inside: Size,
+  at: Size,
+  seconds: Int,
+  settings: Settings,
+) {
+  require is_in_time_order(points) and start <= inside <= at < points.size
+  require is_generous(anchors, spots, points, start, inside, at, seconds, settings)
+    and seconds < settings.min_stay_s
+  require not is_unbroken(points, at, at + 1, settings)
+    or (inside < at and points[at + 1].fix.time - points[inside].fix.time > settings.max_trip_s)
+  claim is_dead_end(DeadEnd { first: start, last: inside, anchors }, spots, points, settings)
+
+  prove every a in start..inside + 1 {
+    if anchors.holds(spots[a]) { starts_nothing(points, a, settings) }
+  } by {
+    prove is_away_between(points[a].place, points, inside, at + 1, settings)
+    prove every last in a..points.size { not lingers(points, a, last, settings) } by {
+      if last <= at {
+        a_wider_span_has_more(points[a].place, points, start, a, last, at, settings)
+      }
+    }
+  }
+}
