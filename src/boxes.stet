@@ -83,7 +83,9 @@ pub spec fn lines_are_shorter(points: [Point], radius_m: Int) -> Bool {
   every a in points {
     every b in points {
       if meters_between(a.place, b.place) <= F64(radius_m) {
-        Bounds(a.place).reaches_some(Bounds(b.place), radius_m)
+        Bounds(a.place) returns _
+          and Bounds(b.place) returns _
+          and Bounds(a.place).reaches_some(Bounds(b.place), radius_m)
       }
     }
   }

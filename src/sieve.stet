@@ -57,7 +57,9 @@ pub spec fn Sieve.is_for(self, points: [Point], settings: Settings) -> Bool {
 }
 
 spec fn are_spots_of(spots: [Bounds], points: [Point]) -> Bool {
-  spots.size == points.size and every at, point in points { spots[at] == Bounds(point.place) }
+  spots.size == points.size and every at, point in points {
+    Bounds(point.place) returns _ and spots[at] == Bounds(point.place)
+  }
 }
 
 pub fn Sieve.new(points: [Point], settings: Settings) -> Sieve {
