@@ -106,7 +106,6 @@ pub fn next_inside(center: Place, points: [Point], from: Size, settings: Setting
   proof times_rise(points)
   for to in from + 1..points.size {
     invariant is_away_between(center, points, from, to, settings)
-    invariant is_unbroken(points, from, to - 1, settings)
 
     if not continues(points, to - 1, settings) { return none }
     if to > from + 1 and not is_short_trip(points[from], points[to], settings) { return none }
@@ -134,7 +133,6 @@ pub fn previous_inside(
   proof times_rise(points)
   for to in reverse earliest..from {
     invariant is_away_between(center, points, to - 1, from, settings)
-    invariant to > from or is_unbroken(points, to, from, settings)
 
     if not continues(points, to, settings) { return none }
     if to < from - 1 and not is_short_trip(points[to], points[from], settings) { return none }
@@ -158,9 +156,9 @@ pub fn stretch_end(points: [Point], start: Size, settings: Settings) -> Size? {
 
   var end: Size = start, seconds = 0
   while seconds < settings.min_stay_s {
+    // A trip that's allowed pauses the count, and doesn't restart it.
     invariant keeps_to(anchor, points, start, end, settings)
     invariant seconds == seconds_inside(anchor, points, start, end, settings)
-    invariant 0 <= seconds <= points[end].fix.time - points[start].fix.time
 
     next = next_inside(anchor, points, end, settings) else {
       prove every last in start..points.size { not lingers(points, start, last, settings) } by {

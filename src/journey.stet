@@ -120,6 +120,12 @@ pub fn Journey.new(fixes: [Fix], settings: Settings) -> Journey {
 
   points = believable(given, settings.max_speed_mps)
   set_aside = left_out(fixes, points)
+
+  // This step saves a long search.
+  prove if is_flyable(located, settings.max_speed_mps) {
+    every fix in located { is_among(fix, points) }
+  }
+
   stays = find_stays(points, settings)
   readings = odometer.readings(points, stays, settings.max_gap_s)
   levels = detail.levels(points, stays, settings.max_gap_s)
@@ -187,8 +193,9 @@ pub fn Journey.track(self, meters_per_pixel: F64) -> List<TrackPoint> {
   kept = @levels[level_for(meters_per_pixel)]
   path = track_through(@points, kept, @settings.max_gap_s)
 
-  // This step saves a long search.
+  // These steps save a long search.
   prove every at in kept { shows(path, @points[at].fix) }
+  prove if meters_per_pixel >= 0.0 { keeps_tolerance(kept, @points, meters_per_pixel) }
   path
 }
 

@@ -141,6 +141,8 @@ fn Sieve.hopeless_until(
   while seconds < settings.min_stay_s {
     invariant start <= inside <= at < points.size
     invariant 0 <= seconds <= points[inside].fix.time - points[start].fix.time
+
+    // No anchor's own circle has done better than this count.
     invariant if is_sure {
       is_generous(anchors, @spots, points, start, inside, at, seconds, settings)
     }

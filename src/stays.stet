@@ -88,6 +88,8 @@ pub fn find_stays(points: [Point], settings: Settings) -> List<Stay> {
   claim cuts_none_short(result, points, settings)
 
   proof times_rise(points)
+
+  // Trips only take time away, so a start needs a window that lasts, whatever trips are allowed.
   prove every from in 0..points.size {
     every to in from..points.size {
       if lingers(points, from, to, settings) { lasts(points[from], points[to], settings) }
@@ -119,13 +121,13 @@ pub fn find_stays(points: [Point], settings: Settings) -> List<Stay> {
 
     last = max(first, last)
     while not lasts(points[first], points[last], settings) and continues(points, last, settings) {
+      // The window is still the shortest.
       invariant every i in first..last { not lasts(points[first], points[i], settings) }
 
       last += 1
     }
 
     if not lasts(points[first], points[last], settings) {
-      prove every from in first..last + 1 { starts_nothing(points, from, settings) }
       first = last + 1
       continue
     }

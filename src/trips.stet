@@ -48,11 +48,9 @@ pub fn trips_of(points: [Point], stays: [Stay]) -> List<Trip> {
   var trips = List<Trip>()
   for stopover, stay in stays {
     invariant every trip in trips { trip.stopover < stopover }
-    invariant every i in 0..stopover { describe(trips_from(i, trips), stays[i].trips, points) }
 
     center = stay.place()
     own = stay.trips.map(absence => trip_of(absence, stopover, center, points))
-    prove identical(trips_from(stopover, trips + own), own)
     prove every i in 0..stopover { identical(trips_from(i, trips + own), trips_from(i, trips)) }
     trips.append(own)
   }

@@ -53,11 +53,6 @@ pub proof fn a_wider_span_has_more(
   require is_in_time_order(points) and 0 <= from <= first <= last <= to < points.size
   claim seconds_inside(center, points, first, last, settings)
     <= seconds_inside(center, points, from, to, settings)
-
-  seconds_add_up(center, points, from, first, to, settings)
-  seconds_add_up(center, points, first, last, to, settings)
-  seconds_fit(center, points, from, first, settings)
-  seconds_fit(center, points, last, to, settings)
 }
 
 // A span keeps to a circle just when its two parts do, if they meet inside it.
@@ -92,8 +87,6 @@ pub proof fn one_step_on(
     == seconds_inside(center, points, first, last, settings)
       + if next == last + 1 { points[next].fix.time - points[last].fix.time } else { 0 }
 
-  keeping_splits(center, points, first, last, next, settings)
-  seconds_add_up(center, points, first, last, next, settings)
   if next > last + 1 { no_seconds_away(center, points, last, next, settings) }
 }
 
@@ -109,8 +102,6 @@ pub proof fn nothing_passes(
   require first <= end and is_inside(center, points, end, settings)
   require every to in end + 1..points.size { not keeps_to(center, points, end, to, settings) }
   claim if keeps_to(center, points, first, last, settings) { last <= end }
-
-  if last > end { keeping_splits(center, points, first, end, last, settings) }
 }
 
 // With no trips allowed, keeping to a circle means never leaving it.

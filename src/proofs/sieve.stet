@@ -94,6 +94,7 @@ proof fn counting_is_generous(
   spec more = seconds + points[last].fix.time - points[since].fix.time
   claim is_generous(anchors, spots, points, start, last, last, more, settings)
 
+  // A hop from a point that's outside adds nothing, and no span adds more than it lasts.
   prove every a in 0..points.size {
     if anchors.holds(spots[a]) {
       seconds_inside(points[a].place, points, start, last, settings) <= more
@@ -125,7 +126,6 @@ proof fn falling_short_is_final(
   prove every a in start..inside + 1 {
     if anchors.holds(spots[a]) { starts_nothing(points, a, settings) }
   } by {
-    prove is_away_between(points[a].place, points, inside, at + 1, settings)
     prove every last in a..points.size { not lingers(points, a, last, settings) } by {
       if last <= at {
         a_wider_span_has_more(points[a].place, points, start, a, last, at, settings)
