@@ -158,11 +158,13 @@ fn Sieve.hopeless_until(
     }
 
     // The whole run is taken if it's all on one side, and otherwise just its first point.
-    whole = @runs[next]
-    is_mixed = anchors.reaches_some(whole.bounds, radius_m)
-      and not anchors.reaches_all(whole.bounds, radius_m)
-    run = if is_mixed { Run { last: next, bounds: @spots[next] } } else { whole }
-    if anchors.reaches_some(run.bounds, radius_m) {
+    var run = @runs[next], is_in_reach = anchors.reaches_some(run.bounds, radius_m)
+    if is_in_reach and not anchors.reaches_all(run.bounds, radius_m) {
+      run = Run { last: next, bounds: @spots[next] }
+      is_in_reach = anchors.reaches_some(run.bounds, radius_m)
+    }
+
+    if is_in_reach {
       proof if is_sure {
         counting_is_generous(
           anchors, @spots, points, start, inside, at, run.last, seconds, settings,
