@@ -1,7 +1,7 @@
 # Notes
 
 ## Open questions
-None.
+- **Should a track with a point limit ever drop a stopover or a gap in order to fit?** A bird with 30 stopovers needs at least 60 points at any tolerance, and a tag that sleeps past the gap limit needs two for each night. The ticket says to go on simplifying, but doesn't lift rules 5 and 8. So they stand, and a number that can't hold those points is refused as too small.
 
 ## Rules that must always hold
 1. No fix that I uploaded is lost, however late it came, and an upload that's refused changes nothing.
@@ -11,11 +11,12 @@ None.
 5. A simplified track has only real fixes, in time order, and keeps each stopover's arrival and departure.
 6. Whatever silence I allow in a stopover, no position is estimated across a gap longer than my gap limit.
 7. A bird that crosses the date line goes the short way, and not round the world.
-8. A track is true to within a pixel, and marks just the gaps that are longer than my gap limit.
+8. A track is true to within a pixel, or the tolerance that comes with it, and marks just the gaps that are longer than my gap limit.
 9. Each hop of a journey counts in just one of the four distances, and one across a gap never counts as flown.
 10. Adding fixes at latitude 0, longitude 0 never changes a bird's track, stopovers, positions or distances.
 11. A stopover never holds a silence longer than the one that I allow, and is never missed or cut short because of one that I allow.
 12. A trip that I allow never ends a stopover, or restarts its count toward the least time.
+13. A track that I'm given never has more points than I asked for.
 
 ## Other rules
 - The store is in memory only. The C program can read every fix back, save it, and add it again after a restart.
@@ -42,5 +43,8 @@ None.
 - The Earth is a sphere of radius 6,371,008.8 m, so distances can be 0.6% off. An estimate assumes a steady speed along the great circle.
 - A period that cuts a hop gets its share of the distance. A gap's whole distance counts at the moment when the bird is next seen.
 - A track's points are joined by great circles, and straight lines on a flat map can be far off.
-- There are ten levels of detail: every believed fix, and then tolerances from 4 m to 262 km in steps of four. A track uses the coarsest whose tolerance is at most a pixel. A scale that's negative or isn't a number is refused.
+- There are 14 levels of detail: every believed fix, and then tolerances from 4 m to 67,109 km in steps of four. The last is more than any distance on Earth, so a further step would drop nothing.
+- A track by scale uses the coarsest level whose tolerance is at most a pixel, and at most 262 km. A scale that's negative or isn't a number is refused.
+- A track with a point limit uses the finest level that fits. A limit that's below 2, or that no level fits, is refused, and the refusal gives that limit.
+- A track counts the date-line crossings of its own steps. So if one step stands for a flight of over 180 degrees of longitude, its count can differ from a finer track's.
 - Every level keeps the first and last believed fixes, and those on each side of a gap.
