@@ -8,10 +8,14 @@ import ./whereabouts { is_gap }
 part proofs/detail
 
 // How far from the simplified path a dropped point may be, at each level. The first level drops
-// nothing, and the last suits a map of the whole world that's 150 pixels wide.
+// nothing, and the last drops all that it may, since no two places are that far apart.
 pub const tolerances_m = [
-  0.0, 4.0, 16.0, 64.0, 256.0, 1024.0, 4096.0, 16_384.0, 65_536.0, 262_144.0,
+  0.0, 4.0, 16.0, 64.0, 256.0, 1024.0, 4096.0, 16_384.0, 65_536.0, 262_144.0, 1_048_576.0,
+  4_194_304.0, 16_777_216.0, 67_108_864.0,
 ]
+
+// The coarsest level that a scale gets. It suits a map of the whole world that's 150 pixels wide.
+const last_level_by_scale = 9
 
 // A level lists its points by index, in order. It keeps both ends of each stay.
 pub spec fn is_level(kept: [Size], points: [Point], stays: [Stay]) -> Bool {
@@ -30,13 +34,15 @@ pub spec fn keeps_tolerance(kept: [Size], points: [Point], tolerance: F64) -> Bo
   every i in 1..kept.size { can_be_joined(points, kept[i - 1], kept[i], tolerance) }
 }
 
-// Returns the coarsest level whose error is no more than a pixel.
+// Of the levels that a scale can get, returns the coarsest whose error is no more than a pixel.
 pub fn level_for(meters_per_pixel: F64) -> Size {
-  claim result < tolerances_m.size
+  claim result <= last_level_by_scale
   claim if meters_per_pixel >= 0.0 { tolerances_m[result] <= meters_per_pixel }
-  claim every coarser in tolerances_m[result + 1..] { not (coarser <= meters_per_pixel) }
+  claim every coarser in tolerances_m[result + 1..last_level_by_scale + 1] {
+    not (coarser <= meters_per_pixel)
+  }
 
-  tolerances_m[1..].count(tolerance => tolerance <= meters_per_pixel)
+  tolerances_m[1..last_level_by_scale + 1].count(tolerance => tolerance <= meters_per_pixel)
 }
 
 // Returns a level for each of the tolerances.

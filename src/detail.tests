@@ -13,12 +13,17 @@ fn levels_of(fixes: [Fix]) -> List<List<Size>> {
 test "a detour is kept until the tolerance is wider than it" {
   // The middle fix is 1,112 m off a straight line across the date line.
   all = levels_of([at(0, 0.0, 179.0), at(1, 0.01, 180.0), at(2, 0.0, -179.0)])
-  expect all.map(level => level.size) == [3, 3, 3, 3, 3, 3, 2, 2, 2, 2]
+  expect all.map(level => level.size) == [3, 3, 3, 3, 3, 3, 2, 2, 2, 2, 2, 2, 2, 2]
 }
 
 test "a trip out and back keeps its far end" {
   fixes = List.filled_by(21, i => at(i, F64(10 - (i - 10).abs()), 4.0))
   expect levels_of(fixes)[each(1..10)] == [0, 10, 20]
+}
+
+test "only the coarsest level drops a fix on the far side of the Earth" {
+  all = levels_of([at(0, 0.0, 10.0), at(1, 0.0, -170.0), at(2, 0.0, 10.0)])
+  expect all.last_items(2).map(level => level.size) == [3, 2]
 }
 
 test "even the coarsest level keeps the ends of stays and gaps" {
@@ -35,7 +40,7 @@ test "even the coarsest level keeps the ends of stays and gaps" {
     (32, 7),
   ]
   fixes = hours_and_longitudes.map(((hours, longitude)) => at(hours, 0.0, F64(longitude)))
-  expect levels_of(fixes)[9] == [0, 2, 4, 6, 7, 9]
+  expect levels_of(fixes)[each(9..tolerances_m.size)] == [0, 2, 4, 6, 7, 9]
 }
 
 // Searches along the arc for its nearest place, so as to share no formula with `farthest`.
