@@ -6,7 +6,8 @@ import ./src/journey { Journey, Stopover, is_among, is_flyable, lists_each_trip 
 import ./src/odometer { Distance, covers, sum_of_hops }
 import ./src/settings { InvalidSetting, Settings }
 import ./src/track {
-  TrackPoint, is_within, marks_just_the_gaps, shows, shows_each_end, takes_the_short_way,
+  FittedTrack, TrackPoint, is_within, marks_just_the_gaps, shows, shows_each_end,
+  takes_the_short_way,
 }
 import ./src/trips { Trip }
 import ./src/whereabouts { Whereabouts, is_right, whereabouts }
@@ -19,6 +20,9 @@ pub data InvalidFix { index: Size }
 
 // The scale of a map is negative, or isn't a number.
 pub data InvalidScale { meters_per_pixel: F64 }
+
+// This number of points is below 2, or can't hold those that the bird's track has to keep.
+pub data TooFewPoints { max_points: Int }
 
 // The fixes of any number of birds, each under a number that the caller chooses. A number that has
 // no fixes has an empty journey. Asking about a journey edits the store, which keeps what it worked
@@ -258,6 +262,21 @@ export fn Store.track(edit self, bird: Int, meters_per_pixel: F64) -> List<Track
   if not (meters_per_pixel >= 0.0) { fail InvalidScale { meters_per_pixel } }
   @refresh(bird)
   @journey(bird).track(meters_per_pixel)
+}
+
+// Returns a bird's most detailed track that has at most `max_points` points, with its tolerance.
+// Like any track, it keeps the first and last believed fixes, each stopover's arrival and departure
+// and the fixes on each side of a gap. A number that can't hold those, or is below 2, is refused.
+export fn Store.fitted_track(edit self, bird: Int, max_points: Int) -> FittedTrack
+    fails TooFewPoints {
+  claim terminates
+
+  // **No fix is lost.**
+  claim @has_same_fixes_and_settings(old self)
+
+  if max_points < 2 { fail TooFewPoints { max_points } }
+  @refresh(bird)
+  @journey(bird).fitted_track(max_points) else fail TooFewPoints { max_points }
 }
 
 spec fn Store.is_fresh(self, bird: Int) -> Bool {

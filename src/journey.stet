@@ -9,8 +9,8 @@ import ./settings { Settings }
 import ./sphere { Point, Position, is_in_time_order, meters_between, place_at, times_rise }
 import ./stays { Stay, cuts_none_short, find_stays, is_stay, misses_none, seconds_of }
 import ./track {
-  TrackPoint, is_within, marks_just_the_gaps, shows, shows_each_end, takes_the_short_way,
-  track_through,
+  FittedTrack, TrackPoint, is_within, marks_just_the_gaps, shows, shows_each_end,
+  takes_the_short_way, track_through,
 }
 import ./trips { Trip, describe, trips_from, trips_of }
 
@@ -197,6 +197,13 @@ pub fn Journey.track(self, meters_per_pixel: F64) -> List<TrackPoint> {
   prove every at in kept { shows(path, @points[at].fix) }
   prove if meters_per_pixel >= 0.0 { keeps_tolerance(kept, @points, meters_per_pixel) }
   path
+}
+
+// Returns the most detailed track that has at most this many points, if any has so few.
+pub fn Journey.fitted_track(self, max_points: Int) -> FittedTrack? {
+  level = try @levels.find_where(kept => kept.size <= max_points)
+  points = track_through(@points, @levels[level], @settings.max_gap_s)
+  FittedTrack { points, tolerance_m: tolerances_m[level] }
 }
 
 // The two journeys differ only in the fixes that they set aside.

@@ -13,6 +13,14 @@ pub data TrackPoint {
   follows_gap: Bool,
 }
 
+// A track that was simplified just enough to fit a number of points.
+pub data FittedTrack {
+  points: List<TrackPoint>,
+  // No believed fix is farther than this from the great circles that join the points. It's 0 if
+  // none was left out, and otherwise 4, 16, 64 and so on.
+  tolerance_m: F64,
+}
+
 spec fn TrackPoint.map_longitude(self) -> Int { @fix.longitude_e7 + @turns * 2 * half_turn }
 
 pub spec fn shows(track: [TrackPoint], fix: Fix) -> Bool { track.any(point => point.fix == fix) }

@@ -1,10 +1,11 @@
 // Checks what a caller gets from a store against SPEC.md and NOTES.md, under any settings.
 
 import random { Rng }
-import /flyway { Store }
+import /flyway { Store, TooFewPoints }
 import /src/fix { Fix }
 import /src/odometer { Distance }
 import /src/samples { at, usual }
+import /src/track { TrackPoint }
 import ./globe { fix_at, fly, meters, meters_off_course, spot_at, spot_of }
 import ./scenarios { Scenario, scenario_from }
 
@@ -29,19 +30,20 @@ fn scales() -> List<F64> {
   all
 }
 
+fn expect_within(tolerance_m: F64, track: [Fix], fixes: [Fix]) {
+  expect track.first() == fixes.first() and track.last() == fixes.last()
+  for i in 1..track.size {
+    (from, to) = (track[i - 1], track[i])
+    for fix in fixes.filter(fix => from.time < fix.time < to.time) {
+      expect meters_off_course(spot_of(fix), spot_of(from), spot_of(to)) <= tolerance_m
+    }
+  }
+}
+
 test "no believed fix is more than a pixel from its part of the track" (seed: Int) {
   var store = store_with(scenario_from(seed))
   fixes = believed(edit store)
-  for scale in scales() {
-    track = drawn(edit store, scale)
-    expect track.first() == fixes.first() and track.last() == fixes.last()
-    for i in 1..track.size {
-      (from, to) = (track[i - 1], track[i])
-      for fix in fixes.filter(fix => from.time < fix.time < to.time) {
-        expect meters_off_course(spot_of(fix), spot_of(from), spot_of(to)) <= scale
-      }
-    }
-  }
+  for scale in scales() { expect_within(scale, drawn(edit store, scale), fixes) }
 }
 
 test "a track uses the coarsest level whose tolerance is at most a pixel" {
@@ -58,23 +60,73 @@ test "a track uses the coarsest level whose tolerance is at most a pixel" {
   expect drawn(edit store, 4.0 * tolerance - 0.01) == [start, beyond, end]
 }
 
-test "a track marks just the silences that are over the store's limit" (seed: Int) {
-  scenario = scenario_from(seed)
-  var store = store_with(scenario), gaps = List<(Fix, Fix)>()
-  fixes = believed(edit store)
+fn gaps_in(fixes: [Fix], max_gap_s: Int) -> List<(Fix, Fix)> {
+  var gaps = List<(Fix, Fix)>()
   for i in 1..fixes.size {
-    silence = fixes[i].time - fixes[i - 1].time
-    if silence > scenario.settings.max_gap_s { gaps.push((fixes[i - 1], fixes[i])) }
+    if fixes[i].time - fixes[i - 1].time > max_gap_s { gaps.push((fixes[i - 1], fixes[i])) }
   }
 
-  for scale in scales() {
-    track = store.track(bird, scale)
-    var marked = List<(Fix, Fix)>()
-    for i, point in track {
-      if point.follows_gap { marked.push((track[i - 1].fix, point.fix)) }
-    }
+  gaps
+}
 
-    expect marked == gaps
+fn marked_in(track: [TrackPoint]) -> List<(Fix, Fix)> {
+  var marked = List<(Fix, Fix)>()
+  for i, point in track {
+    if point.follows_gap { marked.push((track[i - 1].fix, point.fix)) }
+  }
+
+  marked
+}
+
+test "a track marks just the silences that are over the store's limit" (seed: Int) {
+  scenario = scenario_from(seed)
+  var store = store_with(scenario)
+  gaps = gaps_in(believed(edit store), scenario.settings.max_gap_s)
+  for scale in scales() { expect marked_in(store.track(bird, scale)) == gaps }
+}
+
+test "a number of points is refused just when it can't hold what a track must keep" (seed: Int) {
+  scenario = scenario_from(seed)
+  var store = store_with(scenario)
+  fixes = believed(edit store)
+  var needed = Set.of(fixes.first_items(1) + fixes.last_items(1))
+  for (from, to) in gaps_in(fixes, scenario.settings.max_gap_s) { needed.extend([from, to]) }
+  for stop in store.stopovers(bird) { needed.extend([stop.arrival, stop.departure]) }
+
+  least = max(needed.size, 2)
+  for room in -1..least {
+    expect store.fitted_track(bird, room) fails TooFewPoints { max_points } and max_points == room
+  }
+
+  for room in least..fixes.size + 3 {
+    expect Set.of(store.fitted_track(bird, room).points.map(point => point.fix)).has_all(needed)
+  }
+}
+
+test "a fitted track fits, is within its tolerance and marks just the gaps" (seed: Int) {
+  scenario = scenario_from(seed)
+  var store = store_with(scenario)
+  fixes = believed(edit store)
+  for room in 2..=fixes.size {
+    track = store.fitted_track(bird, room) catch _ { continue }
+    expect track.points.size <= room
+    expect_within(track.tolerance_m, track.points.map(point => point.fix), fixes)
+    expect marked_in(track.points) == gaps_in(fixes, scenario.settings.max_gap_s)
+  }
+}
+
+test "a fitted track is what trying one scale after another would find" (seed: Int) {
+  var store = store_with(scenario_from(seed))
+  tolerances = List.filled_by(10, n => if n == 0 { 0.0 } else { 4.0.powi(n) })
+  by_scale = tolerances.map(scale => store.track(bird, scale))
+  for room in 2..by_scale[0].size + 3 {
+    if by_scale.find_where(track => track.size <= room) is some(n) {
+      track = store.fitted_track(bird, room)
+      expect track.points == by_scale[n] and track.tolerance_m == tolerances[n]
+    } else {
+      track = store.fitted_track(bird, room) catch _ { continue }
+      expect track.tolerance_m > 262_144.0
+    }
   }
 }
 
@@ -247,6 +299,9 @@ test "fixes with no position are set aside, and change no other answer" (seed: I
   expect failed.stopovers(bird) == store.stopovers(bird)
   expect failed.trips(bird) == store.trips(bird)
   for scale in scales() { expect failed.track(bird, scale) == store.track(bird, scale) }
+
+  room = max(drawn(edit store, 1000.0).size, 2)
+  expect failed.fitted_track(bird, room) == store.fitted_track(bird, room)
 
   all = failed.fixes(bird)
   for _ in 0..20 {
