@@ -54,17 +54,35 @@ static void print_position(flyway_Store *store, double day) {
   }
 }
 
+static void print_points(flyway_TrackPointList points) {
+  for (size_t i = 0; i < points.size; i++) {
+    flyway_TrackPoint point = points.data[i];
+    printf("    %s %6.2f, %7.2f\n", i == 0 || point.follows_gap ? "move to" : "line to",
+           degrees(point.fix.latitude_e7), degrees(point.fix.longitude_e7) + 360.0 * point.turns);
+  }
+}
+
 static void print_track(flyway_Store *store, double meters_per_pixel) {
   flyway_TrackPointListOrInvalidScale track = flyway_Store_track(store, GODWIT, meters_per_pixel);
   if (track.kind == flyway_TrackPointListOrInvalidScale_failed) exit(1);
 
   printf("  Track at %g km a pixel:\n", meters_per_pixel / 1000);
-  for (size_t i = 0; i < track.ok.size; i++) {
-    flyway_TrackPoint point = track.ok.data[i];
-    printf("    %s %6.2f, %7.2f\n", i == 0 || point.follows_gap ? "move to" : "line to",
-           degrees(point.fix.latitude_e7), degrees(point.fix.longitude_e7) + 360.0 * point.turns);
-  }
+  print_points(track.ok);
   flyway_drop_TrackPointList(&track.ok);
+}
+
+static void print_fitted_track(flyway_Store *store, int max_points) {
+  flyway_FittedTrackOrTooFewPoints track = flyway_Store_fitted_track(store, GODWIT, max_points);
+  if (track.kind == flyway_FittedTrackOrTooFewPoints_failed) {
+    printf("  %d points are too few for the track's ends, stopovers and gaps\n",
+           (int)track.failed.max_points);
+    return;
+  }
+
+  printf("  Track in at most %d points, true to within %.0f km:\n", max_points,
+         track.ok.tolerance_m / 1000);
+  print_points(track.ok.points);
+  flyway_drop_FittedTrack(&track.ok);
 }
 
 static void print_journey(flyway_Store *store) {
@@ -129,6 +147,11 @@ int main(void) {
   upload(store, pacific, COUNT(pacific));
   puts("After it:");
   print_journey(store);
+
+  puts("For an overview map:");
+  print_fitted_track(store, 6);
+  print_fitted_track(store, 4);
+  print_fitted_track(store, 3);
 
   flyway_drop_Store(store);
 }

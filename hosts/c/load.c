@@ -192,6 +192,22 @@ static size_t check_trips(flyway_Store *store, flyway_StopoverList stops, long m
   return next;
 }
 
+// Asks for tracks of ever more points, and for the smallest as many times as there are fixes. A
+// question that went through the whole journey would go far over the time limit.
+static void check_fitted_tracks(flyway_Store *store, long believed) {
+  for (long room = 2; room < 4 * count; room *= 4) {
+    for (long asked = 0; asked < 2 * count; asked += room) {
+      flyway_FittedTrackOrTooFewPoints track = flyway_Store_fitted_track(store, BIRD, room);
+      if (track.kind == flyway_FittedTrackOrTooFewPoints_failed) {
+        EXPECT(room < believed && track.failed.max_points == room);
+        continue;
+      }
+      EXPECT((long)track.ok.points.size <= room && (track.ok.tolerance_m == 0) == (room >= believed));
+      flyway_drop_FittedTrack(&track.ok);
+    }
+  }
+}
+
 static void run(const char *name, flyway_Fix (*shape)(long), long least_believed, long max_trip_s) {
   flyway_Settings settings = {
     .max_speed_mps = MAX_SPEED,
@@ -216,6 +232,7 @@ static void run(const char *name, flyway_Fix (*shape)(long), long least_believed
   upload_again(&store);
   long believed = check_journey(&store);
   EXPECT(believed >= least_believed);
+  check_fitted_tracks(&store, believed);
   size_t trips = check_trips(&store, stops, max_trip_s);
   printf("%-12s %9ld %9zu %7zu %7zu | %6.0f %14.0f %6.1f %15.0f\n", name, believed, stops.size, trips,
          track.size, upload_ms, first_ms, track_ms, positions_ms);

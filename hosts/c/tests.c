@@ -211,6 +211,29 @@ static void a_track_is_simplified_across_the_date_line(void) {
   flyway_drop_Store(&store);
 }
 
+static void a_track_is_fitted_to_a_number_of_points(void) {
+  flyway_Fix sent[] = {at(0, 0, 10), at(1, 0.051, 10.5), at(2, 0.1, 11), at(3, 0.07, 11.5), at(4, 0, 12)};
+  flyway_Store store = store_with(sent, COUNT(sent));
+
+  flyway_FittedTrackOrTooFewPoints track = flyway_Store_fitted_track(&store, BIRD, 3);
+  EXPECT(track.kind == flyway_FittedTrackOrTooFewPoints_ok && track.ok.tolerance_m == 4096);
+  EXPECT(track.ok.points.size == 3 && is_same(track.ok.points.data[1].fix, sent[2]));
+  flyway_drop_FittedTrack(&track.ok);
+
+  track = flyway_Store_fitted_track(&store, BIRD, INT64_MAX);
+  EXPECT(track.kind == flyway_FittedTrackOrTooFewPoints_ok);
+  EXPECT(track.ok.points.size == 5 && track.ok.tolerance_m == 0);
+  flyway_drop_FittedTrack(&track.ok);
+
+  int64_t too_few[] = {1, 0, -1, INT64_MIN};
+  for (size_t i = 0; i < COUNT(too_few); i++) {
+    track = flyway_Store_fitted_track(&store, BIRD, too_few[i]);
+    EXPECT(track.kind == flyway_FittedTrackOrTooFewPoints_failed);
+    EXPECT(track.failed.max_points == too_few[i]);
+  }
+  flyway_drop_Store(&store);
+}
+
 int main(void) {
   late_fixes_come_back_in_order();
   an_invalid_fix_is_refused();
@@ -224,5 +247,6 @@ int main(void) {
   a_stopover_can_hold_a_trip();
   a_jump_adds_no_distance();
   a_track_is_simplified_across_the_date_line();
+  a_track_is_fitted_to_a_number_of_points();
   puts("The C tests passed.");
 }
