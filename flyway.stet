@@ -1,6 +1,7 @@
 // A store of bird journeys, for a C program that receives the fixes and draws the maps.
 
 import ./src/bird { Bird, is_journey_of, journey_of }
+import ./src/detail { fewest_points, fits_on_earth }
 import ./src/fix { Fix, in_order, with_positions }
 import ./src/journey { Journey, Stopover, is_among, is_flyable, lists_each_trip }
 import ./src/odometer { Distance, covers, sum_of_hops }
@@ -273,6 +274,34 @@ export fn Store.fitted_track(edit self, bird: Int, max_points: Int) -> FittedTra
 
   // **No fix is lost.**
   claim @has_same_fixes_and_settings(old self)
+
+  // **Never too many points.**
+  claim if succeeds { result.points.size <= max_points }
+
+  // **True to within its tolerance.**
+  spec journey = old journey_of(@uploaded(bird), @settings)
+  claim if succeeds { is_within(result.tolerance_m, result.points, journey.points) }
+
+  // **No stopover or gap is given up to make it fit.**
+  claim if succeeds { journey.is_drawn_by(result.points) }
+  claim if succeeds {
+    every point in result.points { @uploaded(bird).has(point.fix) }
+  }
+
+  // **The most detailed track that fits,** which is the same as asking by scale gives.
+  claim if succeeds { identical(some(result), journey.fitted_track(max_points)) }
+  claim if succeeds { journey.nothing_finer_fits(result.tolerance_m, max_points) }
+  claim if succeeds and result.tolerance_m <= 262_144.0 {
+    result.points == journey.track(result.tolerance_m)
+  }
+
+  // **Only a number that's too small is refused.**
+  claim fails == (max_points < 2 or journey.fitted_track(max_points) is none)
+  claim if fails TooFewPoints(refusal) { refusal.max_points == max_points }
+  claim if fits_on_earth(journey.points) {
+    fails
+      == (max_points < max(2, fewest_points(journey.points, journey.stays, @settings.max_gap_s)))
+  }
 
   if max_points < 2 { fail TooFewPoints { max_points } }
   @refresh(bird)

@@ -61,6 +61,22 @@ pub fn journeys_agree(
   )
 }
 
+// They also give the same fitted track, or both refuse the number.
+pub fn fitted_tracks_agree(
+  edit a: Store,
+  edit b: Store,
+  bird: Int,
+  max_points: Int,
+) -> ProofOnly<Bool> {
+  proved require a.settings == b.settings and same_positions(a.uploaded(bird), b.uploaded(bird))
+  claim result
+
+  proof only_positions_matter(a.uploaded(bird), b.uploaded(bird), a.settings)
+  in_a = some(a.fitted_track(bird, max_points)) catch _ { none }
+  in_b = some(b.fitted_track(bird, max_points)) catch _ { none }
+  proof_only(identical(in_a, in_b))
+}
+
 proof fn only_positions_matter(a: [Fix], b: [Fix], settings: Settings) {
   require same_positions(a, b) and a.all(fix => fix.is_valid()) and b.all(fix => fix.is_valid())
   claim if journey_of(a, settings) returns first and journey_of(b, settings) returns second {

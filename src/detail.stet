@@ -1,6 +1,6 @@
 // Chooses the points to keep at each level of detail.
 
-import ./sphere { Point, can_be_joined, farthest }
+import ./sphere { Point, can_be_joined, farthest, never_strays }
 import ./stays { Stay }
 import ./track { is_an_end }
 import ./whereabouts { is_gap }
@@ -13,6 +13,8 @@ pub const tolerances_m = [
   0.0, 4.0, 16.0, 64.0, 256.0, 1024.0, 4096.0, 16_384.0, 65_536.0, 262_144.0, 1_048_576.0,
   4_194_304.0, 16_777_216.0, 67_108_864.0,
 ]
+
+const last_level = tolerances_m.size - 1
 
 // The coarsest level that a scale gets. It suits a map of the whole world that's 150 pixels wide.
 const last_level_by_scale = 9
@@ -34,6 +36,34 @@ pub spec fn keeps_tolerance(kept: [Size], points: [Point], tolerance: F64) -> Bo
   every i in 1..kept.size { can_be_joined(points, kept[i - 1], kept[i], tolerance) }
 }
 
+spec fn must_keep(at: Int, points: [Point], stays: [Stay], max_gap_s: Int) -> Bool {
+  is_an_end(points, at, max_gap_s) or stays.any(stay => stay.first == at or stay.last == at)
+}
+
+// How many points are at an end of the journey, of a gap or of a stay.
+pub spec fn fewest_points(points: [Point], stays: [Stay], max_gap_s: Int) -> Int {
+  range_list(0, points.size).count(at => must_keep(at, points, stays, max_gap_s))
+}
+
+// No point is measured to be as far off as the last tolerance. That holds anywhere on Earth, but
+// the prover doesn't know the range of `atan2`.
+pub spec fn fits_on_earth(points: [Point]) -> Bool {
+  never_strays(points, tolerances_m[last_level])
+}
+
+// No level has less than the fewest points, and the last has just that many.
+pub spec fn end_with_fewest(
+  all: [List<Size>],
+  points: [Point],
+  stays: [Stay],
+  max_gap_s: Int,
+) -> Bool {
+  fewest = fewest_points(points, stays, max_gap_s)
+  last_level < all.size
+    and all.all(kept => kept.size >= fewest)
+    and if fits_on_earth(points) { all[last_level].size == fewest }
+}
+
 // Of the levels that a scale can get, returns the coarsest whose error is no more than a pixel.
 pub fn level_for(meters_per_pixel: F64) -> Size {
   claim result <= last_level_by_scale
@@ -53,6 +83,7 @@ pub fn levels(points: [Point], stays: [Stay], max_gap_s: Int) -> List<List<Size>
   claim every level in result { keeps_each_end(level, points, max_gap_s) }
   claim every n, level in result { keeps_tolerance(level, points, tolerances_m[n]) }
   claim result[0] == range_list(0, points.size)
+  claim end_with_fewest(result, points, stays, max_gap_s)
 
   pinned = pins(points, stays, max_gap_s)
   errors = errors_if_dropped(points, pinned)
@@ -72,6 +103,8 @@ fn pins(points: [Point], stays: [Stay], max_gap_s: Int) -> List<Bool> {
   claim every at in 0..points.size {
     if is_an_end(points, at, max_gap_s) { result[at] }
   }
+
+  claim every at in 0..points.size { result[at] == must_keep(at, points, stays, max_gap_s) }
 
   var pinned = List.filled_by(points.size, at => {
     at == 0
@@ -99,6 +132,10 @@ fn kept_at(tolerance: F64, pinned: [Bool], errors: [F64]) -> List<Size> {
       are_neighbors(result[i - 1], result[i], pinned, errors, tolerance)
     }
   }
+
+  spec pin_count = range_list(0, pinned.size).count(at => pinned[at])
+  claim result.size >= pin_count
+  claim if tolerance != 0.0 and errors.all(error => error < tolerance) { result.size == pin_count }
 
   var kept = List<Size>()
   for at, is_pinned in pinned {
@@ -129,6 +166,7 @@ fn errors_if_dropped(points: [Point], pinned: [Bool]) -> List<F64> {
   proved require points.is_empty() or (pinned[0] and pinned[points.size - 1])
   claim result.size == points.size
   claim every tolerance in tolerances_m[1..] { is_settled(points, pinned, result, [], tolerance) }
+  claim if fits_on_earth(points) { result.all(error => error < tolerances_m[last_level]) }
 
   var errors = List.filled(points.size, 0.0), spans = spans_between(pinned)
   prove every tolerance in tolerances_m[1..] {
@@ -144,6 +182,11 @@ fn errors_if_dropped(points: [Point], pinned: [Bool]) -> List<F64> {
       is_settled(points, pinned, errors, spans, tolerance)
     }
 
+    invariant if fits_on_earth(points) { errors.all(error => error < tolerances_m[last_level]) }
+    invariant every waiting in spans {
+      if fits_on_earth(points) { not waiting.error.is_nan() }
+    }
+
     spec errors_before = errors
     spec others = spans
     prove every tolerance in tolerances_m[1..] {
@@ -157,6 +200,7 @@ fn errors_if_dropped(points: [Point], pinned: [Bool]) -> List<F64> {
     Span { first, last, .. } = span
     if last - first < 2 { continue }
     (offset, meters) = farthest(points[first + 1..last], points[first].place, points[last].place)
+    prove if fits_on_earth(points) { meters < tolerances_m[last_level] }
     if meters < tolerances_m[1] { continue }
 
     // A point can't be kept at a level that drops the ends of its span.

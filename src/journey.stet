@@ -1,7 +1,10 @@
 // All that's worked out from one bird's fixes.
 
 import ./circle { is_inside }
-import ./detail { is_level, keeps_each_end, keeps_tolerance, level_for, tolerances_m }
+import ./detail {
+  end_with_fewest, fewest_points, fits_on_earth, is_level, keeps_each_end, keeps_tolerance,
+  level_for, tolerances_m,
+}
 import ./fix { Fix, with_positions }
 import ./jumps { believable, has_no_jump }
 import ./odometer { Distance, covers, sum_of_hops }
@@ -46,6 +49,7 @@ pub type Journey {
   claim every level in @levels { keeps_each_end(level, @points, @settings.max_gap_s) }
   claim every n, level in @levels { keeps_tolerance(level, @points, tolerances_m[n]) }
   claim @levels[0] == range_list(0, @points.size)
+  claim end_with_fewest(@levels, @points, @stays, @settings.max_gap_s)
   // **Only real positions.**
   claim every point in @points { point.fix.has_position() }
   // **No impossible jumps.**
@@ -190,20 +194,75 @@ pub fn Journey.track(self, meters_per_pixel: F64) -> List<TrackPoint> {
 
   claim takes_the_short_way(result)
 
-  kept = @levels[level_for(meters_per_pixel)]
-  path = track_through(@points, kept, @settings.max_gap_s)
-
-  // These steps save a long search.
-  prove every at in kept { shows(path, @points[at].fix) }
-  prove if meters_per_pixel >= 0.0 { keeps_tolerance(kept, @points, meters_per_pixel) }
-  path
+  @track_at(level_for(meters_per_pixel))
 }
 
 // Returns the most detailed track that has at most this many points, if any has so few.
 pub fn Journey.fitted_track(self, max_points: Int) -> FittedTrack? {
+  claim if fits_on_earth(@points) {
+    (result is none) == (max_points < fewest_points(@points, @stays, @settings.max_gap_s))
+  }
+
+  claim if result is some(fitted) { fitted.points.size <= max_points }
+  claim if result is some(fitted) { is_within(fitted.tolerance_m, fitted.points, @points) }
+  claim if result is some(fitted) { @is_drawn_by(fitted.points) }
+  claim if result is some(fitted) { @nothing_finer_fits(fitted.tolerance_m, max_points) }
+  claim if result is some(fitted) and fitted.tolerance_m <= 262_144.0 {
+    fitted.points == @track(fitted.tolerance_m)
+  }
+
   level = try @levels.find_where(kept => kept.size <= max_points)
-  points = track_through(@points, @levels[level], @settings.max_gap_s)
-  FittedTrack { points, tolerance_m: tolerances_m[level] }
+  prove if tolerances_m[level] <= 262_144.0 { level_for(tolerances_m[level]) == level } by {
+    cases level
+  }
+
+  FittedTrack { points: @track_at(level), tolerance_m: tolerances_m[level] }
+}
+
+fn Journey.track_at(self, level: Size) -> List<TrackPoint> {
+  proved require level < @levels.size
+  claim result.size == @levels[level].size
+  claim @is_drawn_by(result)
+  claim every i, at in @levels[level] { result[i].fix == @points[at].fix }
+  claim is_within(tolerances_m[level], result, @points)
+
+  kept = @levels[level]
+  path = track_through(@points, kept, @settings.max_gap_s)
+
+  // These steps save a long search.
+  prove every i in 1..path.size { path[i - 1].fix.time < path[i].fix.time } by {
+    times_rise(@points)
+  }
+
+  prove every at in kept { shows(path, @points[at].fix) }
+  prove every stay in @stays { kept.has(stay.first) and kept.has(stay.last) }
+  prove keeps_each_end(kept, @points, @settings.max_gap_s)
+  prove every stay in @stays {
+    shows(path, @points[stay.first].fix) and shows(path, @points[stay.last].fix)
+  }
+
+  prove shows_each_end(path, @points, @settings.max_gap_s)
+  prove keeps_tolerance(kept, @points, tolerances_m[level])
+  path
+}
+
+// The track has only believed fixes, in time order. It keeps the ends of the journey and of each
+// stay and gap, marks just the gaps, and goes the short way.
+pub spec fn Journey.is_drawn_by(self, path: [TrackPoint]) -> Bool {
+  (every i in 1..path.size { path[i - 1].fix.time < path[i].fix.time })
+    and (every stay in @stays {
+      shows(path, @points[stay.first].fix) and shows(path, @points[stay.last].fix)
+    })
+    and shows_each_end(path, @points, @settings.max_gap_s)
+    and marks_just_the_gaps(path, @points, @settings.max_gap_s)
+    and takes_the_short_way(path)
+}
+
+// The tolerance is that of a level, and each level with a smaller one has too many points.
+pub spec fn Journey.nothing_finer_fits(self, tolerance_m: F64, max_points: Int) -> Bool {
+  tolerances_m.has(tolerance_m) and every n, kept in @levels {
+    if tolerances_m[n] < tolerance_m { kept.size > max_points }
+  }
 }
 
 // The two journeys differ only in the fixes that they set aside.

@@ -106,6 +106,15 @@ pub spec fn can_be_joined(points: [Point], first: Int, last: Int, meters: F64) -
         > meters))
 }
 
+// Whichever two points are joined, those between them are found to be less than `meters` away.
+pub spec fn never_strays(points: [Point], meters: F64) -> Bool {
+  every first in 0..points.size {
+    every last in first + 2..points.size {
+      farthest(points[first + 1..last], points[first].place, points[last].place).1 < meters
+    }
+  }
+}
+
 fn squared_chord_to_arc(place: Place, from: Place, to: Place, axis: Place?) -> F64 {
   if axis is some(pole) and place.dot(pole.cross(from)) > 0.0 and place.dot(to.cross(pole)) > 0.0 {
     // The place is beside the arc. This is 2 - 2 cos, in a form that's accurate for small angles.

@@ -57,3 +57,12 @@ test "the farthest point is measured to the side of an arc, or to its nearer end
   expect farthest(points, from, to) is (2, beyond) and beyond.is_near(333_585.2, 0.1)
   expect farthest(points[2..], to, to) is (0, away) and away.is_near(333_585.2, 0.1)
 }
+
+test "no point is found to be more than half the world away" (
+  a: (Latitude, Longitude),
+  b: (Latitude, Longitude),
+) {
+  fix = Fix { time: 0, latitude_e7: a.0, longitude_e7: a.1 }
+  (opposite, other) = (place_at(a.0, a.1) * -1.0, place_at(b.0, b.1))
+  expect farthest([Point(fix)], each(opposite, other), each(opposite, other)).1 <= 20_015_115.0
+}
