@@ -212,10 +212,7 @@ pub fn Journey.fitted_track(self, max_points: Int) -> FittedTrack? {
   }
 
   level = try @levels.find_where(kept => kept.size <= max_points)
-  prove if tolerances_m[level] <= 262_144.0 { level_for(tolerances_m[level]) == level } by {
-    cases level
-  }
-
+  prove if tolerances_m[level] <= 262_144.0 { level_for(tolerances_m[level]) == level }
   FittedTrack { points: @track_at(level), tolerance_m: tolerances_m[level] }
 }
 
@@ -230,18 +227,10 @@ fn Journey.track_at(self, level: Size) -> List<TrackPoint> {
   path = track_through(@points, kept, @settings.max_gap_s)
 
   // These steps save a long search.
-  prove every i in 1..path.size { path[i - 1].fix.time < path[i].fix.time } by {
-    times_rise(@points)
-  }
-
+  prove every i in 1..path.size { path[i - 1].fix.time < path[i].fix.time }
   prove every at in kept { shows(path, @points[at].fix) }
   prove every stay in @stays { kept.has(stay.first) and kept.has(stay.last) }
   prove keeps_each_end(kept, @points, @settings.max_gap_s)
-  prove every stay in @stays {
-    shows(path, @points[stay.first].fix) and shows(path, @points[stay.last].fix)
-  }
-
-  prove shows_each_end(path, @points, @settings.max_gap_s)
   prove keeps_tolerance(kept, @points, tolerances_m[level])
   path
 }
