@@ -73,30 +73,48 @@ With six-hour trips allowed, a million fixes that are 30 seconds apart take 0.4 
 Ask after a run of uploads, and not after each: 10,000 new fixes with a question after every one take 13 s. Many fixes that all contradict each other cost more too. A million of noise that are a second apart take a minute. Two stuck clock times with 20,000 fixes each take 13 s, and twice as many take four times as long.
 
 ## What's proved
-These hold for every call that returns. The flyway.h that `stet release` writes lists each call's claims as proved, which test/header.sh checks. (`stet build` proves nothing, so its header lists them all as not proved.)
+These hold for every call that returns. A believed fix is one that isn't set aside.
+
+**The proofs stop at the geometry.** Measuring the distance between two places is only tested, and so is finding and measuring the fix that's farthest from a step of a track. Each rule about a speed, a circle, a pixel, a tolerance or a distance relies on those.
+
+**Fixes**
 - No uploaded fix is lost, an upload doesn't change another bird's fixes, and one that's refused changes nothing.
 - Each of a bird's fixes is stored once, and an upload with no new fix changes nothing.
 - `birds` and `fixes` give back just what was uploaded, and `set_aside` lists just the fixes that aren't believed.
-- An upload is accepted exactly when all of its fixes are in the years 1 to 9999 and have coordinates in range, and settings exactly when the first four are above zero and neither the longest silence nor the longest trip is negative.
+- An upload is accepted exactly when all of its fixes are in the years 1 to 9999 and have coordinates in range.
 - With the same settings, the same fixes give the same stopovers, however they were ordered, split up or repeated, and whatever was asked in between.
 - A fix at latitude 0, longitude 0 is always set aside. Adding any number of them changes no track, stopover, trip, position or distance.
-- No hop of a journey is faster than the top speed. If the bird could have flown from each of its fixes that has a position to the next, none of those is set aside.
-- At a stopover, a believed fix is outside the circle just when it's on one of that stopover's listed trips. No trip or silence there is longer than you allow, and the stopover has the least time without its trips. Its number of trips and their seconds are those of the list. Stopovers don't overlap.
-- Each stopover runs on both ways until a silence or a trip that's too long, the stopover before it, or the last fix in its circle. So a trip that you allow never ends one.
-- If the bird goes on from a believed fix to spend the least time within the radius of it, with no silence or trip longer than you allow, that fix is between some stopover's arrival and departure. So an allowed trip never restarts the count. With trips allowed, this assumes that a straight line between two fixes is no longer than the way along the surface, which is only tested. A stay that only fits a circle around some other place can be missed.
-- At every scale, a track has only uploaded fixes, in time order, and has each stopover's arrival and departure. With its `turns` added, no step is more than 180 degrees of longitude.
-- A track also has the first and last believed fixes and those on each side of a gap, and a point is marked exactly when a gap comes before it.
-- No believed fix that a track leaves out is measured as more than a pixel from the step that passes it, and a scale of 0 leaves none out.
-- A fitted track never has more points than you asked for, and no believed fix that it leaves out is measured as more than its tolerance from the step that passes it. Like a track by scale, it has only uploaded fixes in time order, keeps the ends of the journey and of each stopover and gap, marks just the gaps and goes the short way.
-- No level of detail with a smaller tolerance would fit, and up to 262,144 m a fitted track is the one that its tolerance gives as a scale.
-- A number of points is refused exactly when it's below 2, or below the number of fixes that every track keeps, and the refusal gives your number. That a large enough one is never refused assumes that no fix is measured as 67,109 km or more from a line, which is only tested.
-- Whatever silence a stopover may hold, a position is estimated only between two uploaded fixes that are no further apart than the gap limit. It's only refused in a longer gap between believed fixes, or outside them.
-- The distance of a period that starts before a journey and takes in all of it counts each hop once: as a gap if it's over the gap limit, as on a trip if it's in one, as part of a stopover if it's in one, and otherwise as flight.
+- No hop from one believed fix to the next is faster than the top speed.
+- If the bird could have flown through all of its fixes that have a position, all of those are believed. Otherwise, which ones are believed is only tested.
+
+**Stopovers**
+- Each stopover lasts the least time without counting its trips, and has no trip or silence longer than you allow. Stopovers don't overlap.
+- At a stopover, a believed fix is outside the circle exactly when it's on one of that stopover's listed trips. Its number of trips and their seconds match the list.
+- A stopover runs on both ways for as long as the bird keeps to its circle, through every trip and silence that you allow, but never into the stopover before it. Where its circle is centered is only tested.
+- If the bird goes on from a believed fix to spend the least time within the radius of it, that fix is in some stopover. An allowed trip pauses that count, and never restarts it. But the fix may be at the end of an earlier stopover or on one of its trips, and then the stay may get no stopover of its own. With trips allowed, this rule assumes that a straight line is no longer than the way along the surface, which is only tested.
+
+**Tracks, both by scale and fitted**
+- A track has only believed fixes, in time order. It keeps the first and the last, each stopover's arrival and departure, and the fixes on each side of a gap.
+- A point is marked exactly when a gap comes before it.
+- With its `turns` added, no step of a track is more than 180 degrees of longitude.
+- Each believed fix that a track leaves out is within a pixel of the step that replaces it, or for a fitted track, within its tolerance. That says nothing of when the bird was at each part of the step. A scale of 0 leaves none out.
+- A fitted track never has more points than you asked for.
+- A fitted track is the most detailed of the library's own tracks that fits, and up to 262,144 m it's the one that its tolerance gives as a scale. How few points those tracks have is only tested, and a better choice of points might fit with a smaller tolerance.
+- A number of points is refused exactly when it's below 2, or below the number of fixes that every track keeps, and the refusal gives your number. That a large enough one is accepted assumes that no fix is measured as 67,109 km or more from a step, which is only tested.
+
+**Positions and distances**
+- A position is estimated only between two believed fixes that are no further apart than the gap limit, even at a stopover. You get no position only in a longer gap, or outside the journey.
+- The distance of a period that starts before a journey and takes in all of it counts each hop once, in the first of these that applies: across a gap, on a trip, within a stopover, or flown.
+
+**Settings and safety**
+- Settings are accepted exactly when the longest silence and the longest trip aren't negative, and the other four are above zero.
 - No index or sum can go out of range, and no call loops forever.
 
+The flyway.h that `stet release` writes lists each call's claims as proved, which test/header.sh checks. (`stet build` proves nothing, so its header lists them all as not proved.)
+
 ## What's only tested
-The proofs stop at the geometry. They take the library's measure of the distance between two places, and of the farthest fix from a line, as given. So tests/ checks a store's answers against separate formulas, on generated journeys all over the globe, each with its own settings.
-- Those two measures, which the speed, the radius, the pixel and the distances rely on.
+The tests in tests/ check a store's answers against separate formulas, on generated journeys all over the globe, each with its own settings.
+- The distance between two places, and which fix is farthest from a step and by how much.
 - Where an estimate lies, and that it and a distance go the short way across the date line.
 - The distance of any other period.
 - That as few fixes as possible are set aside when some have to be, against a search of every subset.
@@ -104,7 +122,7 @@ The proofs stop at the geometry. They take the library's measure of the distance
 - That no fix is measured as more than half the world from a line.
 - Which center a stopover gets, against a plain version.
 - Which of a trip's fixes is the farthest, and how far it is.
-- That a track is simplified at all: on short journeys, it has just the points that the textbook Douglas-Peucker keeps. A long, regular zigzag can keep seven times as many.
+- That a track is simplified at all: on short journeys, it has just the points that the textbook Douglas-Peucker keeps. A long, regular zigzag can keep over eight times as many.
 - The order of `birds`, `set_aside` and `trips`, and which fix or setting a refusal names.
 - The C interface, and journeys of 200,000 fixes in 13 awkward shapes, with trips allowed and without, each under a time limit.
 
