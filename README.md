@@ -116,7 +116,7 @@ The flyway.h that `stet release` writes lists each call's claims as proved, whic
 The tests in tests/ check a store's answers against separate formulas, on generated journeys all over the globe, each with its own settings.
 - The distance between two places, and which fix is farthest from a step and by how much.
 - Where an estimate lies, and that it and a distance go the short way across the date line.
-- The distance of any other period.
+- The distance of a period that starts at or after the first fix, or ends before the last.
 - That as few fixes as possible are set aside when some have to be, against a search of every subset.
 - That a straight line, with its ends rounded to centimeters, is within a radius whenever the way along the surface is.
 - That no fix is measured as more than half the world from a line.
