@@ -33,3 +33,36 @@ All of it ran against the released C library, from callers that aren't committed
 - Some 47,000 random journeys against a separate model of NOTES.md, for the believed fixes, stopovers, trips, positions, distances of any period, and fitted tracks at every number of points. They took in the poles, the date line, the years 1 and 9999, tied times, wild fixes, fixes at 0, 0, and settings from 1 to the largest 64-bit number. Uploads were shuffled, repeated, and mixed with questions and refused uploads. Nine differed, all with a 1 m radius, where the model rounded a center a centimeter the other way.
 - Opposite points of the Earth, a stay on a pole, longitudes that alternate between 180 and -180, odd scales, and 100,000 birds in one store.
 - Some 65 timed journeys of up to two million fixes, varying the shape, spacing, radius, least time and longest trip. A fitted track of up to 500 points always took under 3 microseconds. A million fixes peaked at 276 MB, with 500,000 stopovers, a little over README.md's figure.
+
+## 2027-01-08, a second review, at 47b6986
+I looked where the first review didn't, and found no wrong answer, lost fix or panic. I found two more bugs, both in speed and both narrow. The settings are as above, and times are processor time, with up to four runs at once.
+
+### Bug 1: a long flight just over the top speed takes minutes
+- **Input.** A bird rests at 0°N 10°E with hourly fixes. From hour 72 it flies east at 31 m/s for 48 hours, with a fix every second and a normal error of 3 m north and east. Then it rests for 72 hours, with hourly fixes. That's 172,945 fixes. Ask for its stopovers.
+- **Right answer.** Two stopovers, in seconds. README.md does warn that fixes which contradict each other cost more, but it gives a minute for a million of pure noise. This is a sixth as many, from a working tag in a tailwind.
+- **What it did.** It gave them after **271 s**. With no error in the fixes, flights of 6, 12 and 24 hours took 5, 21 and 91 s. With a top speed of 40 m/s, that last one took 0.06 s.
+- **How narrow it is.** The speed has to stay just over the limit. With the 3 m error, 24 hours took 57 s at 32 m/s, 27 s at 35 m/s, and 7 s when it swung between 27 and 35.
+
+### Bug 2: with trips allowed, two perches a centimeter over the radius apart take minutes
+- **Input.** Six-hour trips are allowed. There are a million fixes, 30 seconds apart, all at 10°E. Every 40 hours the latitude switches between 10°N and 10.0449661°N, which are 5,000.01 m apart. Ask for the stopovers.
+- **Right answer.** None, in the 0.4 to 3 s that README.md gives for this spacing and trip limit. The slowest that it knows of is 36 s.
+- **What it did.** It gave none after **268 s**. With the second perch at 10.0449664°N, 3 cm further, it took 0.6 s. With fixes 5 seconds apart, I stopped it after **580 s**, against 0.6 s with no trips allowed.
+- **How narrow it is.** It needs that coincidence, and a tag that repeats its exact position at rest. With 1 m of scatter it took 0.9 s. Round numbers can hit it, though. With a 20 m radius, one-hour trips and fixes 5 seconds apart, perches at 10°N and 10.00018°N also ran past 580 s, and 10.00019°N took 0.6 s.
+
+### For the owner to decide
+These follow from the stated rules, and aren't in the list above. I saw each one.
+1. **A fix can't be corrected or taken back.** A fix at 0°N 10.5°E, on a flight along the equator, was sent again for the same second at 0.3°N. The old one stayed believed, since its route is shorter. And 101 hourly fixes filed under the wrong bird set aside all 100 of its own, and moved its stopover from the Netherlands to Spain. Removing fixes takes a new store.
+2. **Daily totals can miss a whole migration.** A bird is seen at midnight, and next at midnight 90 days later, 4,797 km away. Days asked for as 00:00:00 to 23:59:59 add up to 0 km across gaps. From midnight to midnight, they add up to all of it. A gap counts in the period that ends at its last fix, and not in one that starts there, which neither README.md nor the header's comment spells out.
+3. **A second's jitter can remove a stopover.** A bird sits for 30 days, with a fix every 12 hours, which is the gap limit. If every other fix is a second late, there's no stopover, and a fitted track needs all 61 points. Nothing advises leaving a margin over the tag's schedule.
+4. **A tag that reports "no position" counts as silent.** Twelve hourly fixes at 0, 0 in the middle of a 72-hour stay leave no stopover.
+5. **A tag that repeats a stale position displaces real fixes.** In a steady hourly flight, 50 repeats of the last position were believed, and 26 real fixes were set aside. Then 2,836 km counted as across gaps.
+6. **Slow, steady travel is a chain of stopovers.** Drifting 100 m an hour for 100 days gave 32 stopovers, and 5 of the 240 km as flown.
+7. **Times that were rounded down are slow.** A million fixes of a sitting bird took 277 s when a second apart and stamped with just the hour, and 105 s when a minute apart and stamped with just the day. This is README.md's stuck clock, from a likelier cause.
+
+### What I tried
+All of it ran against the released C library, from callers that aren't committed.
+- **The ticket's promise that no other answer changes.** On 1,500 generated journeys of up to 100,000 fixes, it matched a build of fc6e66a bit for bit, in tracks at 30 scales, stopovers, trips, fixes set aside, estimates and distances.
+- **Tolerances on long journeys.** In 2,481 fitted tracks, from 300 journeys of up to 100,000 fixes with circling and back-and-forth flights, no fix was beyond the tolerance by a separate formula in extended precision.
+- **Answers that should agree,** on 2,000 journeys. Mirroring them, turning them round the globe and moving them in time kept their stopovers and distances. Periods that share their ends added up to the whole, and the believed fixes alone gave the same stopovers.
+- **The C boundary.** I overwrote returned lists, kept them after freeing the store, fed them back in, rebuilt a store from them, and passed a null, empty burst. I ran eight threads on 96 KB stacks with a store each, and eight sharing one under a lock. Valgrind found no error or leak in those. A fork, each rounding mode, floating-point traps and a C++ caller worked too, and the heap didn't grow over 60 stores.
+- **Some 250 more timed journeys,** most of a million fixes and two of ten million. They took in wandering in a home range under varied settings (16 s at worst), up to 50 fixes a second, and 100 tags under one number. Patterned bird numbers and upload orders cost nothing to speak of.
