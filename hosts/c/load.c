@@ -1,33 +1,10 @@
 // Runs long journeys of awkward shapes through the library, checks the answers and prints the times.
 // Its argument is the number of fixes in each journey.
-#include <math.h>
-#include <signal.h>
-#include <stdio.h>
-#include <stdlib.h>
-#include <sys/time.h>
-#include <time.h>
-#include <unistd.h>
-#include "flyway.h"
+#include "timed.h"
 
-#define EXPECT(condition) expect(condition, #condition, __LINE__)
-
-enum { HOUR = 3600, DAY = 24 * HOUR, BIRD = 1, BURST = 100, MAX_SPEED = 40 };
+enum { BURST = 100, MAX_SPEED = 40 };
 
 static long count = 200000;
-
-static void expect(bool is_true, const char *what, int line) {
-  if (is_true) return;
-  printf("load.c:%d: failed: %s\n", line, what);
-  exit(1);
-}
-
-static flyway_Fix fix(long time, double latitude, double longitude) {
-  return (flyway_Fix){
-    .time = time,
-    .latitude_e7 = lround(latitude * flyway_e7_per_degree),
-    .longitude_e7 = lround(remainder(longitude, 360) * flyway_e7_per_degree),
-  };
-}
 
 static double noise(double degrees) { return (2 * drand48() - 1) * degrees; }
 
@@ -100,28 +77,6 @@ static double meters(flyway_Fix a, flyway_Fix b) {
   double east = sin(((double)b.longitude_e7 - a.longitude_e7) * unit / 2);
   double h = north * north + cos(a.latitude_e7 * unit) * cos(b.latitude_e7 * unit) * east * east;
   return 2 * 6371008.8 * asin(sqrt(h));
-}
-
-// Returns the processor time since the last call, in milliseconds.
-static double lap(void) {
-  static clock_t last;
-  clock_t before = last;
-  last = clock();
-  return 1000.0 * (last - before) / CLOCKS_PER_SEC;
-}
-
-static void out_of_time(int signal_number) {
-  (void)signal_number;
-  static const char message[] = "load.c: failed: the next journey took too much processor time\n";
-  _exit(write(STDOUT_FILENO, message, sizeof message - 1) < 0 ? 2 : 1);
-}
-
-// Several shapes would take quadratic time without the library's shortcuts, and still get the right
-// answers. This allows over 20 times what the slowest needs, so a slow machine passes.
-static void start_time_limit(void) {
-  struct itimerval limit = {.it_value.tv_sec = 1 + count / 10000};
-  signal(SIGVTALRM, out_of_time);
-  EXPECT(setitimer(ITIMER_VIRTUAL, &limit, NULL) == 0);
 }
 
 static void upload_shuffled(flyway_Store *store, flyway_Fix (*shape)(long)) {
@@ -218,7 +173,10 @@ static void run(const char *name, flyway_Fix (*shape)(long), long least_believed
     .max_trip_s = max_trip_s,
   };
   flyway_Store store = flyway_Store_new(&settings).ok;
-  start_time_limit();
+
+  // Several shapes would take quadratic time without the library's shortcuts, and still get the
+  // right answers. This allows over 20 times what the slowest needs, so a slow machine passes.
+  start_time_limit(1 + count / 10000);
   upload_shuffled(&store, shape);
   double upload_ms = lap();
   flyway_StopoverList stops = flyway_Store_stopovers(&store, BIRD);

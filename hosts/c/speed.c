@@ -1,0 +1,120 @@
+// Checks that journeys which sit just on the wrong side of a setting take under 10 seconds each.
+#include <stdarg.h>
+#include "timed.h"
+
+enum { MILLION = 1000000, LIMIT_S = 10 };
+
+static const double meters_per_degree = 6371008.8 * M_PI / 180;
+
+static const flyway_Settings usual = {
+  .max_speed_mps = 30,
+  .max_gap_s = 12 * HOUR,
+  .stopover_radius_m = 5000,
+  .min_stay_s = 48 * HOUR,
+};
+
+// In degrees.
+typedef struct { double latitude, longitude; } Spot;
+
+// Returns where a bird ends up if it sets out on a heading, in radians, and keeps to that great
+// circle.
+static Spot fly(Spot from, double heading, double meters) {
+  if (meters == 0) return from;
+  double angle = meters / meters_per_degree * M_PI / 180, latitude = from.latitude * M_PI / 180;
+  double north = sin(angle) * cos(heading), east = sin(angle) * sin(heading), up = cos(angle);
+  double outward = cos(latitude) * up - sin(latitude) * north;
+  double poleward = sin(latitude) * up + cos(latitude) * north;
+  return (Spot){
+    atan2(poleward, hypot(outward, east)) * 180 / M_PI,
+    from.longitude + atan2(east, outward) * 180 / M_PI,
+  };
+}
+
+// The journey that's being made.
+static flyway_Fix fixes[MILLION];
+static size_t size;
+
+// Adds a fix with a normal error north and east, which has this standard deviation.
+static void report(long time, Spot spot, double error_m) {
+  EXPECT(size < MILLION);
+  double heading = 2 * M_PI * drand48();
+  Spot seen = fly(spot, heading, error_m * sqrt(-2 * log(1 - drand48())));
+  fixes[size++] = fix(time, seen.latitude, seen.longitude);
+}
+
+typedef struct {
+  size_t stopovers, set_aside;
+  flyway_Stopover first, last;
+} Answer;
+
+// Works the journey out in a new store, under the time limit. The other arguments describe it.
+static Answer ask(flyway_Settings settings, const char *format, ...) {
+  va_list details;
+  va_start(details, format);
+  vprintf(format, details);
+  va_end(details);
+  fflush(stdout);
+
+  start_time_limit(LIMIT_S);
+  lap();
+  flyway_Store store = flyway_Store_new(&settings).ok;
+  flyway_FixSlice burst = {fixes, size};
+  EXPECT(flyway_Store_add(&store, BIRD, burst).kind == flyway_NothingOrInvalidFix_ok);
+  flyway_StopoverList stops = flyway_Store_stopovers(&store, BIRD);
+  flyway_FixList set_aside = flyway_Store_set_aside(&store, BIRD);
+  printf("%.0f ms, %zu stopovers, %zu set aside\n", lap(), stops.size, set_aside.size);
+
+  Answer answer = {.stopovers = stops.size, .set_aside = set_aside.size};
+  if (stops.size > 0) {
+    answer.first = stops.data[0];
+    answer.last = stops.data[stops.size - 1];
+  }
+  flyway_drop_FixList(&set_aside);
+  flyway_drop_StopoverList(&stops);
+  flyway_drop_Store(&store);
+  return answer;
+}
+
+static bool spans(flyway_Stopover stop, long from, long to) {
+  return stop.arrival.time == from && stop.departure.time == to;
+}
+
+typedef struct {
+  Spot start;
+  double heading, speed_mps, error_m;
+} Flight;
+
+// Makes a 48-hour flight with a fix each second, between two 72-hour rests with a fix each hour.
+static void make_flight(Flight flight) {
+  size = 0;
+  Spot spot = flight.start;
+  for (long hour = 0; hour <= 72; hour++) report(hour * HOUR, spot, flight.error_m);
+  for (long second = 1; second <= 48 * HOUR; second++) {
+    spot = fly(flight.start, flight.heading, flight.speed_mps * second);
+    report(72 * HOUR + second, spot, flight.error_m);
+  }
+  for (long hour = 121; hour <= 192; hour++) report(hour * HOUR, spot, flight.error_m);
+}
+
+static void a_flight_in_a_tailwind(void) {
+  Flight flight = {.start = {0, 10}, .heading = M_PI / 2, .speed_mps = 0.0002788 * meters_per_degree};
+  make_flight(flight);
+  EXPECT(size == 172945 && fixes[size - 1].longitude_e7 == 581766400);
+  Answer answer = ask(usual, "A flight in a tailwind: ");
+  EXPECT(answer.stopovers == 2 && answer.set_aside == 172800);
+  EXPECT(spans(answer.first, 0, 71 * HOUR) && spans(answer.last, 121 * HOUR, 192 * HOUR));
+
+  flyway_Settings faster = usual;
+  faster.max_speed_mps = 40;
+  answer = ask(faster, "With a top speed of 40: ");
+  EXPECT(answer.stopovers == 2 && answer.set_aside == 0);
+
+  flight.error_m = 3;
+  make_flight(flight);
+  EXPECT(ask(usual, "With 3 m of error: ").stopovers == 2);
+}
+
+int main(void) {
+  srand48(1);
+  a_flight_in_a_tailwind();
+}
