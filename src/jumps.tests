@@ -1,3 +1,6 @@
+import math { tau }
+import random
+import /tests/globe { fix_at, fly, spot_at }
 import ./fix { Fix }
 import ./samples { Cell, at, points_of }
 
@@ -74,4 +77,50 @@ test "no choice of fixes makes a route with more of them, or a shorter one" (cel
     expect route.size <= chosen.size
     if route.size == chosen.size { expect length_of(chosen) <= length_of(route) + 1e-6 }
   }
+}
+
+// The plain version, which tries every earlier point. Of equal routes, it takes the first.
+fn plain_routes(points: [Point]) -> List<Route> {
+  var routes = List<Route>()
+  for at, point in points {
+    var best = Route { previous: none, hops: 0, meters: 0.0 }
+    for previous, earlier in points[..at] {
+      if not can_fly(earlier, point, speed) { continue }
+      hops = routes[previous].hops + 1
+      meters = routes[previous].meters + meters_between(earlier.place, point.place)
+      if hops > best.hops or (hops == best.hops and meters < best.meters) {
+        best = Route { previous, hops, meters }
+      }
+    }
+
+    routes.push(best)
+  }
+
+  routes
+}
+
+// A few hundred fixes of a bird that's mostly over the top speed, and sometimes pauses or turns.
+// With no error, on the equator or a meridian, many of its routes only differ by rounding.
+fn fast_flight(seed: Int) -> List<Point> {
+  var rng = random.new(seed)
+  pace_s = 1 << rng.below(12)
+  step_m = F64(speed * pace_s) * (1.0 + rng.float().powi(4))
+  error_m = if rng.chance(0.5) { 0.0 } else { step_m * rng.float().powi(4) }
+
+  var spot = spot_at(i32(rng.between(-2, 2) * 450_000_000), i32(rng.between(-2, 2) * 900_000_000))
+  var heading = tau * if rng.chance(0.5) { F64(rng.below(4)) / 4.0 } else { rng.float() }
+  var fixes = List<Fix>(), time = rng.between(-60_000_000_000, 240_000_000_000)
+  for _ in 0..250 {
+    time += pace_s * if rng.chance(0.02) { rng.below(10) } else { 1 }
+    if rng.chance(0.01) { heading += tau * F64(rng.below(4)) / 4.0 }
+    spot = fly(spot, heading, step_m)
+    fixes.push(fix_at(time, fly(spot, tau * rng.float(), error_m * rng.float())))
+  }
+
+  points_of(fixes)
+}
+
+test "each route through a fast flight is the plain version's, to the last bit" (seed: Int) {
+  points = fast_flight(seed)
+  expect best_routes(points, speed) == plain_routes(points)
 }

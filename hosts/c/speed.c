@@ -1,4 +1,5 @@
 // Checks that journeys which sit just on the wrong side of a setting take under 10 seconds each.
+// Its arguments are how many of each kind to draw, and the seed to draw them from.
 #include <stdarg.h>
 #include "timed.h"
 
@@ -29,6 +30,20 @@ static Spot fly(Spot from, double heading, double meters) {
     from.longitude + atan2(east, outward) * 180 / M_PI,
   };
 }
+
+static bool chance(double share) { return drand48() < share; }
+
+// Draws a number that's as likely to be small as large.
+static double of_any_size(double least, double most) { return least * pow(most / least, drand48()); }
+
+// Often on the equator, on the date line or near a pole.
+static Spot anywhere(void) {
+  double latitude = chance(0.3) ? 89.9 * (lrand48() % 3 - 1) : 160 * drand48() - 80;
+  return (Spot){latitude, chance(0.2) ? 180 : 360 * drand48() - 180};
+}
+
+// Often due north, east, south or west.
+static double any_heading(void) { return M_PI / 2 * (chance(0.3) ? lrand48() % 4 : 4 * drand48()); }
 
 // The journey that's being made.
 static flyway_Fix fixes[MILLION];
@@ -82,6 +97,10 @@ static bool spans(flyway_Stopover stop, long from, long to) {
 typedef struct {
   Spot start;
   double heading, speed_mps, error_m;
+  // How far the speed swings each way, once an hour.
+  double swing_mps;
+  // The bird keeps its heading, and so curves away from a great circle.
+  bool steers_by_compass;
 } Flight;
 
 // Makes a 48-hour flight with a fix each second, between two 72-hour rests with a fix each hour.
@@ -89,8 +108,12 @@ static void make_flight(Flight flight) {
   size = 0;
   Spot spot = flight.start;
   for (long hour = 0; hour <= 72; hour++) report(hour * HOUR, spot, flight.error_m);
+  double flown_m = 0;
   for (long second = 1; second <= 48 * HOUR; second++) {
-    spot = fly(flight.start, flight.heading, flight.speed_mps * second);
+    double step_m = flight.speed_mps + flight.swing_mps * sin(2 * M_PI * second / HOUR);
+    flown_m += step_m;
+    spot = flight.steers_by_compass ? fly(spot, flight.heading, step_m)
+                                    : fly(flight.start, flight.heading, flown_m);
     report(72 * HOUR + second, spot, flight.error_m);
   }
   for (long hour = 121; hour <= 192; hour++) report(hour * HOUR, spot, flight.error_m);
@@ -114,7 +137,26 @@ static void a_flight_in_a_tailwind(void) {
   EXPECT(ask(usual, "With 3 m of error: ").stopovers == 2);
 }
 
-int main(void) {
-  srand48(1);
+static void any_fast_flight(void) {
+  flyway_Settings settings = usual;
+  settings.max_speed_mps = 10 + lrand48() % 40;
+  Flight flight = {.start = anywhere()};
+  flight.heading = any_heading();
+  flight.speed_mps = settings.max_speed_mps + (chance(0.1) ? 0 : of_any_size(0.001, 50));
+  flight.error_m = chance(0.3) ? 0 : of_any_size(0.01, 100);
+  flight.swing_mps = chance(0.7) ? 0 : of_any_size(0.01, 5);
+  flight.steers_by_compass = chance(0.5);
+  make_flight(flight);
+  Answer answer = ask(settings, "From %.1f, %.1f at %.0f by %s, %.3f +-%.2f m/s against %ld, error %.2f m: ",
+                      flight.start.latitude, flight.start.longitude, flight.heading * 180 / M_PI,
+                      flight.steers_by_compass ? "compass" : "great circle", flight.speed_mps,
+                      flight.swing_mps, (long)settings.max_speed_mps, flight.error_m);
+  EXPECT(answer.stopovers >= 1);
+}
+
+int main(int argc, char **argv) {
+  long draws = argc > 1 ? atol(argv[1]) : 8;
+  srand48(argc > 2 ? atol(argv[2]) : 1);
+  for (long i = 0; i < draws; i++) any_fast_flight();
   a_flight_in_a_tailwind();
 }
