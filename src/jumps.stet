@@ -4,12 +4,22 @@
 // long silence, would pass, and the real ones after it would be set aside. So this finds the route
 // through the most fixes that a bird could fly, and of several such routes, the shortest.
 
+import ./layer { Member, add_member, is_layer_of, leads_to, shortest_way }
 import ./sphere { Point, meters_between }
 
 // Returns whether a bird could get from one fix to the other in time.
 pub fn can_fly(from: Point, to: Point, max_speed_mps: Int) -> Bool {
-  seconds = to.fix.time - from.fix.time
-  seconds > 0 and meters_between(from.place, to.place) <= F64(max_speed_mps) * F64(seconds)
+  can_cover(meters_between(from.place, to.place), from, to, max_speed_mps)
+}
+
+// The same, once the distance between them has been measured.
+pub fn can_cover(meters: F64, from: Point, to: Point, max_speed_mps: Int) -> Bool {
+  from.fix.time < to.fix.time and meters <= range_m(from, to, max_speed_mps)
+}
+
+// Returns how far a bird could fly in the time from one fix to another.
+pub fn range_m(from: Point, to: Point, max_speed_mps: Int) -> F64 {
+  F64(max_speed_mps) * F64(to.fix.time - from.fix.time)
 }
 
 pub spec fn has_no_jump(points: [Point], max_speed_mps: Int) -> Bool {
@@ -42,6 +52,7 @@ pub fn believable(points: [Point], max_speed_mps: Int) -> List<Point> {
   var backward: List<Point> = [points[at]]
   while routes[at].previous is some(previous) {
     invariant backward.size > 0 and identical(backward[backward.size - 1], points[at])
+    invariant every i in 1..backward.size { can_fly(backward[i], backward[i - 1], max_speed_mps) }
     invariant if skip_nothing(routes) {
       at == points.size - backward.size
         and every i, point in backward { identical(point, points[points.size - 1 - i]) }
@@ -82,7 +93,7 @@ fn best_routes(points: [Point], max_speed_mps: Int) -> List<Route> {
   claim if has_no_jump(points, max_speed_mps) { skip_nothing(result) }
 
   // layers[n] has the points whose best routes have n hops.
-  var routes = List<Route>(), layers = List<List<Size>>(), layered = 0
+  var routes = List<Route>(), layers = List<List<Member>>(), layered = 0
   spec is_clean = has_no_jump(points, max_speed_mps)
   for at, point in points {
     invariant if is_clean { skip_nothing(routes) }
@@ -91,61 +102,50 @@ fn best_routes(points: [Point], max_speed_mps: Int) -> List<Route> {
     // saves comparing every pair of them when a tag's clock is stuck.
     while layered < at and points[layered].fix.time < point.fix.time {
       invariant if is_clean {
-        layers.size == layered and every i, layer in layers { layer == [i] }
+        layers.size == layered and every i, layer in layers { layer is [only] and only.at == i }
       }
 
-      hops = routes[layered].hops
+      Route { hops, meters, .. } = routes[layered]
       layers.grow_to(hops + 1, [])
-      layers[hops].push(layered)
+      add_member(edit layers[hops], points, layered, meters, max_speed_mps)
       layered += 1
     }
 
-    routes.push(best_route(points[..at], routes, layers, point, max_speed_mps))
+    routes.push(best_route(points[..at], layers, point, max_speed_mps))
   }
 
   routes
 }
 
-fn best_route(
-  earlier: [Point],
-  routes: [Route],
-  layers: [List<Size>],
-  point: Point,
-  max_speed_mps: Int,
-) -> Route {
-  proved require routes.size == earlier.size
-  proved require every layer in layers {
-    every at in layer { at < earlier.size }
-  }
-
+fn best_route(earlier: [Point], layers: [List<Member>], point: Point, max_speed_mps: Int) -> Route {
+  proved require every layer in layers { is_layer_of(layer, earlier) }
   claim if result.previous is some(previous) {
     previous < earlier.size and can_fly(earlier[previous], point, max_speed_mps)
   }
 
   claim if layers.is_empty() { result.previous is none and result.hops == 0 }
-  claim if layers.last() is some([only]) and can_fly(earlier[only], point, max_speed_mps) {
-    result.previous == only and result.hops == layers.size
+  claim if layers.last() is some([only]) and can_fly(earlier[only.at], point, max_speed_mps) {
+    result.previous == only.at and result.hops == layers.size
   }
 
-  hops = most_hops(layers, at => can_fly(earlier[at], point, max_speed_mps))
-  var best = Route { previous: none, hops: 0, meters: 0.0 }
-  if hops == 0 { return best }
-
-  for at in layers[hops - 1] {
-    if not can_fly(earlier[at], point, max_speed_mps) { continue }
-    meters = routes[at].meters + meters_between(earlier[at].place, point.place)
-    if best.previous is none or meters < best.meters { best = Route { previous: at, hops, meters } }
+  hops = most_hops(earlier, layers, point, max_speed_mps)
+  if hops > 0 and shortest_way(layers[hops - 1], earlier, point, max_speed_mps) is some(way) {
+    return Route { previous: way.via, hops, meters: way.meters }
   }
 
-  best
+  Route { previous: none, hops: 0, meters: 0.0 }
 }
 
 // Counts the layers that have a point from which the new one can be reached. They come first, since
 // a bird that can fly from A to B and on to C can also fly straight from A to C.
-fn most_hops(layers: [List<Size>], reaches: fn(Size) -> Bool) -> Size {
+fn most_hops(earlier: [Point], layers: [List<Member>], point: Point, max_speed_mps: Int) -> Size {
+  proved require every layer in layers { is_layer_of(layer, earlier) }
   claim result <= layers.size
 
   // Nearly every fix just extends the best route so far.
-  if layers.last() is some(top) and top.any(at => reaches(at)) { return layers.size }
-  layers.partition_point(layer => layer.any(at => reaches(at)))
+  if layers.last() is some(top) and leads_to(top, earlier, point, max_speed_mps) {
+    return layers.size
+  }
+
+  layers.partition_point(layer => leads_to(layer, earlier, point, max_speed_mps))
 }
