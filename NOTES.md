@@ -41,7 +41,7 @@
 - A gap is a silence over the gap limit, also inside a stopover or a trip. It has no estimate, every track marks it, and its distance counts only as across gaps.
 - A silence of exactly the gap limit isn't a gap. One of exactly the longest silence doesn't end a stopover, and between two fixes in its circle, counts toward its least time. A hop at exactly the top speed, a fix at exactly the radius, a stay of exactly the least time and a trip of exactly the longest all count.
 - The Earth is a sphere of radius 6,371,008.8 m, so distances can be 0.6% off. An estimate assumes a steady speed along the great circle.
-- A period that cuts a hop gets its share of the distance. A gap's whole distance counts at the moment when the bird is next seen.
+- A period that cuts a hop gets its share of the distance, unless the hop is a gap.
 - A track's points are joined by great circles, and straight lines on a flat map can be far off.
 - There are 14 levels of detail: every believed fix, and then tolerances from 4 m to 67,109 km in steps of four. The last is more than any distance on Earth, so a further step would drop nothing.
 - A track by scale uses the coarsest level whose tolerance is at most a pixel, and at most 262 km. A scale that's negative or isn't a number is refused.

@@ -21,7 +21,7 @@ out/flyway.h documents them. Times are seconds since 1970 (UTC), and coordinates
 | `stopovers(&store, bird)` | Returns each stopover's arrival, departure and center, its number of trips and their total seconds. |
 | `trips(&store, bird)` | Returns the trips in time order. Each has its stopover's index, the last fix inside, the first fix back, and the fix farthest from the center, with its meters. |
 | `position_at(&store, bird, time)` | Returns a fix or an estimate, or says that the time is in a gap or outside the journey. |
-| `distance(&store, bird, from, to)` | Returns the meters flown, and apart from those, the meters across gaps, within stopovers and on trips. |
+| `distance(&store, bird, from, to)` | Returns the meters flown, and apart from those, the meters across gaps, within stopovers and on trips. Periods have to share their ends to add up. |
 | `set_aside(&store, bird)` | Returns the fixes that are left out: those with no position, and impossible jumps. |
 | `birds(&store)`, `fixes(&store, bird)` | Return all that's stored, including the fixes that are set aside. |
 
@@ -39,6 +39,11 @@ if (track.kind == flyway_FittedTrackOrTooFewPoints_ok) {
 }
 ```
 A number below 2 is always refused, and **a larger one can be too small for some birds.** Every track keeps the first and last believed fixes, each stopover's arrival and departure, and the fixes on each side of a gap, so a number that can't hold those is refused too. A tag that sleeps past the gap limit each night needs about 730 points a year. For such a bird, ask with a larger number, or by scale.
+
+## Daily totals, and other periods
+**Periods have to share their ends to add up.** A gap's whole distance counts at the fix after it. So it counts in a period that ends at that fix, and not in one that starts there.
+
+Ask for each day from midnight to midnight. Days from 00:00:00 to 23:59:59 leave out the second before each midnight, and with it any gap that ends at midnight, which can be a whole migration.
 
 ## Tags that lose their position
 A fix at exactly latitude 0, longitude 0 means "no position". It's accepted, stored and read back, and its bird is listed. But it's always set aside, and has no say in which other fixes are believed. Any other fix is ordinary, however near to that place, and an estimate or a stopover's center can still fall there.

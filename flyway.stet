@@ -192,6 +192,10 @@ export fn Store.position_at(edit self, bird: Int, time: Int) -> Whereabouts {
 
 // Returns how far a bird went between two times, which is zero unless `from` is the earlier. For
 // the whole journey, pass INT64_MIN and INT64_MAX.
+//
+// A gap counts in a period that ends at the fix after it, and not in one that starts there. So
+// periods have to share their ends to add up: ask for days from midnight to midnight, and not from
+// 00:00:00 to 23:59:59.
 export fn Store.distance(edit self, bird: Int, from: Int, to: Int) -> Distance {
   claim terminates
 

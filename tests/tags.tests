@@ -132,3 +132,10 @@ test "a silence that isn't a gap can end a stopover, until a fix with a position
   store.add(bird, [at(50, 52.0, 4.0)])
   expect stopover_hours(edit store) == [(0, 99)]
 }
+
+test "a gap counts in the day that ends at the fix after it, and not in one that starts there" {
+  var store = store_with([at(0, 52.0, 4.0), at(90 * 24, 12.0, -16.0)])
+  expect (store.distance(bird, 7_689_600, 7_776_000).across_gaps_m / 1000.0).round() == 4797.0
+  expect store.distance(bird, 7_689_600, 7_775_999) == Distance {}
+  expect store.distance(bird, 7_776_000, 7_862_400) == Distance {}
+}
