@@ -27,6 +27,12 @@ out/flyway.h documents them. Times are seconds since 1970 (UTC), and coordinates
 
 Free the store, each list and each fitted track with its `flyway_drop_…` function. Asking about a journey edits the store, so use it from one thread at a time. Running out of memory aborts the program. Inside `flyway_TRY` the program carries on, but the store is lost with every bird's fixes, so rebuild it from your saved copy.
 
+## Choosing the settings
+Each limit is exact, with no allowance for a tag's timing or its error. So leave a margin in these three.
+- **The gap limit,** `max_gap_s`, should be well over the time between the tag's fixes, such as 13 hours for a 12-hour schedule. To estimate across a missed fix too, take twice the schedule and a margin. Go no higher than the longest time for which you'd trust an estimate.
+- **The longest silence,** `max_stopover_silence_s`, should be well over the longest that the tag is quiet at rest, with its nights and missed fixes, such as 15 hours for a 14-hour night. Zero means the gap limit, so set it if the tag can be quiet for longer than that. A trip that fits in such a silence isn't noticed.
+- **The top speed,** `max_speed_mps`, should be well over the bird's speed over the ground in the strongest tailwind, such as 40 m/s for a bird that can reach 31. With dense fixes, also add about seven times the tag's error (its standard deviation) divided by the seconds between them. That's 21 m/s for 3 m and a fix each second. The higher it is, the more wrong fixes are believed.
+
 ## A track with at most so many points
 `fitted_track` gives the smallest tolerance whose track fits, of 0 (every believed fix), 4, 16, 64 m and so on. Up to 262,144 m, that's the same track as `track` gives at that scale. Beyond it the steps go on, as far as 67,108,864 m, which is more than any distance on Earth. If `tolerance_m` is wider than a pixel, ask for more points.
 ```c
@@ -49,7 +55,7 @@ Ask for each day from midnight to midnight. Days from 00:00:00 to 23:59:59 leave
 A fix at exactly latitude 0, longitude 0 means "no position". It's accepted, stored and read back, and its bird is listed. But it's always set aside, and has no say in which other fixes are believed. Any other fix is ordinary, however near to that place, and an estimate or a stopover's center can still fall there.
 
 ## Tags that sleep at night
-`max_stopover_silence_s` is the longest silence within a stopover. For a solar tag that's silent for 14 hours a night, set it to 14 hours or more. A silence up to that length counts toward the least time, and a longer one ends the stopover. The bird is taken to have stayed put, so a trip away and back in one such silence isn't noticed.
+`max_stopover_silence_s` is the longest silence within a stopover. For a solar tag that's silent for 14 hours a night, set it to 14 hours and a margin. A silence up to that length counts toward the least time, and a longer one ends the stopover. The bird is taken to have stayed put, so a trip away and back in one such silence isn't noticed.
 
 It may be above or below the gap limit, `max_gap_s`. Zero means the same as that limit, so an initializer can leave it out, and a negative value is refused. A silence over the gap limit is still a gap inside a stopover: no position is estimated in it, every track marks it, and its distance counts only as across gaps.
 
@@ -62,6 +68,8 @@ A trip is a run of believed fixes outside a stopover's circle, between two insid
 
 ## Limits
 - **The store is in memory only.** To keep it, save what `birds` and `fixes` return, and add that again after a restart.
+- **A gap limit that equals the tag's schedule can remove a stopover.** With both at 12 hours, and the longest silence left at zero, a bird that sits for 30 days has no stopover if every other fix is a second late. With a gap limit of 13 hours, it has one.
+- **A flight that's just over the top speed is nearly all set aside.** With a fix each second, 48 hours at 31 m/s against a top speed of 30 keeps just one of the flight's fixes, and takes an hour off the stopover on each side. With a top speed of 40, it keeps them all.
 - **A dense burst of wrong fixes can displace real ones,** since the route through the most fixes is believed. Two minutes of wrong fixes, a second apart and 3,000 km away, displace 43 hours of hourly real ones.
 - **Choose a radius as large as the whole width of a site,** since a stopover starts within the radius of one fix. With a 5 km radius, a bird that roosts and feeds 6 km apart for 20 days has no stopover, and its moves count as flown, unless they're short enough to be allowed as trips.
 - **Allowing a longer silence or a longer trip may split a stopover.** It can start the stopover at an earlier fix, which moves its circle, so that later fixes are outside it.

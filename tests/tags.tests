@@ -1,4 +1,4 @@
-// Tags that lose their position, and tags that sleep at night.
+// Tags that lose their position, sleep at night or report late.
 
 import /flyway { Store }
 import /src/fix { Fix }
@@ -138,4 +138,19 @@ test "a gap counts in the day that ends at the fix after it, and not in one that
   expect (store.distance(bird, 7_689_600, 7_776_000).across_gaps_m / 1000.0).round() == 4797.0
   expect store.distance(bird, 7_689_600, 7_775_999) == Distance {}
   expect store.distance(bird, 7_776_000, 7_862_400) == Distance {}
+}
+
+test "a tag that's a second late loses its stopover, unless a setting leaves a margin" {
+  fixes = List.filled_by(61, i => Fix { ..at(0, 52.0, 4.0), time: 12 * hour * i + i % 2 })
+  var store = store_with(fixes)
+  expect stopover_hours(edit store) == []
+
+  store = Store(
+    each(
+      Settings { ..two_day_stays, max_gap_s: 13 * hour },
+      Settings { ..two_day_stays, max_stopover_silence_s: 13 * hour },
+    )
+  )
+  store.add(bird, fixes)
+  expect stopover_hours(edit store) == [(0, 720)]
 }
