@@ -1,7 +1,7 @@
 # Notes
 
 ## Open questions
-- **Should a track with a point limit ever drop a stopover or a gap in order to fit?** A bird with 30 stopovers needs at least 60 points at any tolerance, and a tag that sleeps past the gap limit needs two for each night. The ticket says to go on simplifying, but doesn't lift rules 5 and 8. So they stand, and a number that can't hold those points is refused as too small.
+None.
 
 ## Rules that must always hold
 1. No fix that I uploaded is lost, however late it came, and an upload that's refused changes nothing.
@@ -45,6 +45,6 @@
 - A track's points are joined by great circles, and straight lines on a flat map can be far off.
 - There are 14 levels of detail: every believed fix, and then tolerances from 4 m to 67,109 km in steps of four. The last is more than any distance on Earth, so a further step would drop nothing.
 - A track by scale uses the coarsest level whose tolerance is at most a pixel, and at most 262 km. A scale that's negative or isn't a number is refused.
-- A track with a point limit uses the finest level that fits. A limit that's below 2, or that no level fits, is refused, and the refusal gives that limit.
+- A track with a point limit uses the finest level that fits, and never drops a stopover or a gap in order to fit. A limit that's below 2, or that no level fits, is refused, and the refusal gives that limit.
 - A track counts the date-line crossings of its own steps. So if one step stands for a flight of over 180 degrees of longitude, its count can differ from a finer track's.
 - Every level keeps the first and last believed fixes, and those on each side of a gap.
