@@ -156,9 +156,47 @@ static void any_fast_flight(void) {
   EXPECT(answer.stopovers >= 1 || flight.speed_mps > 1.9 * settings.max_speed_mps);
 }
 
+typedef struct {
+  Spot first, second;
+  long pace_s, switch_s;
+  double error_m;
+} Perches;
+
+// Makes a million fixes of a bird that's at each of two perches in turn.
+static void make_perches(Perches perches) {
+  size = 0;
+  for (long time = 0; size < MILLION; time += perches.pace_s) {
+    report(time, time / perches.switch_s % 2 ? perches.second : perches.first, perches.error_m);
+  }
+}
+
+static void two_perches_a_centimeter_too_far_apart(void) {
+  flyway_Settings settings = usual;
+  settings.max_trip_s = 6 * HOUR;
+  Perches perches = {{10, 10}, {10.0449661, 10}, .pace_s = 30, .switch_s = 40 * HOUR};
+  make_perches(perches);
+  Answer answer = ask(settings, "Two perches just over the radius apart: ");
+  EXPECT(answer.stopovers == 0 && answer.set_aside == 1040);
+
+  perches.second.latitude = 10.0449660;
+  make_perches(perches);
+  answer = ask(settings, "Just under it: ");
+  EXPECT(answer.stopovers == 1 && answer.first.trip_count == 0);
+  EXPECT(spans(answer.first, 0, fixes[size - 1].time));
+
+  settings.stopover_radius_m = 20;
+  settings.max_trip_s = HOUR;
+  perches.second.latitude = 10.00018;
+  perches.pace_s = 5;
+  make_perches(perches);
+  answer = ask(settings, "Just over a radius of 20 m: ");
+  EXPECT(answer.stopovers == 0 && answer.set_aside == 0);
+}
+
 int main(int argc, char **argv) {
   long draws = argc > 1 ? atol(argv[1]) : 8;
   srand48(argc > 2 ? atol(argv[2]) : 1);
   for (long i = 0; i < draws; i++) any_fast_flight();
   a_flight_in_a_tailwind();
+  two_perches_a_centimeter_too_far_apart();
 }
