@@ -191,12 +191,38 @@ static void two_perches_a_centimeter_too_far_apart(void) {
   make_perches(perches);
   answer = ask(settings, "Just over a radius of 20 m: ");
   EXPECT(answer.stopovers == 0 && answer.set_aside == 0);
+
+  // Only the last bits of the distance can tell that this is too far.
+  settings.stopover_radius_m = 2726;
+  perches.second = (Spot){10.0245154, 10.0000608};
+  make_perches(perches);
+  EXPECT(ask(settings, "Seven nanometers over the radius: ").stopovers == 0);
+}
+
+static void any_two_perches(void) {
+  flyway_Settings settings = usual;
+  settings.stopover_radius_m = of_any_size(5, 300000);
+  settings.max_trip_s = of_any_size(HOUR / 2, 12 * HOUR);
+  Perches perches = {.first = anywhere()};
+  perches.pace_s = of_any_size(1, 60);
+  perches.switch_s = (25 + lrand48() % 22) * HOUR;
+  perches.error_m = chance(0.3) ? 0 : of_any_size(0.001, fmin(settings.stopover_radius_m / 5.0, 30));
+
+  // With errors, it's the nearest fixes of the two perches that may be just too far apart.
+  double over_m = of_any_size(0.001, 0.1) + 9 * drand48() * perches.error_m;
+  double heading = any_heading();
+  perches.second = fly(perches.first, heading, settings.stopover_radius_m + over_m);
+  make_perches(perches);
+  ask(settings, "At %.1f, %.1f and %.3f m over %ld m at %.0f, %ld s apart, trips %ld s, error %.3f m: ",
+      perches.first.latitude, perches.first.longitude, over_m, (long)settings.stopover_radius_m,
+      heading * 180 / M_PI, perches.pace_s, (long)settings.max_trip_s, perches.error_m);
 }
 
 int main(int argc, char **argv) {
   long draws = argc > 1 ? atol(argv[1]) : 8;
   srand48(argc > 2 ? atol(argv[2]) : 1);
   for (long i = 0; i < draws; i++) any_fast_flight();
+  for (long i = 0; i < draws; i++) any_two_perches();
   a_flight_in_a_tailwind();
   two_perches_a_centimeter_too_far_apart();
 }
