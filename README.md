@@ -131,7 +131,7 @@ The tests in tests/ check a store's answers against separate formulas, on genera
 - Where an estimate lies, and that it and a distance go the short way across the date line.
 - The distance of a period that starts at or after the first fix, or ends before the last.
 - That as few fixes as possible are set aside when some have to be, against a search of every subset.
-- That a straight line, with its ends rounded to centimeters, is within a radius whenever the way along the surface is.
+- That a straight line, with its ends rounded to micrometers, is within a radius whenever the way along the surface is.
 - That no fix is measured as more than half the world from a line.
 - Which center a stopover gets, against a plain version.
 - Which of a trip's fixes is the farthest, and how far it is.
@@ -139,4 +139,4 @@ The tests in tests/ check a store's answers against separate formulas, on genera
 - The order of `birds`, `set_aside` and `trips`, and which fix or setting a refusal names.
 - The C interface, and journeys of 200,000 fixes in 13 awkward shapes, with trips allowed and without, each under a time limit.
 
-Four cases that should be impossible are checked at run time, and would abort: an angle out of range, a place at the center of the Earth, a place above its surface, and a journey that wasn't worked out.
+Five cases that should be impossible are checked at run time, and would abort: an angle out of range, a place at the center of the Earth, a place above its surface, a straight line wider than the Earth, and a journey that wasn't worked out.

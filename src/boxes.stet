@@ -1,30 +1,41 @@
-// Boxes around places, in whole centimeters from the center of the Earth.
+// Boxes around places, in whole micrometers from the center of the Earth.
 //
 // A straight line is never longer than the way along the surface. So a box that's out of reach in a
 // straight line holds no place that's in a circle, and finding that takes no trigonometry.
 
+import math { pi }
 import ./sphere { Place, Point, earth_radius_m, meters_between }
 
 // A little over the Earth's radius.
-pub const max_cm = 640_000_000
+pub const max_um = 6_400_000_000_000
 
-pub type Length = Int where 0 <= it <= 2 * max_cm
-type Coordinate = i32 where -max_cm <= it <= max_cm
+pub type Length = Int where 0 <= it <= 2 * max_um
+type Coordinate = Int where -max_um <= it <= max_um
 
 // The lowest and highest coordinates on one axis.
 pub data Extent { low: Coordinate, high: Coordinate }
 
 pub data Bounds { x: Extent, y: Extent, z: Extent }
 
-// Returns the box that holds just one place.
-pub fn Bounds.new(place: Place) -> Bounds {
-  Bounds { x: extent_at(place.x), y: extent_at(place.y), z: extent_at(place.z) }
+// One place, in half the room of a box.
+pub data Spot { x: Coordinate, y: Coordinate, z: Coordinate }
+
+pub fn Spot.new(place: Place) -> Spot {
+  Spot { x: coordinate_of(place.x), y: coordinate_of(place.y), z: coordinate_of(place.z) }
 }
 
-fn extent_at(unit: F64) -> Extent {
-  cm = (unit * earth_radius_m * 100.0).round().to_int(-max_cm, max_cm)
+fn coordinate_of(unit: F64) -> Coordinate {
+  (unit * earth_radius_m * 1e6).round().to_int(-max_um, max_um)
     else panic("a place is a unit vector")
-  Extent { low: i32(cm), high: i32(cm) }
+}
+
+// Returns the box that holds just this place.
+pub fn Spot.bounds(self) -> Bounds {
+  Bounds {
+    x: Extent { low: @x, high: @x },
+    y: Extent { low: @y, high: @y },
+    z: Extent { low: @z, high: @z },
+  }
 }
 
 pub fn Bounds.holds(self, other: Bounds) -> Bool {
@@ -42,22 +53,32 @@ fn Extent.union(self, other: Extent) -> Extent {
 }
 
 // Adds a margin on every side, but not beyond where any place can be.
-pub fn Bounds.grown(self, margin_cm: Length) -> Bounds {
-  Bounds { x: @x.grown(margin_cm), y: @y.grown(margin_cm), z: @z.grown(margin_cm) }
+pub fn Bounds.grown(self, margin_um: Length) -> Bounds {
+  Bounds { x: @x.grown(margin_um), y: @y.grown(margin_um), z: @z.grown(margin_um) }
 }
 
-fn Extent.grown(self, margin_cm: Length) -> Extent {
-  Extent { low: i32(max(@low - margin_cm, -max_cm)), high: i32(min(@high + margin_cm, max_cm)) }
+fn Extent.grown(self, margin_um: Length) -> Extent {
+  Extent { low: max(@low - margin_um, -max_um), high: min(@high + margin_um, max_um) }
 }
 
-// Returns whether some part of the other box is within a radius of this one.
-pub fn Bounds.reaches_some(self, other: Bounds, radius_m: Int) -> Bool {
-  is_within(@x.to_nearest(other.x), @y.to_nearest(other.y), @z.to_nearest(other.z), radius_m)
+// Returns the longest straight line between two places that are within a radius along the surface.
+pub fn reach_of(radius_m: Int) -> Length {
+  // A radius of half the way round the world reaches everywhere.
+  half_angle = (F64(radius_m) / (2.0 * earth_radius_m)).clamp(0.0, pi / 2.0)
+  line_um = 2.0 * half_angle.sin() * earth_radius_m * 1e6
+
+  // Rounding both ends of a line to micrometers lengthens it by less than two.
+  (line_um + 2.0).ceil().to_int(0, 2 * max_um) else panic("no line is wider than the Earth")
+}
+
+// Returns whether some part of the other box is in reach of this one.
+pub fn Bounds.reaches_some(self, other: Bounds, reach: Length) -> Bool {
+  is_within(@x.to_nearest(other.x), @y.to_nearest(other.y), @z.to_nearest(other.z), reach)
 }
 
 // Returns whether every part of it is.
-pub fn Bounds.reaches_all(self, other: Bounds, radius_m: Int) -> Bool {
-  is_within(@x.to_farthest(other.x), @y.to_farthest(other.y), @z.to_farthest(other.z), radius_m)
+pub fn Bounds.reaches_all(self, other: Bounds, reach: Length) -> Bool {
+  is_within(@x.to_farthest(other.x), @y.to_farthest(other.y), @z.to_farthest(other.z), reach)
 }
 
 fn Extent.to_nearest(self, other: Extent) -> Length {
@@ -68,14 +89,11 @@ fn Extent.to_farthest(self, other: Extent) -> Length {
   max(max(@low - other.low, other.high - @high), 0)
 }
 
-fn is_within(x: Length, y: Length, z: Length, radius_m: Int) -> Bool {
-  if radius_m < 0 { return false }
-  if radius_m > 2 * max_cm / 100 { return true }
-
-  // Rounding both ends of a line to centimeters lengthens it by less than two.
-  reach = radius_m * 100 + 2
-  x * x + y * y + z * z <= reach * reach
+fn is_within(x: Length, y: Length, z: Length, reach: Length) -> Bool {
+  square(x) + square(y) + square(z) <= square(reach)
 }
+
+fn square(length: Length) -> i128 { i128(length) * i128(length) }
 
 // Points that are within a radius along the surface are within it in a straight line. That's always
 // so, but the proofs stop at the geometry, so the claims that need it name it, and it's tested.
@@ -83,9 +101,10 @@ pub spec fn lines_are_shorter(points: [Point], radius_m: Int) -> Bool {
   every a in points {
     every b in points {
       if meters_between(a.place, b.place) <= F64(radius_m) {
-        Bounds(a.place) returns _
-          and Bounds(b.place) returns _
-          and Bounds(a.place).reaches_some(Bounds(b.place), radius_m)
+        Spot(a.place) returns _
+          and Spot(b.place) returns _
+          and reach_of(radius_m) returns _
+          and Spot(a.place).bounds().reaches_some(Spot(b.place).bounds(), reach_of(radius_m))
       }
     }
   }
@@ -96,8 +115,8 @@ pub proof fn larger_boxes_reach(
   b: Bounds,
   around_a: Bounds,
   around_b: Bounds,
-  radius_m: Int,
+  reach: Length,
 ) {
   require around_a.holds(a) and around_b.holds(b)
-  claim if a.reaches_some(b, radius_m) { around_a.reaches_some(around_b, radius_m) }
+  claim if a.reaches_some(b, reach) { around_a.reaches_some(around_b, reach) }
 }

@@ -4,10 +4,11 @@
 // would take thousands of steps for each. This follows it through whole runs of points at once. It
 // counts a point as inside whenever it's in doubt, so it never rules out a real start.
 
-import ./boxes { Bounds, Length, larger_boxes_reach, lines_are_shorter, max_cm }
+import ./boxes { Bounds, Length, Spot, larger_boxes_reach, lines_are_shorter, max_um, reach_of }
 import ./circle {
-  a_wider_span_has_more, continues, is_away_between, is_inside, is_short_trip, is_unbroken, lingers,
-  no_seconds_away, seconds_add_up, seconds_fit, seconds_inside, starts_nothing,
+  a_wider_span_has_more, continues, is_away_between, is_inside, is_near, is_short_trip, is_unbroken,
+  keeping_splits, keeps_to, lingers, next_inside, no_seconds_away, seconds_add_up, seconds_fit,
+  seconds_inside, starts_nothing,
 }
 import ./settings { Settings }
 import ./sphere { Point, is_in_time_order, times_rise }
@@ -20,15 +21,15 @@ data Run { last: Size, bounds: Bounds }
 // No stay starts at any of the points from `first` to `last` that are in `anchors`.
 data DeadEnd { first: Size, last: Size, anchors: Bounds }
 
-spec fn is_dead_end(end: DeadEnd, spots: [Bounds], points: [Point], settings: Settings) -> Bool {
+spec fn is_dead_end(end: DeadEnd, spots: [Spot], points: [Point], settings: Settings) -> Bool {
   end.last < spots.size and every start in end.first..end.last + 1 {
-    if end.anchors.holds(spots[start]) { starts_nothing(points, start, settings) }
+    if end.anchors.holds(spots[start].bounds()) { starts_nothing(points, start, settings) }
   }
 }
 
-spec fn is_run(first: Int, run: Run, spots: [Bounds]) -> Bool {
+spec fn is_run(first: Int, run: Run, spots: [Spot]) -> Bool {
   0 <= first <= run.last < spots.size
-    and every at in first..run.last + 1 { run.bounds.holds(spots[at]) }
+    and every at in first..run.last + 1 { run.bounds.holds(spots[at].bounds()) }
 }
 
 // Each point may be compared with all of the dead ends, so only the latest are kept.
@@ -38,45 +39,60 @@ const max_dead_ends = 4096
 const short_search = 64
 
 pub type Sieve {
-  spots: List<Bounds>,
+  spots: List<Spot>,
   // The run that starts at each point. It's that point alone, or that point and the two runs of
   // equal length that follow it. So the runs make trees, and any point is a few dozen steps away.
   runs: List<Run>,
+  // The radius, as a straight line.
+  reach: Length,
+  // The points that are known to start no stay, since an earlier one at the same place didn't.
+  is_repeat: List<Bool>,
   dead_ends: List<DeadEnd> = [],
   // How far around a point to try to rule out. It's doubled when that works, and halved when not.
-  margin_cm: Length = 100,
+  margin_um: Length = 1_000_000,
 }
+  claim @is_repeat.size == @spots.size
   claim @runs.size == @spots.size and every first, run in @runs { is_run(first, run, @spots) }
 
 // The sieve was made from these points, and what it has found out about them is true.
 pub spec fn Sieve.is_for(self, points: [Point], settings: Settings) -> Bool {
   are_spots_of(@spots, points)
+    and is_reach_of(@reach, settings)
+    and (every at, is_repeat in @is_repeat {
+      not is_repeat or starts_nothing(points, at, settings)
+    })
     and if lines_are_shorter(points, settings.stopover_radius_m) {
       every end in @dead_ends { is_dead_end(end, @spots, points, settings) }
     }
 }
 
-spec fn are_spots_of(spots: [Bounds], points: [Point]) -> Bool {
+spec fn is_reach_of(reach: Length, settings: Settings) -> Bool {
+  reach_of(settings.stopover_radius_m) returns _ and reach == reach_of(settings.stopover_radius_m)
+}
+
+spec fn are_spots_of(spots: [Spot], points: [Point]) -> Bool {
   spots.size == points.size and every at, point in points {
-    Bounds(point.place) returns _ and spots[at] == Bounds(point.place)
+    Spot(point.place) returns _ and spots[at] == Spot(point.place)
   }
 }
 
 pub fn Sieve.new(points: [Point], settings: Settings) -> Sieve {
   claim result.is_for(points, settings)
 
-  spots = points.map(point => Bounds(point.place))
-  var runs = List.filled_by(points.size, at => Run { last: at, bounds: spots[at] })
+  spots = points.map(point => Spot(point.place))
+  var runs = List.filled_by(points.size, at => Run { last: at, bounds: spots[at].bounds() })
   for at in reverse 0..points.size {
     if not continues(points, at, settings) { continue }
     near = runs[at + 1]
     if not continues(points, near.last, settings) { continue }
     far = runs[near.last + 1]
     if near.last - at != far.last - near.last { continue }
-    runs[at] = Run { last: far.last, bounds: spots[at].union(near.bounds).union(far.bounds) }
+    bounds = spots[at].bounds().union(near.bounds).union(far.bounds)
+    runs[at] = Run { last: far.last, bounds }
   }
 
-  Sieve { spots, runs }
+  reach = reach_of(settings.stopover_radius_m)
+  Sieve { spots, runs, reach, is_repeat: List.filled(points.size, false) }
 }
 
 pub fn Sieve.rules_out(edit self, points: [Point], start: Size, settings: Settings) -> Bool {
@@ -86,18 +102,44 @@ pub fn Sieve.rules_out(edit self, points: [Point], start: Size, settings: Settin
     starts_nothing(points, start, settings)
   }
 
-  if @is_in_dead_end(start) { return true }
+  if @is_repeat[start] or @is_in_dead_end(start) { return true }
 
-  last = @hopeless_until(@spots[start], points, start, settings) else return false
+  last = @hopeless_until(@spots[start].bounds(), points, start, settings) else return false
   if last - start > short_search { @note_dead_end(points, start, settings) }
   true
+}
+
+// Takes a point that got through, and then started no stay, as one does if it's a few micrometers
+// too far from another. A tag may repeat its exact position, so this rules out the later points at
+// the same place, as far as the bird keeps to their circle.
+pub fn Sieve.note_false_start(edit self, points: [Point], start: Size, settings: Settings) {
+  proved require is_in_time_order(points) and @is_for(points, settings) and start < points.size
+  proved require starts_nothing(points, start, settings)
+  claim @is_for(points, settings)
+
+  anchor = points[start]
+  if not is_near(anchor.place, anchor, settings) { return }
+
+  var at: Size = start
+  while next_inside(anchor.place, points, at, settings) is some(next) {
+    invariant keeps_to(anchor.place, points, start, at, settings) and @is_for(points, settings)
+
+    proof keeping_splits(anchor.place, points, start, at, next, settings)
+    fix = points[next].fix
+    if fix.latitude_e7 == anchor.fix.latitude_e7 and fix.longitude_e7 == anchor.fix.longitude_e7 {
+      proof a_repeat_does_no_better(points, start, next, settings)
+      @is_repeat[next] = true
+    }
+
+    at = next
+  }
 }
 
 // The latest dead end is the likeliest, so this looks from the back.
 fn Sieve.is_in_dead_end(self, at: Size) -> Bool {
   proved require at < @spots.size
 
-  spot = @spots[at]
+  spot = @spots[at].bounds()
   @dead_ends.find_last_where(end => end.anchors.holds(spot) and end.first <= at <= end.last)
     is not none
 }
@@ -108,13 +150,13 @@ fn Sieve.note_dead_end(edit self, points: [Point], start: Size, settings: Settin
   proved require is_in_time_order(points) and @is_for(points, settings) and start < points.size
   claim @is_for(points, settings)
 
-  anchors = @spots[start].grown(@margin_cm)
+  anchors = @spots[start].bounds().grown(@margin_um)
   last = @hopeless_until(anchors, points, start, settings) else {
-    @margin_cm = max(@margin_cm / 2, 1)
+    @margin_um = @margin_um / 2
     return
   }
 
-  @margin_cm = min(@margin_cm * 2, max_cm)
+  @margin_um = min(@margin_um * 2 + 1, max_um)
   @dead_ends.retain(end => end.last > start)
   if @dead_ends.size == max_dead_ends { _ = @dead_ends.remove(0) }
   @dead_ends.push(DeadEnd { first: start, last, anchors })
@@ -130,13 +172,13 @@ fn Sieve.hopeless_until(
   settings: Settings,
 ) -> Size? {
   proved require is_in_time_order(points) and are_spots_of(@spots, points) and start < points.size
+  proved require is_reach_of(@reach, settings)
   claim if result is some(last) { start <= last }
   claim if result is some(last) and lines_are_shorter(points, settings.stopover_radius_m) {
     is_dead_end(DeadEnd { first: start, last, anchors }, @spots, points, settings)
   }
 
-  radius_m = settings.stopover_radius_m
-  spec is_sure = lines_are_shorter(points, radius_m)
+  spec is_sure = lines_are_shorter(points, settings.stopover_radius_m)
   var at: Size = start, inside: Size = start, seconds = 0
   while seconds < settings.min_stay_s {
     invariant start <= inside <= at < points.size
@@ -158,10 +200,10 @@ fn Sieve.hopeless_until(
     }
 
     // The whole run is taken if it's all on one side, and otherwise just its first point.
-    var run = @runs[next], is_in_reach = anchors.reaches_some(run.bounds, radius_m)
-    if is_in_reach and not anchors.reaches_all(run.bounds, radius_m) {
-      run = Run { last: next, bounds: @spots[next] }
-      is_in_reach = anchors.reaches_some(run.bounds, radius_m)
+    var run = @runs[next], is_in_reach = anchors.reaches_some(run.bounds, @reach)
+    if is_in_reach and not anchors.reaches_all(run.bounds, @reach) {
+      run = Run { last: next, bounds: @spots[next].bounds() }
+      is_in_reach = anchors.reaches_some(run.bounds, @reach)
     }
 
     if is_in_reach {
@@ -177,7 +219,9 @@ fn Sieve.hopeless_until(
       inside = run.last
     } else {
       proof if is_sure {
-        skipping_is_generous(anchors, run, @spots, points, start, inside, at, seconds, settings)
+        skipping_is_generous(
+          anchors, run, @reach, @spots, points, start, inside, at, seconds, settings,
+        )
       }
     }
 

@@ -148,6 +148,7 @@ pub fn find_stays(points: [Point], settings: Settings) -> List<Stay> {
     }
 
     end = stretch_end(points, first, settings) else {
+      if edit sieve is some(made) { made.note_false_start(points, first, settings) }
       first += 1
       continue
     }

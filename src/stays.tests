@@ -213,3 +213,18 @@ test "no time that a bird spends near one fix is missed, if it's long enough" (s
     }
   }
 }
+
+test "a tag that repeats two places a hair too far apart gets the plain version's stays" (
+  visits: List<(Bool, u8)>,
+) {
+  // These are seven nanometers over the radius apart, which is too little for the sieve to tell.
+  var fixes = List<Fix>()
+  for (is_first, hours) in visits.first_items(12) {
+    (latitude, longitude) = if is_first { (10.0, 10.0) } else { (10.0245154, 10.0000608) }
+    for _ in 0..=hours % 5 { fixes.push(at(fixes.size, latitude, longitude)) }
+  }
+
+  points = points_of(fixes)
+  settings = Settings { ..usual, stopover_radius_m: 2726, max_trip_s: 3 * hour }
+  expect find_stays(points, settings) == plain_stays(points, settings)
+}

@@ -8,7 +8,7 @@ part of sieve
 // No anchor's circle has more than `seconds` from `start` to `at`, or holds a point after `inside`.
 spec fn is_generous(
   anchors: Bounds,
-  spots: [Bounds],
+  spots: [Spot],
   points: [Point],
   start: Int,
   inside: Int,
@@ -17,7 +17,7 @@ spec fn is_generous(
   settings: Settings,
 ) -> Bool {
   spots.size == points.size and every a in 0..points.size {
-    if anchors.holds(spots[a]) {
+    if anchors.holds(spots[a].bounds()) {
       seconds_inside(points[a].place, points, start, at, settings) <= seconds
         and is_away_between(points[a].place, points, inside, at + 1, settings)
     }
@@ -27,7 +27,8 @@ spec fn is_generous(
 proof fn out_of_reach(
   anchors: Bounds,
   bounds: Bounds,
-  spots: [Bounds],
+  reach: Length,
+  spots: [Spot],
   points: [Point],
   a: Int,
   at: Int,
@@ -35,17 +36,18 @@ proof fn out_of_reach(
 ) {
   require are_spots_of(spots, points) and lines_are_shorter(points, settings.stopover_radius_m)
   require 0 <= a < points.size and 0 <= at < points.size
-  require anchors.holds(spots[a]) and bounds.holds(spots[at])
-  require not anchors.reaches_some(bounds, settings.stopover_radius_m)
+  require anchors.holds(spots[a].bounds()) and bounds.holds(spots[at].bounds())
+  require is_reach_of(reach, settings) and not anchors.reaches_some(bounds, reach)
   claim not is_inside(points[a].place, points, at, settings)
 
-  larger_boxes_reach(spots[a], spots[at], anchors, bounds, settings.stopover_radius_m)
+  larger_boxes_reach(spots[a].bounds(), spots[at].bounds(), anchors, bounds, reach)
 }
 
 proof fn skipping_is_generous(
   anchors: Bounds,
   run: Run,
-  spots: [Bounds],
+  reach: Length,
+  spots: [Spot],
   points: [Point],
   start: Int,
   inside: Int,
@@ -56,11 +58,11 @@ proof fn skipping_is_generous(
   require are_spots_of(spots, points) and lines_are_shorter(points, settings.stopover_radius_m)
   require 0 <= start <= inside <= at and is_run(at + 1, run, spots)
   require is_generous(anchors, spots, points, start, inside, at, seconds, settings)
-  require not anchors.reaches_some(run.bounds, settings.stopover_radius_m)
+  require is_reach_of(reach, settings) and not anchors.reaches_some(run.bounds, reach)
   claim is_generous(anchors, spots, points, start, inside, run.last, seconds, settings)
 
   prove every a in 0..points.size {
-    if anchors.holds(spots[a]) {
+    if anchors.holds(spots[a].bounds()) {
       seconds_inside(points[a].place, points, start, run.last, settings) <= seconds
         and is_away_between(points[a].place, points, inside, run.last + 1, settings)
     }
@@ -68,7 +70,7 @@ proof fn skipping_is_generous(
     prove every i in at + 1..run.last + 1 {
       not is_inside(points[a].place, points, i, settings)
     } by {
-      out_of_reach(anchors, run.bounds, spots, points, a, i, settings)
+      out_of_reach(anchors, run.bounds, reach, spots, points, a, i, settings)
     }
 
     no_seconds_away(points[a].place, points, at, run.last, settings)
@@ -78,7 +80,7 @@ proof fn skipping_is_generous(
 
 proof fn counting_is_generous(
   anchors: Bounds,
-  spots: [Bounds],
+  spots: [Spot],
   points: [Point],
   start: Int,
   inside: Int,
@@ -96,7 +98,7 @@ proof fn counting_is_generous(
 
   // A hop from a point that's outside adds nothing, and no span adds more than it lasts.
   prove every a in 0..points.size {
-    if anchors.holds(spots[a]) {
+    if anchors.holds(spots[a].bounds()) {
       seconds_inside(points[a].place, points, start, last, settings) <= more
     }
   } by {
@@ -108,7 +110,7 @@ proof fn counting_is_generous(
 
 proof fn falling_short_is_final(
   anchors: Bounds,
-  spots: [Bounds],
+  spots: [Spot],
   points: [Point],
   start: Size,
   inside: Size,
@@ -124,12 +126,27 @@ proof fn falling_short_is_final(
   claim is_dead_end(DeadEnd { first: start, last: inside, anchors }, spots, points, settings)
 
   prove every a in start..inside + 1 {
-    if anchors.holds(spots[a]) { starts_nothing(points, a, settings) }
+    if anchors.holds(spots[a].bounds()) { starts_nothing(points, a, settings) }
   } by {
     prove every last in a..points.size { not lingers(points, a, last, settings) } by {
       if last <= at {
         a_wider_span_has_more(points[a].place, points, start, a, last, at, settings)
       }
     }
+  }
+}
+
+// A stay that started at the later point would have started at the earlier one too.
+proof fn a_repeat_does_no_better(points: [Point], start: Size, repeat: Size, settings: Settings) {
+  require is_in_time_order(points) and start <= repeat < points.size
+  require identical(points[repeat].place, points[start].place)
+  require keeps_to(points[start].place, points, start, repeat, settings)
+  require starts_nothing(points, start, settings)
+  claim starts_nothing(points, repeat, settings)
+
+  prove every last in repeat..points.size { not lingers(points, repeat, last, settings) } by {
+    keeping_splits(points[start].place, points, start, repeat, last, settings)
+    a_wider_span_has_more(points[start].place, points, start, repeat, last, last, settings)
+    prove not lingers(points, start, last, settings)
   }
 }
