@@ -1,6 +1,7 @@
 // Checks that journeys which sit just on the wrong side of a setting take under 10 seconds each.
 // Its arguments are how many of each kind to draw, and the seed to draw them from.
 #include <stdarg.h>
+#include <string.h>
 #include "timed.h"
 
 enum { MILLION = 1000000, LIMIT_S = 10 };
@@ -218,6 +219,24 @@ static void any_two_perches(void) {
       heading * 180 / M_PI, perches.pace_s, (long)settings.max_trip_s, perches.error_m);
 }
 
+// With no trips allowed, checks the answer against that for a limit that no trip can meet.
+static void compare_with_short_trips(flyway_Settings settings, Answer answer) {
+  settings.max_trip_s = 1;
+  Answer other = ask(settings, "  With trips of a second: ");
+  EXPECT(answer.stopovers == other.stopovers && answer.set_aside == other.set_aside);
+  EXPECT(memcmp(&answer.first, &other.first, sizeof other.first) == 0);
+  EXPECT(memcmp(&answer.last, &other.last, sizeof other.last) == 0);
+}
+
+static void a_bird_that_sits_still(long min_stay_s, double error_m) {
+  flyway_Settings settings = usual;
+  settings.stopover_radius_m = 20;
+  settings.min_stay_s = min_stay_s;
+  size = 0;
+  for (long time = 0; size < MILLION; time++) report(time, (Spot){10, 10}, error_m);
+  compare_with_short_trips(settings, ask(settings, "Sitting still, with %.1f m of error: ", error_m));
+}
+
 int main(int argc, char **argv) {
   long draws = argc > 1 ? atol(argv[1]) : 8;
   srand48(argc > 2 ? atol(argv[2]) : 1);
@@ -225,4 +244,6 @@ int main(int argc, char **argv) {
   for (long i = 0; i < draws; i++) any_two_perches();
   a_flight_in_a_tailwind();
   two_perches_a_centimeter_too_far_apart();
+  a_bird_that_sits_still(7 * DAY, 4.1);
+  a_bird_that_sits_still(48 * HOUR, 4.5);
 }
