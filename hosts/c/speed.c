@@ -237,11 +237,34 @@ static void a_bird_that_sits_still(long min_stay_s, double error_m) {
   compare_with_short_trips(settings, ask(settings, "Sitting still, with %.1f m of error: ", error_m));
 }
 
+static void any_sitting_bird(void) {
+  flyway_Settings settings = usual;
+  settings.stopover_radius_m = of_any_size(2, 200);
+  long pace_s = of_any_size(1, 30);
+  settings.min_stay_s = pace_s * of_any_size(0.05 * MILLION, 0.9 * MILLION);
+
+  // The error is sized so that it's touch and go whether there's a stay. Some birds also sway slowly
+  // back and forth, by about the radius each way.
+  double sway_m = chance(0.6) ? 0 : settings.stopover_radius_m * (0.8 + 0.3 * drand48());
+  double error_m = settings.stopover_radius_m / (sway_m ? of_any_size(20, 5000) : 4 + 1.3 * drand48());
+  double sway_s = settings.min_stay_s * of_any_size(0.05, 2), heading = any_heading();
+  Spot perch = anywhere();
+  size = 0;
+  for (long time = 0; size < MILLION; time += pace_s) {
+    report(time, fly(perch, heading, sway_m * sin(2 * M_PI * time / sway_s)), error_m);
+  }
+
+  ask(settings, "At %.1f, %.1f for %ld s in %ld m, %ld s apart, sway %.1f m in %.0f s, error %.3f m: ",
+      perch.latitude, perch.longitude, (long)settings.min_stay_s, (long)settings.stopover_radius_m,
+      pace_s, sway_m, sway_s, error_m);
+}
+
 int main(int argc, char **argv) {
   long draws = argc > 1 ? atol(argv[1]) : 8;
   srand48(argc > 2 ? atol(argv[2]) : 1);
   for (long i = 0; i < draws; i++) any_fast_flight();
   for (long i = 0; i < draws; i++) any_two_perches();
+  for (long i = 0; i < draws; i++) any_sitting_bird();
   a_flight_in_a_tailwind();
   two_perches_a_centimeter_too_far_apart();
   a_bird_that_sits_still(7 * DAY, 4.1);
