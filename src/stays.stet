@@ -101,7 +101,7 @@ pub fn find_stays(points: [Point], settings: Settings) -> List<Stay> {
   var sieve: Sieve? = if settings.max_trip_s == 0 { none } else { Sieve(points, settings) }
 
   // The window is first..=last, and the points before `free` are taken by earlier stays.
-  var stays = List<Stay>(), free = 0, first = 0, last = 0, stray: Size = 0
+  var stays = List<Stay>(), free = 0, first = 0, last = 0, known_strays = List<Size>()
   while first < points.size {
     // The window's end never moves back, so the hops that it has passed needn't be checked again.
     invariant last <= first or is_unbroken(points, first, last, settings)
@@ -135,7 +135,7 @@ pub fn find_stays(points: [Point], settings: Settings) -> List<Stay> {
     is_ruled_out = if edit sieve is some(made) {
       made.rules_out(points, first, settings)
     } else {
-      strays(points, first, last, edit stray, settings)
+      strays(points, first, last, edit known_strays, settings)
     }
 
     if is_ruled_out {
@@ -166,9 +166,15 @@ fn lasts(first: Point, last: Point, settings: Settings) -> Bool {
   last.fix.time - first.fix.time >= settings.min_stay_s
 }
 
-// Returns whether a point of the window is outside the circle around its first. The latest one that
-// spoiled a window usually spoils the next too, so keeping it in `stray` saves a search.
-fn strays(points: [Point], first: Size, last: Size, edit stray: Size, settings: Settings) -> Bool {
+// Returns whether a point of the window is outside the circle around its first. A few points on
+// different sides spoil most windows, so those in `known` are tried first, the latest used first.
+fn strays(
+  points: [Point],
+  first: Size,
+  last: Size,
+  edit known: List<Size>,
+  settings: Settings,
+) -> Bool {
   proved require is_in_time_order(points)
     and first <= last < points.size
     and settings.max_trip_s == 0
@@ -184,11 +190,27 @@ fn strays(points: [Point], first: Size, last: Size, edit stray: Size, settings: 
     no_trip_no_stray(anchor, points, first, at, end, settings)
   }
 
-  if first < stray <= last and not is_near(anchor, points[stray], settings) { return true }
+  used =
+    known.find_last_where(at => first < at <= last and not is_near(anchor, points[at], settings))
+  if used is some(index) {
+    stray = known.remove(index)
+    known.push(stray)
+    return true
+  }
 
   window = points[first..last + 1]
   at = window.find_last_where(point => not is_near(anchor, point, settings)) else return false
-  stray = first + at
+
+  // If that took longer than trying the known ones, one more is worth knowing. The point that was
+  // found may be only just outside, so this looks as far back again, and takes the farthest.
+  searched = window.size - at
+  if searched > known.size + 1 {
+    from = max(at - searched, 0)
+    farthest = window[from..at + 1].find_max_by(point => (point.place - anchor).length_squared())
+    known.retain(stray => stray > first)
+    if farthest is some(offset) { known.push(first + from + offset) }
+  }
+
   true
 }
 
