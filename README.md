@@ -7,7 +7,7 @@ stet release flyway.stet --lib c -o out
 cc -O2 -iquote out hosts/c/demo.c out/libflyway.a -pthread -lm -o out/demo
 out/demo
 ```
-[hosts/c/demo.c](hosts/c/demo.c) follows a godwit from Alaska to New Zealand, before and after a late upload, shows a trip from its first stopover, and fits its track into a few points. Start from it. hosts/c/ also has the C tests and a load test, and `sh test/hosts.sh` builds and runs all three.
+[hosts/c/demo.c](hosts/c/demo.c) follows a godwit from Alaska to New Zealand, before and after a late upload, shows a trip from its first stopover, and fits its track into a few points. Start from it. hosts/c/ also has the C tests and a load test, and `sh test/hosts.sh` builds and runs all three. `sh test/speed.sh` times journeys that only just miss a setting.
 
 ## The calls
 out/flyway.h documents them. Times are seconds since 1970 (UTC), and coordinates are degrees times 10,000,000. A bird is any number that you choose.
@@ -79,11 +79,22 @@ A trip is a run of believed fixes outside a stopover's circle, between two insid
 - **A very coarse track can go round the other side of the world,** since each step takes the short way. A flight east along the equator from 105°E to 55°W, fitted into two points, goes west and counts no crossing of the date line. Its tolerance is 16,777 km.
 
 ## Speed
-An upload only stores its new fixes, so sending one again takes no room. After a new fix, the next question about that bird works its journey out again, which takes about 0.7 s for a million fixes, or 6 s if they're all noise and a minute apart. After that, a position takes under a microsecond, and a track or a list of trips takes time in proportion to its fixes. So does a fitted track: of a million fixes, 500 take about 3 microseconds, and all of them 30 ms. A million fixes need up to about 260 MB at the peak.
+An upload only stores its new fixes, so sending one again takes no room. After a new fix, the next question about that bird works its journey out again, which takes about 0.7 s for a million fixes, or 5 s if they're all noise and a minute apart. After that, a position takes under a microsecond, and a track or a list of trips takes time in proportion to its fixes. So does a fitted track: of a million fixes, 500 take about 3 microseconds, and all of them 30 ms. A million fixes need up to about 260 MB at the peak.
 
-With six-hour trips allowed, a million fixes that are 30 seconds apart take 0.4 to 3 s, depending on how often the bird comes back to a place without staying. The slowest that we found took 36 s. Its tag scattered its fixes over 600 m, the radius was 200 m, and every two weeks a silence came just before the least time was reached.
+With six-hour trips allowed, a million fixes that are 30 seconds apart take 0.4 to 3 s, depending on how often the bird comes back to a place without staying.
 
-Ask after a run of uploads, and not after each: 10,000 new fixes with a question after every one take 13 s. Many fixes that all contradict each other cost more too. A million of noise that are a second apart take a minute. Two stuck clock times with 20,000 fixes each take 13 s, and twice as many take four times as long.
+Journeys that only just miss a setting take a few seconds. These are the slowest of hundreds that we drew of each kind, all over the globe:
+- 3 s for a 48-hour flight at or over the top speed, with a fix each second and up to 100 m of error.
+- 2 s for a million fixes at two perches just over the radius apart, with trips allowed and an error of up to a fifth of the radius.
+- 2 s for a million fixes of a sitting bird whose scatter only just spoils each stay, with no trips allowed.
+
+**These are still slow:**
+- **A flight over the top speed that pauses or turns back, and keeps to the same great circle,** if its fixes are good to under a meter. Thousands of routes are then all but equally short, and each has to be measured. With a fix each second for 48 hours, that took from 11 s to four minutes. With 3 m of error it takes 2 s.
+- **A 48-hour flight over the top speed with kilometers of error,** and a fix each second, took up to 25 s.
+- **With trips allowed, scatter that's about as wide as the radius.** A million fixes took 36 s with 600 m of scatter and a radius of 200 m, when every two weeks a silence came just before the least time was reached. A second apart at two perches, with an error of 4 m and a radius of 5 m, they took nearly three minutes. Most such birds take under 10 s.
+- **With trips allowed, two perches just over the radius apart, whose fixes only scatter across the line between them.** With 3 m of error east and west, and none north and south, a million fixes took 36 s. Longer trips and denser fixes may take longer.
+- **Many fixes that all contradict each other.** A million of noise that are a second apart take a minute or two. Two stuck clock times with 20,000 fixes each take up to 13 s, and twice as many take four times as long.
+- **A question after every upload.** 10,000 new fixes take 13 s that way, so ask after a run of uploads.
 
 ## What's proved
 These hold for every call that returns. A believed fix is one that isn't set aside.
@@ -130,7 +141,7 @@ The tests in tests/ check a store's answers against separate formulas, on genera
 - The distance between two places, and which fix is farthest from a step and by how much.
 - Where an estimate lies, and that it and a distance go the short way across the date line.
 - The distance of a period that starts at or after the first fix, or ends before the last.
-- That as few fixes as possible are set aside when some have to be, against a search of every subset.
+- That as few fixes as possible are set aside when some have to be, against a search of every subset. On flights over the top speed, each route also matches, to the last bit, a plain version that tries every pair of fixes.
 - That a straight line, with its ends rounded to micrometers, is within a radius whenever the way along the surface is.
 - That no fix is measured as more than half the world from a line.
 - Which center a stopover gets, against a plain version.
@@ -138,5 +149,6 @@ The tests in tests/ check a store's answers against separate formulas, on genera
 - That a track is simplified at all: on short journeys, it has just the points that the textbook Douglas-Peucker keeps. A long, regular zigzag can keep over eight times as many.
 - The order of `birds`, `set_aside` and `trips`, and which fix or setting a refusal names.
 - The C interface, and journeys of 200,000 fixes in 13 awkward shapes, with trips allowed and without, each under a time limit.
+- That fast flights, pairs of perches and sitting birds, of the sizes under Speed, take under 10 s each.
 
 Five cases that should be impossible are checked at run time, and would abort: an angle out of range, a place at the center of the Earth, a place above its surface, a straight line wider than the Earth, and a journey that wasn't worked out.
