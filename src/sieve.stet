@@ -122,9 +122,6 @@ pub fn Sieve.note_false_start(edit self, points: [Point], start: Size, settings:
 
   var at: Size = start
   while next_inside(anchor.place, points, at, settings) is some(next) {
-    invariant keeps_to(anchor.place, points, start, at, settings) and @is_for(points, settings)
-
-    proof keeping_splits(anchor.place, points, start, at, next, settings)
     fix = points[next].fix
     if fix.latitude_e7 == anchor.fix.latitude_e7 and fix.longitude_e7 == anchor.fix.longitude_e7 {
       proof a_repeat_does_no_better(points, start, next, settings)

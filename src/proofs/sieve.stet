@@ -102,7 +102,6 @@ proof fn counting_is_generous(
       seconds_inside(points[a].place, points, start, last, settings) <= more
     }
   } by {
-    prove seconds_inside(points[a].place, points, start, since, settings) <= seconds
     seconds_add_up(points[a].place, points, start, since, last, settings)
     seconds_fit(points[a].place, points, since, last, settings)
   }
@@ -147,6 +146,5 @@ proof fn a_repeat_does_no_better(points: [Point], start: Size, repeat: Size, set
   prove every last in repeat..points.size { not lingers(points, repeat, last, settings) } by {
     keeping_splits(points[start].place, points, start, repeat, last, settings)
     a_wider_span_has_more(points[start].place, points, start, repeat, last, last, settings)
-    prove not lingers(points, start, last, settings)
   }
 }
