@@ -85,7 +85,7 @@ With six-hour trips allowed, a million fixes that are 30 seconds apart take 0.4 
 
 Journeys that only just miss a setting take a few seconds. These are the slowest of hundreds that we drew of each kind, all over the globe:
 - 3 s for a 48-hour flight at or over the top speed, with a fix each second and up to 100 m of error.
-- 2 s for a million fixes at two perches just over the radius apart, with trips allowed and an error of up to a fifth of the radius.
+- 2 s for a million fixes at two perches just over the radius apart, with trips allowed and an error of up to a fifth of the radius, and at most 30 m.
 - 2 s for a million fixes of a sitting bird whose scatter only just spoils each stay, with no trips allowed.
 
 **These are still slow:**

@@ -35,7 +35,9 @@ static Spot fly(Spot from, double heading, double meters) {
 static bool chance(double share) { return drand48() < share; }
 
 // Draws a number that's as likely to be small as large.
-static double of_any_size(double least, double most) { return least * pow(most / least, drand48()); }
+static double of_any_size(double least, double most) {
+  return least * pow(most / least, drand48());
+}
 
 // Often on the equator, on the date line or near a pole.
 static Spot anywhere(void) {
@@ -121,7 +123,7 @@ static void make_flight(Flight flight) {
 }
 
 static void a_flight_in_a_tailwind(void) {
-  Flight flight = {.start = {0, 10}, .heading = M_PI / 2, .speed_mps = 0.0002788 * meters_per_degree};
+  Flight flight = {{0, 10}, .heading = M_PI / 2, .speed_mps = 0.0002788 * meters_per_degree};
   make_flight(flight);
   EXPECT(size == 172945 && fixes[size - 1].longitude_e7 == 581766400);
   Answer answer = ask(usual, "A flight in a tailwind: ");
@@ -148,7 +150,8 @@ static void any_fast_flight(void) {
   flight.swing_mps = chance(0.7) ? 0 : of_any_size(0.01, 5);
   flight.steers_by_compass = chance(0.5);
   make_flight(flight);
-  Answer answer = ask(settings, "From %.1f, %.1f at %.0f by %s, %.3f +-%.2f m/s against %ld, error %.2f m: ",
+  Answer answer = ask(settings,
+                      "From %.1f, %.1f at %.0f by %s, %.3f +-%.2f m/s against %ld, error %.2f m: ",
                       flight.start.latitude, flight.start.longitude, flight.heading * 180 / M_PI,
                       flight.steers_by_compass ? "compass" : "great circle", flight.speed_mps,
                       flight.swing_mps, (long)settings.max_speed_mps, flight.error_m);
@@ -207,25 +210,18 @@ static void any_two_perches(void) {
   Perches perches = {.first = anywhere()};
   perches.pace_s = of_any_size(1, 60);
   perches.switch_s = (25 + lrand48() % 22) * HOUR;
-  perches.error_m = chance(0.3) ? 0 : of_any_size(0.001, fmin(settings.stopover_radius_m / 5.0, 30));
+  double most_error_m = fmin(settings.stopover_radius_m / 5.0, 30);
+  perches.error_m = chance(0.3) ? 0 : of_any_size(0.001, most_error_m);
 
   // With errors, it's the nearest fixes of the two perches that may be just too far apart.
   double over_m = of_any_size(0.001, 0.1) + 9 * drand48() * perches.error_m;
   double heading = any_heading();
   perches.second = fly(perches.first, heading, settings.stopover_radius_m + over_m);
   make_perches(perches);
-  ask(settings, "At %.1f, %.1f and %.3f m over %ld m at %.0f, %ld s apart, trips %ld s, error %.3f m: ",
+  ask(settings,
+      "At %.1f, %.1f and %.3f m over %ld m at %.0f, %ld s apart, trips %ld s, error %.3f m: ",
       perches.first.latitude, perches.first.longitude, over_m, (long)settings.stopover_radius_m,
       heading * 180 / M_PI, perches.pace_s, (long)settings.max_trip_s, perches.error_m);
-}
-
-// With no trips allowed, checks the answer against that for a limit that no trip can meet.
-static void compare_with_short_trips(flyway_Settings settings, Answer answer) {
-  settings.max_trip_s = 1;
-  Answer other = ask(settings, "  With trips of a second: ");
-  EXPECT(answer.stopovers == other.stopovers && answer.set_aside == other.set_aside);
-  EXPECT(memcmp(&answer.first, &other.first, sizeof other.first) == 0);
-  EXPECT(memcmp(&answer.last, &other.last, sizeof other.last) == 0);
 }
 
 static void a_bird_that_sits_still(long min_stay_s, double error_m) {
@@ -234,7 +230,14 @@ static void a_bird_that_sits_still(long min_stay_s, double error_m) {
   settings.min_stay_s = min_stay_s;
   size = 0;
   for (long time = 0; size < MILLION; time++) report(time, (Spot){10, 10}, error_m);
-  compare_with_short_trips(settings, ask(settings, "Sitting still, with %.1f m of error: ", error_m));
+  Answer answer = ask(settings, "Sitting still, with %.1f m of error: ", error_m);
+
+  // No trip can meet this limit, so it has to give the same stopovers.
+  settings.max_trip_s = 1;
+  Answer other = ask(settings, "With trips of a second: ");
+  EXPECT(answer.stopovers == other.stopovers && answer.set_aside == other.set_aside);
+  EXPECT(memcmp(&answer.first, &other.first, sizeof other.first) == 0);
+  EXPECT(memcmp(&answer.last, &other.last, sizeof other.last) == 0);
 }
 
 static void any_sitting_bird(void) {
@@ -243,10 +246,11 @@ static void any_sitting_bird(void) {
   long pace_s = of_any_size(1, 30);
   settings.min_stay_s = pace_s * of_any_size(0.05 * MILLION, 0.9 * MILLION);
 
-  // The error is sized so that it's touch and go whether there's a stay. Some birds also sway slowly
-  // back and forth, by about the radius each way.
+  // The error is sized so that it's touch and go whether there's a stay. Some birds also sway
+  // slowly back and forth, by about the radius each way.
   double sway_m = chance(0.6) ? 0 : settings.stopover_radius_m * (0.8 + 0.3 * drand48());
-  double error_m = settings.stopover_radius_m / (sway_m ? of_any_size(20, 5000) : 4 + 1.3 * drand48());
+  double errors_per_radius = sway_m ? of_any_size(20, 5000) : 4 + 1.3 * drand48();
+  double error_m = settings.stopover_radius_m / errors_per_radius;
   double sway_s = settings.min_stay_s * of_any_size(0.05, 2), heading = any_heading();
   Spot perch = anywhere();
   size = 0;
@@ -254,7 +258,8 @@ static void any_sitting_bird(void) {
     report(time, fly(perch, heading, sway_m * sin(2 * M_PI * time / sway_s)), error_m);
   }
 
-  ask(settings, "At %.1f, %.1f for %ld s in %ld m, %ld s apart, sway %.1f m in %.0f s, error %.3f m: ",
+  ask(settings,
+      "At %.1f, %.1f for %ld s in %ld m, %ld s apart, sway %.1f m in %.0f s, error %.3f m: ",
       perch.latitude, perch.longitude, (long)settings.min_stay_s, (long)settings.stopover_radius_m,
       pace_s, sway_m, sway_s, error_m);
 }
