@@ -10,12 +10,12 @@ fn spans(fixes: [Fix]) -> List<(Int, Int)> {
 }
 
 // One fix an hour, at these longitudes on the equator.
-fn hourly(longitudes: [F64]) -> List<Fix> {
+fn on_equator(longitudes: [F64]) -> List<Fix> {
   List.filled_by(longitudes.size, i => at(i, 0.0, longitudes[i]))
 }
 
 test "a stay runs from the first fix in its area to the last" {
-  expect spans(hourly([0.0, 1.0, 1.01, 1.0, 0.99, 1.0, 1.0, 1.02, 1.0, 2.0])) == [(1, 8)]
+  expect spans(on_equator([0.0, 1.0, 1.01, 1.0, 0.99, 1.0, 1.0, 1.02, 1.0, 2.0])) == [(1, 8)]
 }
 
 test "a stay has to last the whole of the least time" {
@@ -55,7 +55,7 @@ test "a silence that's allowed can start a stay earlier, and so move its circle"
 
 test "a fix on the way in doesn't cut a stay in two" {
   roost = [1.0, 1.0, 1.0, 1.0, 1.0, 1.0, 1.0].list()
-  expect spans(hourly([0.96].list() + roost + [1.02] + roost)) == [(0, 15)]
+  expect spans(on_equator([0.96].list() + roost + [1.02] + roost)) == [(0, 15)]
 }
 
 test "a stay on the date line has its center there" {
@@ -71,25 +71,26 @@ fn outline(fixes: [Fix], max_trip_hours: Int) -> List<(Int, Int, List<(Int, Int)
 }
 
 test "a trip pauses the count toward the least time, and doesn't restart it" {
-  fixes = hourly([1.0, 1.0, 1.0, 1.0, 1.5, 1.0, 1.5, 1.0, 1.0, 1.0, 1.0])
+  fixes = on_equator([1.0, 1.0, 1.0, 1.0, 1.5, 1.0, 1.5, 1.0, 1.0, 1.0, 1.0])
   expect outline(fixes, 2) == [(0, 10, [(3, 5), (5, 7)])]
   expect outline(fixes, 1) == [] and outline(fixes[..10], 2) == []
 }
 
 test "a stay doesn't extend back through a trip into the stay before it" {
-  fixes = hourly([1.0, 1.5, 1.0].list() + List.filled(6, 1.0) + [1.5, 1.0] + List.filled(7, 1.5))
+  fixes =
+    on_equator([1.0, 1.5, 1.0].list() + List.filled(6, 1.0) + [1.5, 1.0] + List.filled(7, 1.5))
   expect outline(fixes, 2) == [(0, 10, [(0, 2), (8, 10)]), (11, 17, [])]
 }
 
 test "a rest during an allowed trip isn't a stay of its own" {
-  fixes = hourly(List.filled(7, 1.0) + List.filled(7, 1.5) + [1.0])
+  fixes = on_equator(List.filled(7, 1.0) + List.filled(7, 1.5) + [1.0])
   expect outline(fixes, 8) == [(0, 14, [(6, 14)])]
   expect outline(fixes, 7) == [(0, 6, []), (7, 13, [])]
 }
 
 test "the mean is the center only if its own stay spans the stretch, and has the least time" {
   // The mean is too far east to hold the point at hour 2, which then costs two hours.
-  fixes = hourly([1.0, 1.04, 0.96, 1.04, 1.04, 1.04, 1.04, 1.04, 1.04])
+  fixes = on_equator([1.0, 1.04, 0.96, 1.04, 1.04, 1.04, 1.04, 1.04, 1.04])
   (max_trip_s, size, center) = each((2 * hour, 9, 1.0228571), (2 * hour, 8, 1.0), (hour, 9, 1.0))
   stays = find_stays(points_of(fixes[..size]), Settings { ..usual, max_trip_s })
   expect stays.map(stay => (stay.first, stay.last, stay.center.longitude_e7))
@@ -97,7 +98,7 @@ test "the mean is the center only if its own stay spans the stretch, and has the
 }
 
 test "a trip that's allowed can start a stay earlier, and so split it" {
-  fixes = hourly([0.97, 1.5].list() + List.filled(4, 1.0) + [1.03] + List.filled(4, 1.0))
+  fixes = on_equator([0.97, 1.5].list() + List.filled(4, 1.0) + [1.03] + List.filled(4, 1.0))
   whole = fixes + List.filled_by(7, i => at(11 + i, 0.0, 1.042))
   expect outline(whole, 0) == [(2, 17, [])]
   expect outline(whole, 2) == [(0, 10, [(0, 2)]), (11, 17, [])]

@@ -1,4 +1,4 @@
-// Checks what a caller gets from a store against SPEC.md and NOTES.md, under any settings.
+// Checks what a caller gets from a store against the rules, under any settings.
 
 import random { Rng }
 import /flyway { Store, TooFewPoints }
@@ -8,14 +8,9 @@ import /src/samples { at, usual }
 import /src/track { TrackPoint }
 import ./globe { fix_at, fly, meters, meters_off_course, spot_at, spot_of }
 import ./scenarios { Scenario, scenario_from }
+import ./stores { bird, store_with }
 
-const bird = 7
-
-fn store_with(scenario: Scenario) -> Store {
-  var store = Store(scenario.settings)
-  for burst in scenario.fixes.chunks(10) { store.add(bird, burst) }
-  store
-}
+fn store_for(scenario: Scenario) -> Store { store_with(scenario.fixes, scenario.settings) }
 
 fn drawn(edit store: Store, meters_per_pixel: F64) -> List<Fix> {
   store.track(bird, meters_per_pixel).map(point => point.fix)
@@ -41,7 +36,7 @@ fn expect_within(tolerance_m: F64, track: [Fix], fixes: [Fix]) {
 }
 
 test "no believed fix is more than a pixel from its part of the track" (seed: Int) {
-  var store = store_with(scenario_from(seed))
+  var store = store_for(scenario_from(seed))
   fixes = believed(edit store)
   for scale in scales() { expect_within(scale, drawn(edit store, scale), fixes) }
 }
@@ -52,11 +47,11 @@ test "a track uses the coarsest level whose tolerance is at most a pixel" {
   within = fix_at(middle.time, fly(spot_of(middle), 0.0, tolerance - 0.05))
   beyond = fix_at(middle.time, fly(spot_of(middle), 0.0, tolerance + 0.05))
 
-  var store = store_with(Scenario { settings: usual, fixes: [start, within, end] })
+  var store = store_with([start, within, end], usual)
   expect drawn(edit store, tolerance - 0.01) == [start, within, end]
   expect drawn(edit store, tolerance) == [start, end]
 
-  store = store_with(Scenario { settings: usual, fixes: [start, beyond, end] })
+  store = store_with([start, beyond, end], usual)
   expect drawn(edit store, 4.0 * tolerance - 0.01) == [start, beyond, end]
 }
 
@@ -80,14 +75,14 @@ fn marked_in(track: [TrackPoint]) -> List<(Fix, Fix)> {
 
 test "a track marks just the silences that are over the store's limit" (seed: Int) {
   scenario = scenario_from(seed)
-  var store = store_with(scenario)
+  var store = store_for(scenario)
   gaps = gaps_in(believed(edit store), scenario.settings.max_gap_s)
   for scale in scales() { expect marked_in(store.track(bird, scale)) == gaps }
 }
 
 test "a number of points is refused just when it can't hold what a track must keep" (seed: Int) {
   scenario = scenario_from(seed)
-  var store = store_with(scenario)
+  var store = store_for(scenario)
   fixes = believed(edit store)
   var needed = Set.of(fixes.first_items(1) + fixes.last_items(1))
   for (from, to) in gaps_in(fixes, scenario.settings.max_gap_s) { needed.extend([from, to]) }
@@ -105,7 +100,7 @@ test "a number of points is refused just when it can't hold what a track must ke
 
 test "a fitted track fits, is within its tolerance and marks just the gaps" (seed: Int) {
   scenario = scenario_from(seed)
-  var store = store_with(scenario)
+  var store = store_for(scenario)
   fixes = believed(edit store)
   for room in 2..=fixes.size {
     track = store.fitted_track(bird, room) catch _ { continue }
@@ -116,7 +111,7 @@ test "a fitted track fits, is within its tolerance and marks just the gaps" (see
 }
 
 test "a fitted track is what trying one scale after another would find" (seed: Int) {
-  var store = store_with(scenario_from(seed))
+  var store = store_for(scenario_from(seed))
   tolerances = List.filled_by(10, n => if n == 0 { 0.0 } else { 4.0.powi(n) })
   by_scale = tolerances.map(scale => store.track(bird, scale))
   for room in 2..by_scale[0].size + 3 {
@@ -139,7 +134,7 @@ fn is_flyable(from: Fix, to: Fix, speed: Int) -> Bool {
 test "the believed fixes are the most that can be flown at the store's top speed" (seed: Int) {
   scenario = scenario_from(seed)
   speed = scenario.settings.max_speed_mps
-  var store = store_with(scenario)
+  var store = store_for(scenario)
   route = believed(edit store)
   for i in 1..route.size { expect is_flyable(route[i - 1], route[i], speed) }
 
@@ -194,7 +189,7 @@ test "a period gets its share of each hop, by the store's gap limit, stopovers a
   seed: Int,
 ) {
   scenario = scenario_from(seed)
-  var store = store_with(scenario), rng = random.new(seed)
+  var store = store_for(scenario), rng = random.new(seed)
   for _ in 0..40 {
     (from, to) = (any_time(edit rng, scenario.fixes), any_time(edit rng, scenario.fixes))
     given = store.distance(bird, from, to)
@@ -209,7 +204,7 @@ test "a period gets its share of each hop, by the store's gap limit, stopovers a
 
 test "an estimate is where a steady flight by the shortest way would be" (seed: Int) {
   scenario = scenario_from(seed)
-  var store = store_with(scenario), rng = random.new(seed)
+  var store = store_for(scenario), rng = random.new(seed)
   fixes = believed(edit store)
   for i in 1..fixes.size {
     (from, to) = (spot_of(fixes[i - 1]), spot_of(fixes[i]))
@@ -233,7 +228,7 @@ test "a stopover keeps the store's settings, and lists each trip outside its cir
   scenario = scenario_from(seed)
   chosen_s = scenario.settings.max_stopover_silence_s
   allowed_s = if chosen_s > 0 { chosen_s } else { scenario.settings.max_gap_s }
-  var store = store_with(scenario)
+  var store = store_for(scenario)
   fixes = believed(edit store)
   var listed = store.trips(bird).reversed()
   for index, stop in store.stopovers(bird) {
@@ -270,9 +265,8 @@ test "a stopover keeps the store's settings, and lists each trip outside its cir
 
 test "a new store that's given the saved fixes has the same journey" (seed: Int) {
   scenario = scenario_from(seed)
-  var store =
-    store_with(Scenario { ..scenario, fixes: scenario.fixes + scenario.fixes.first_items(5) })
-  var restored = store_with(Scenario { ..scenario, fixes: store.fixes(bird) })
+  var store = store_with(scenario.fixes + scenario.fixes.first_items(5), scenario.settings)
+  var restored = store_with(store.fixes(bird), scenario.settings)
   expect restored.stopovers(bird) == store.stopovers(bird)
   expect restored.trips(bird) == store.trips(bird)
   expect restored.set_aside(bird) == store.set_aside(bird)
@@ -283,7 +277,7 @@ test "a new store that's given the saved fixes has the same journey" (seed: Int)
 
 test "fixes with no position are set aside, and change no other answer" (seed: Int) {
   scenario = scenario_from(seed)
-  var store = store_with(scenario), rng = random.new(seed), lost = List<Fix>()
+  var store = store_for(scenario), rng = random.new(seed), lost = List<Fix>()
 
   // They come in runs that can outnumber the real fixes, before, among and after those.
   for _ in 0..rng.below(5) {
@@ -294,7 +288,7 @@ test "fixes with no position are set aside, and change no other answer" (seed: I
     }
   }
 
-  var failed = store_with(Scenario { ..scenario, fixes: scenario.fixes + lost })
+  var failed = store_with(scenario.fixes + lost, scenario.settings)
   expect Set.of(failed.set_aside(bird)) == Set.of(store.set_aside(bird) + lost)
   expect failed.stopovers(bird) == store.stopovers(bird)
   expect failed.trips(bird) == store.trips(bird)
@@ -315,7 +309,7 @@ test "fixes with no position are set aside, and change no other answer" (seed: I
 test "the generated journeys often have each thing that the rules are about" {
   var stopped = 0, jumped = 0, silent = 0, crossed = 0, simplified = 0, slept = 0, returned = 0
   for seed in 0..100 {
-    var store = store_with(scenario_from(seed))
+    var store = store_for(scenario_from(seed))
     full = store.track(bird, 0.0)
     if store.stopovers(bird).size > 1 { stopped += 1 }
     if store.trips(bird).size > 0 { returned += 1 }

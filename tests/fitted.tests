@@ -3,16 +3,7 @@
 import /flyway { Store, TooFewPoints }
 import /src/fix { Fix }
 import /src/samples { at, hour }
-import /src/settings { Settings }
-
-const bird = 7
-
-const two_day_stays = Settings {
-  max_speed_mps: 30,
-  max_gap_s: 12 * hour,
-  stopover_radius_m: 5000,
-  min_stay_s: 48 * hour,
-}
+import ./stores { bird, store_with }
 
 const flight: List<Fix> = [
   at(0, 0.0, 10.0),
@@ -21,12 +12,6 @@ const flight: List<Fix> = [
   at(3, 0.07, 11.5),
   at(4, 0.0, 12.0),
 ]
-
-fn store_with(fixes: [Fix]) -> Store {
-  var store = Store(two_day_stays)
-  store.add(bird, fixes)
-  store
-}
 
 // The hours of the track's points, and its tolerance.
 fn fitted(edit store: Store, max_points: Int) -> (List<Int>, F64) {

@@ -1,39 +1,15 @@
 // Tags that lose their position, sleep at night or report late.
 
-import /flyway { Store }
 import /src/fix { Fix }
 import /src/odometer { Distance }
 import /src/samples { at, hour }
 import /src/settings { Settings }
 import /src/sphere { Position }
 import /src/whereabouts { Hop }
+import ./stores { bird, hourly, stopover_hours, store_with, two_day_stays, whole_distance }
 
-const bird = 7
-
-const two_day_stays = Settings {
-  max_speed_mps: 30,
-  max_gap_s: 12 * hour,
-  stopover_radius_m: 5000,
-  min_stay_s: 48 * hour,
-}
-
-fn store_with(fixes: [Fix], max_stopover_silence_s: Int = 0) -> Store {
-  var store = Store(Settings { ..two_day_stays, max_stopover_silence_s })
-  store.add(bird, fixes)
-  store
-}
-
-// A fix at one place for each hour from `first` to `last`, including both.
-fn hourly(first: Int, last: Int, latitude: F64, longitude: F64) -> List<Fix> {
-  List.filled_by(last - first + 1, i => at(first + i, latitude, longitude))
-}
-
-fn stopover_hours(edit store: Store) -> List<(Int, Int)> {
-  store.stopovers(bird).map(stop => (stop.arrival.time / hour, stop.departure.time / hour))
-}
-
-fn whole_distance(edit store: Store) -> Distance {
-  store.distance(bird, Int.min_value(), Int.max_value())
+fn allowing_silence(seconds: Int) -> Settings {
+  Settings { ..two_day_stays, max_stopover_silence_s: seconds }
 }
 
 test "a week with no position makes no stopover and no distance" {
@@ -94,15 +70,15 @@ fn solar_fixes() -> List<Fix> {
 }
 
 test "a solar tag shows a stopover only if the whole of its nightly silence is allowed" {
-  var store = store_with(solar_fixes(), each(14 * hour, Int.max_value()))
+  var store = store_with(solar_fixes(), allowing_silence(each(14 * hour, Int.max_value())))
   expect stopover_hours(edit store) == [(7, 473)]
 
-  store = store_with(solar_fixes(), each(14 * hour - 1, 0))
+  store = store_with(solar_fixes(), allowing_silence(each(14 * hour - 1, 0)))
   expect stopover_hours(edit store) == []
 }
 
 test "a solar tag's nights are gaps, whether or not they're in a stopover" {
-  var store = store_with(solar_fixes(), each(14 * hour, 14 * hour - 1, 0))
+  var store = store_with(solar_fixes(), allowing_silence(each(14 * hour, 14 * hour - 1, 0)))
   expect store.position_at(bird, 24 * hour)
     == :in_gap(Hop { before: at(17, 52.0, 4.0), after: at(31, 52.01, 4.0) })
 
@@ -115,12 +91,14 @@ test "a solar tag's nights are gaps, whether or not they're in a stopover" {
 }
 
 test "a bird that moves on during a silence that's allowed has two stopovers" {
-  var store = store_with(hourly(0, 48, 52.0, 4.0) + hourly(62, 110, 53.0, 4.0), 14 * hour)
+  fixes = hourly(0, 48, 52.0, 4.0) + hourly(62, 110, 53.0, 4.0)
+  var store = store_with(fixes, allowing_silence(14 * hour))
   expect stopover_hours(edit store) == [(0, 48), (62, 110)]
 }
 
 test "a silence that isn't a gap can end a stopover, until a fix with a position fills it" {
-  var store = store_with(hourly(0, 48, 52.0, 4.0) + hourly(51, 99, 52.0, 4.0), 2 * hour)
+  fixes = hourly(0, 48, 52.0, 4.0) + hourly(51, 99, 52.0, 4.0)
+  var store = store_with(fixes, allowing_silence(2 * hour))
   expect stopover_hours(edit store) == [(0, 48), (51, 99)]
   estimate = store.position_at(bird, 49 * hour)
   expect estimate is :estimated(_)
@@ -145,12 +123,8 @@ test "a tag that's a second late loses its stopover, unless a setting leaves a m
   var store = store_with(fixes)
   expect stopover_hours(edit store) == []
 
-  store = Store(
-    each(
-      Settings { ..two_day_stays, max_gap_s: 13 * hour },
-      Settings { ..two_day_stays, max_stopover_silence_s: 13 * hour },
-    )
-  )
-  store.add(bird, fixes)
+  with_margin =
+    each(Settings { ..two_day_stays, max_gap_s: 13 * hour }, allowing_silence(13 * hour))
+  store = store_with(fixes, with_margin)
   expect stopover_hours(edit store) == [(0, 720)]
 }

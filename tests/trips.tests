@@ -6,34 +6,16 @@ import /src/odometer { Distance }
 import /src/samples { at, e7, hour }
 import /src/settings { Settings }
 import /src/sphere { Position }
+import ./stores { bird, hourly, store_with, two_day_stays }
 
-const bird = 7
-
-const six_hour_trips = Settings {
-  max_speed_mps: 30,
-  max_gap_s: 12 * hour,
-  stopover_radius_m: 5000,
-  min_stay_s: 48 * hour,
-  max_trip_s: 6 * hour,
-}
+const six_hour_trips = allowing(6 * hour)
 
 // Three latitudes, on longitude 4°E.
 const home = 52.0
 const field = 52.2
 const far_field = 52.3
 
-fn store_with(fixes: [Fix], settings: Settings = six_hour_trips) -> Store {
-  var store = Store(settings)
-  store.add(bird, fixes)
-  store
-}
-
-fn allowing(max_trip_s: Int) -> Settings { Settings { ..six_hour_trips, max_trip_s } }
-
-// A fix at one place for each hour from `first` to `last`, including both.
-fn hourly(first: Int, last: Int, latitude: F64, longitude: F64 = 4.0) -> List<Fix> {
-  List.filled_by(last - first + 1, i => at(first + i, latitude, longitude))
-}
+fn allowing(max_trip_s: Int) -> Settings { Settings { ..two_day_stays, max_trip_s } }
 
 // Puts other fixes in place of those that have the same times.
 fn replacing(fixes: [Fix], others: [Fix]) -> List<Fix> {
@@ -101,7 +83,7 @@ test "a trip that's too long ends a stopover" {
 
 test "a bird that feeds elsewhere each day has a stopover only if trips are allowed" {
   fixes = List.filled_by(240, i => at(i, if 10 <= i % 24 <= 12 { field } else { home }, 4.0))
-  var store = store_with(fixes)
+  var store = store_with(fixes, six_hour_trips)
   expect stopovers(edit store) == [(0, 239, 10, 40.0)]
   expect trips(edit store)
     == List.filled_by(10, day => (0, 24 * day + 9, 24 * day + 10, 24 * day + 13))
@@ -113,7 +95,7 @@ test "a bird that feeds elsewhere each day has a stopover only if trips are allo
 }
 
 test "time on a trip doesn't count toward the least time" {
-  var store = store_with(replacing(hourly(0, 49, home), [at(20, field, 4.0)]))
+  var store = store_with(replacing(hourly(0, 49, home), [at(20, field, 4.0)]), six_hour_trips)
   expect stopovers(edit store) == [] and trips(edit store) == []
   expect_distance(edit store, Distance { flown_m: 44_478.0 })
 
@@ -124,7 +106,7 @@ test "time on a trip doesn't count toward the least time" {
 
 test "a bird that isn't back yet has departed, until an upload shows it back in time" {
   (fixes, back) = (hourly(0, 60, home) + hourly(61, 63, field), at(66, home, 4.0))
-  var store = store_with(fixes)
+  var store = store_with(fixes, six_hour_trips)
   expect stopovers(edit store) == [(0, 60, 0, 0.0)] and trips(edit store) == []
   expect_distance(edit store, Distance { flown_m: 22_239.0 })
 
@@ -132,7 +114,7 @@ test "a bird that isn't back yet has departed, until an upload shows it back in 
   expect stopovers(edit store) == [(0, 66, 1, 6.0)] and trips(edit store) == [(0, 60, 61, 66)]
   expect_distance(edit store, Distance { on_trips_m: 44_478.0 })
 
-  store = store_with(fixes + [Fix { ..back, time: back.time + 1 }])
+  store = store_with(fixes + [Fix { ..back, time: back.time + 1 }], six_hour_trips)
   expect stopovers(edit store) == [(0, 60, 0, 0.0)] and trips(edit store) == []
   expect_distance(edit store, Distance { flown_m: 44_478.0 })
 }
@@ -151,13 +133,13 @@ test "a trip can hold a gap, but a silence that's too long ends its stopover" {
 }
 
 test "an allowed silence in the circle isn't a trip, even if it's longer than one may be" {
-  var store = store_with(hourly(0, 20, home) + hourly(32, 48, home))
+  var store = store_with(hourly(0, 20, home) + hourly(32, 48, home), six_hour_trips)
   expect stopovers(edit store) == [(0, 48, 0, 0.0)] and trips(edit store) == []
 }
 
 test "a stopover extends back through a trip" {
   arriving = [at(0, 52.04, 4.0), at(1, field, 4.0)].list()
-  var store = store_with(arriving + hourly(2, 30, home) + hourly(31, 60, 51.99))
+  var store = store_with(arriving + hourly(2, 30, home) + hourly(31, 60, 51.99), six_hour_trips)
   expect stopovers(edit store) == [(0, 60, 1, 2.0)] and trips(edit store) == [(0, 0, 1, 2)]
   expect store.stopovers(bird)[0].center.latitude_e7 == e7(51.9959184)
   expect_distance(edit store, Distance { on_trips_m: 40_030.2, within_stopovers_m: 1112.0 })
@@ -166,7 +148,7 @@ test "a stopover extends back through a trip" {
 test "fixes that are set aside make no trip, and a trip can cross the date line" {
   wrong = [at(20, 0.0, 0.0), at(80, 40.0, 179.9)].list()
   fixes = hourly(0, 60, 0.0, 179.0) + hourly(62, 130, 0.0, 179.9)
-  var store = store_with(replacing(fixes, wrong + [at(100, 0.0, -179.9)]))
+  var store = store_with(replacing(fixes, wrong + [at(100, 0.0, -179.9)]), six_hour_trips)
   expect store.set_aside(bird) == wrong
   expect stopovers(edit store) == [(0, 60, 0, 0.0), (62, 130, 1, 2.0)]
   expect trips(edit store) == [(1, 99, 100, 101)]
@@ -175,14 +157,14 @@ test "fixes that are set aside make no trip, and a trip can cross the date line"
 }
 
 test "a bird with no fixes has no trips" {
-  var store = store_with(one_trip())
+  var store = store_with(one_trip(), six_hour_trips)
   expect store.trips(bird + 1) == []
 }
 
 test "of two fixes that are equally far on opposite sides, the earlier is the farthest" {
   (north, east) = each((0.2, 0.0), (-0.2, 0.0), (0.0, 0.3), (0.0, -0.3))
   away = [at(60, home + north, 4.0 + east), at(61, home - north, 4.0 - east)]
-  var store = store_with(replacing(hourly(0, 100, home), away))
+  var store = store_with(replacing(hourly(0, 100, home), away), six_hour_trips)
   expect trips(edit store) == [(0, 59, 60, 62)]
 }
 
