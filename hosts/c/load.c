@@ -90,8 +90,7 @@ static void upload_shuffled(flyway_Store *store, flyway_Fix (*shape)(long)) {
 
   lap();
   for (long i = 0; i < count; i += BURST) {
-    flyway_FixSlice burst = {&fixes[i], count - i < BURST ? count - i : BURST};
-    EXPECT(flyway_Store_add(store, BIRD, burst).kind == flyway_NothingOrInvalidFix_ok);
+    upload(store, &fixes[i], count - i < BURST ? count - i : BURST);
   }
   free(fixes);
 }
@@ -101,8 +100,7 @@ static void upload_shuffled(flyway_Store *store, flyway_Fix (*shape)(long)) {
 static void upload_again(flyway_Store *store) {
   flyway_FixList known = flyway_Store_fixes(store, BIRD);
   for (size_t i = 0; i + BURST <= known.size; i += BURST) {
-    flyway_FixSlice burst = {&known.data[i], BURST};
-    EXPECT(flyway_Store_add(store, BIRD, burst).kind == flyway_NothingOrInvalidFix_ok);
+    upload(store, &known.data[i], BURST);
     flyway_Store_position_at(store, BIRD, known.data[i].time);
   }
   flyway_drop_FixList(&known);
@@ -172,7 +170,7 @@ static void run(const char *name, flyway_Fix (*shape)(long), long least_believed
     .max_stopover_silence_s = 14 * HOUR,
     .max_trip_s = max_trip_s,
   };
-  flyway_Store store = flyway_Store_new(&settings).ok;
+  flyway_Store store = new_store(settings);
 
   // Several shapes would take quadratic time without the library's shortcuts, and still get the
   // right answers. This allows over 20 times what the slowest needs, so a slow machine passes.

@@ -8,7 +8,7 @@ enum { MILLION = 1000000, LIMIT_S = 10 };
 
 static const double meters_per_degree = 6371008.8 * M_PI / 180;
 
-static const flyway_Settings usual = {
+static const flyway_Settings two_day_stays = {
   .max_speed_mps = 30,
   .max_gap_s = 12 * HOUR,
   .stopover_radius_m = 5000,
@@ -75,9 +75,8 @@ static Answer ask(flyway_Settings settings, const char *format, ...) {
 
   start_time_limit(LIMIT_S);
   lap();
-  flyway_Store store = flyway_Store_new(&settings).ok;
-  flyway_FixSlice burst = {fixes, size};
-  EXPECT(flyway_Store_add(&store, BIRD, burst).kind == flyway_NothingOrInvalidFix_ok);
+  flyway_Store store = new_store(settings);
+  upload(&store, fixes, size);
   flyway_StopoverList stops = flyway_Store_stopovers(&store, BIRD);
   flyway_FixList set_aside = flyway_Store_set_aside(&store, BIRD);
   printf("%.0f ms, %zu stopovers, %zu set aside\n", lap(), stops.size, set_aside.size);
@@ -126,22 +125,22 @@ static void a_flight_in_a_tailwind(void) {
   Flight flight = {{0, 10}, .heading = M_PI / 2, .speed_mps = 0.0002788 * meters_per_degree};
   make_flight(flight);
   EXPECT(size == 172945 && fixes[size - 1].longitude_e7 == 581766400);
-  Answer answer = ask(usual, "A flight in a tailwind: ");
+  Answer answer = ask(two_day_stays, "A flight in a tailwind: ");
   EXPECT(answer.stopovers == 2 && answer.set_aside == 172800);
   EXPECT(spans(answer.first, 0, 71 * HOUR) && spans(answer.last, 121 * HOUR, 192 * HOUR));
 
-  flyway_Settings faster = usual;
+  flyway_Settings faster = two_day_stays;
   faster.max_speed_mps = 40;
   answer = ask(faster, "With a top speed of 40: ");
   EXPECT(answer.stopovers == 2 && answer.set_aside == 0);
 
   flight.error_m = 3;
   make_flight(flight);
-  EXPECT(ask(usual, "With 3 m of error: ").stopovers == 2);
+  EXPECT(ask(two_day_stays, "With 3 m of error: ").stopovers == 2);
 }
 
 static void any_fast_flight(void) {
-  flyway_Settings settings = usual;
+  flyway_Settings settings = two_day_stays;
   settings.max_speed_mps = 10 + lrand48() % 40;
   Flight flight = {.start = anywhere()};
   flight.heading = any_heading();
@@ -175,7 +174,7 @@ static void make_perches(Perches perches) {
 }
 
 static void two_perches_a_centimeter_too_far_apart(void) {
-  flyway_Settings settings = usual;
+  flyway_Settings settings = two_day_stays;
   settings.max_trip_s = 6 * HOUR;
   Perches perches = {{10, 10}, {10.0449661, 10}, .pace_s = 30, .switch_s = 40 * HOUR};
   make_perches(perches);
@@ -204,7 +203,7 @@ static void two_perches_a_centimeter_too_far_apart(void) {
 }
 
 static void any_two_perches(void) {
-  flyway_Settings settings = usual;
+  flyway_Settings settings = two_day_stays;
   settings.stopover_radius_m = of_any_size(5, 300000);
   settings.max_trip_s = of_any_size(HOUR / 2, 12 * HOUR);
   Perches perches = {.first = anywhere()};
@@ -225,7 +224,7 @@ static void any_two_perches(void) {
 }
 
 static void a_bird_that_sits_still(long min_stay_s, double error_m) {
-  flyway_Settings settings = usual;
+  flyway_Settings settings = two_day_stays;
   settings.stopover_radius_m = 20;
   settings.min_stay_s = min_stay_s;
   size = 0;
@@ -241,7 +240,7 @@ static void a_bird_that_sits_still(long min_stay_s, double error_m) {
 }
 
 static void any_sitting_bird(void) {
-  flyway_Settings settings = usual;
+  flyway_Settings settings = two_day_stays;
   settings.stopover_radius_m = of_any_size(2, 200);
   long pace_s = of_any_size(1, 30);
   settings.min_stay_s = pace_s * of_any_size(0.05 * MILLION, 0.9 * MILLION);
