@@ -7,7 +7,7 @@ stet release flyway.stet --lib c -o out
 cc -O2 -iquote out hosts/c/demo.c out/libflyway.a -pthread -lm -o out/demo
 out/demo
 ```
-[hosts/c/demo.c](hosts/c/demo.c) follows a godwit from Alaska to New Zealand, before and after a late upload, shows a trip from its first stopover, and fits its track into a few points. Start from it. hosts/c/ also has the C tests and a load test, and `sh test/hosts.sh` builds and runs all three. `sh test/speed.sh` times journeys that only just miss a setting.
+[hosts/c/demo.c](hosts/c/demo.c) follows a godwit from Alaska to New Zealand, before and after a late upload, shows a trip from its first stopover, and fits its track into a few points. Start from it. hosts/c/ also has the C tests and a load test, and `sh test/hosts.sh` builds and runs all three. `sh test/near_misses.sh` times journeys that only just miss a setting.
 
 ## The calls
 out/flyway.h documents them. Times are seconds since 1970 (UTC), and coordinates are degrees times 10,000,000. A bird is any number that you choose.

@@ -1,10 +1,7 @@
 #!/bin/sh
-# Builds the library for C, and runs the programs in hosts/c against it.
+# Runs the programs in hosts/c, apart from near_misses.c, which is slow enough for its own script.
 set -eu
 
-stet build --lib c flyway.stet -o dist/c
-for program in tests load demo; do
-  cc -O2 -Wall -Wextra -Werror -iquote dist/c "hosts/c/$program.c" dist/c/libflyway.a \
-    -pthread -lm -o "dist/$program"
-  "dist/$program"
+for program in tests awkward_shapes demo; do
+  sh hosts/c/run.sh "hosts/c/$program.c"
 done
