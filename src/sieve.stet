@@ -1,8 +1,13 @@
 // Quickly rules out points at which no stay can start, when trips are allowed.
 //
 // One point outside a circle then decides nothing, so following the bird from each point in turn
-// would take thousands of steps for each. This follows it through whole runs of points at once. It
-// counts a point as inside whenever it's in doubt, so it never rules out a real start.
+// would take thousands of steps for each. The sieve saves those steps in three ways.
+// - Runs. It follows the bird through whole runs of points at once, by their bounds. It counts a
+//   point as inside whenever it's in doubt, so it never rules out a real start.
+// - Dead ends. When a long search fails, it tries again for all of the places around that point. If
+//   that fails too, the later points among those places need no search.
+// - Repeats. When a point gets through and then starts no stay, the later points at exactly the
+//   same place are ruled out, as far as the bird keeps to their circle.
 
 import ./boxes { Bounds, Length, Spot, larger_boxes_reach, lines_are_shorter, max_um, reach_of }
 import ./circle {

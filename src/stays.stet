@@ -1,14 +1,14 @@
 // Finds where a bird stayed within a small area.
 
-import ./boxes { lines_are_shorter }
 import ./circle {
-  a_wider_span_has_more, continues, keeping_splits, no_trip_no_stray, nothing_passes, one_step_on,
-  seconds_fit, is_away_between, is_inside, is_near, is_unbroken, keeps_to, lingers, next_inside,
-  previous_inside, seconds_inside, starts_nothing, stretch_end,
+  a_wider_span_has_more, keeping_splits, nothing_passes, one_step_on, seconds_fit, is_away_between,
+  is_inside, is_near, is_unbroken, keeps_to, lingers, next_inside, previous_inside, seconds_inside,
+  starts_nothing, stretch_end,
 }
 import ./settings { Settings }
-import ./sieve { Sieve }
+import ./shortcut { Shortcut, shortcut_is_safe }
 import ./sphere { Place, Point, Position, is_in_time_order, place_at, position_of, times_rise }
+import ./window { begins_window, next_window }
 
 // A trip, as the indexes of the last point in the circle and the first one back.
 pub data Absence { left: Size, back: Size }
@@ -51,10 +51,9 @@ pub spec fn seconds_of(trip: Absence, points: [Point]) -> Int {
   points[trip.back].fix.time - points[trip.left].fix.time
 }
 
-// Of the points before `end`, each one at which the bird starts to linger is in a stay. When trips
-// are allowed, the sieve's shortcuts rest on one fact of geometry.
+// Of the points before `end`, each one at which the bird starts to linger is in a stay.
 pub spec fn misses_none(stays: [Stay], points: [Point], end: Int, settings: Settings) -> Bool {
-  if settings.max_trip_s == 0 or lines_are_shorter(points, settings.stopover_radius_m) {
+  if shortcut_is_safe(points, settings) {
     every first in 0..end {
       starts_nothing(points, first, settings) or stays.any(stay => stay.first <= first <= stay.last)
     }
@@ -87,131 +86,63 @@ pub fn find_stays(points: [Point], settings: Settings) -> List<Stay> {
   claim misses_none(result, points, points.size, settings)
   claim cuts_none_short(result, points, settings)
 
-  proof times_rise(points)
-
-  // Trips only take time away, so a start needs a window that lasts, whatever trips are allowed.
-  prove every from in 0..points.size {
-    every to in from..points.size {
-      if lingers(points, from, to, settings) { lasts(points[from], points[to], settings) }
-    }
-  } by {
-    seconds_fit(points[from].place, points, from, to, settings)
-  }
-
-  var sieve: Sieve? = if settings.max_trip_s == 0 { none } else { Sieve(points, settings) }
-
-  // The window is first..=last, and the points before `free` are taken by earlier stays.
-  var stays = List<Stay>(), free = 0, first = 0, last = 0, known_strays = List<Size>()
-  while first < points.size {
-    // The window's end never moves back, so the hops that it has passed needn't be checked again.
-    invariant last <= first or is_unbroken(points, first, last, settings)
-
-    // The window is the shortest that could last, so a point that spoils it spoils every other.
-    invariant every i in first..last { not lasts(points[first], points[i], settings) }
-
-    // A point is only passed over if it's in a stay, or can't start one.
-    invariant misses_none(stays, points, first, settings)
-    invariant if sieve is some(made) {
-      made.is_for(points, settings)
-    } else {
-      settings.max_trip_s == 0
-    }
-
+  // The points before `free` are taken by earlier stays, or start none.
+  var stays = List<Stay>(), free: Size = 0, shortcut = Shortcut(points, settings)
+  while next_stretch(points, free, edit shortcut, settings) is some(stretch) {
+    invariant shortcut.is_for(points, settings) and misses_none(stays, points, free, settings)
     invariant free == if stays.last() is some(latest) { latest.last + 1 } else { 0 }
 
-    last = max(first, last)
-    while not lasts(points[first], points[last], settings) and continues(points, last, settings) {
-      // The window is still the shortest.
-      invariant every i in first..last { not lasts(points[first], points[i], settings) }
-
-      last += 1
-    }
-
-    if not lasts(points[first], points[last], settings) {
-      first = last + 1
-      continue
-    }
-
-    is_ruled_out = if edit sieve is some(made) {
-      made.rules_out(points, first, settings)
-    } else {
-      strays(points, first, last, edit known_strays, settings)
-    }
-
-    if is_ruled_out {
-      prove if settings.max_trip_s == 0 or lines_are_shorter(points, settings.stopover_radius_m) {
-        starts_nothing(points, first, settings)
-      }
-
-      first += 1
-      continue
-    }
-
-    end = stretch_end(points, first, settings) else {
-      if edit sieve is some(made) { made.note_false_start(points, first, settings) }
-      first += 1
-      continue
-    }
-
-    stay = stay_from(points, first, end, free, settings)
+    stay = stay_from(points, stretch.start, stretch.end, free, settings)
     free = stay.last + 1
-    first = free
     stays.push(stay)
   }
 
   stays
 }
 
-fn lasts(first: Point, last: Point, settings: Settings) -> Bool {
-  last.fix.time - first.fix.time >= settings.min_stay_s
-}
+// The bird reaches the least time at `end`, in the circle around `start`.
+data Stretch { start: Size, end: Size }
 
-// Returns whether a point of the window is outside the circle around its first. A few points on
-// different sides spoil most windows, so those in `known` are tried first, the latest used first.
-fn strays(
+// Returns the first stretch that starts at `from` or later.
+fn next_stretch(
   points: [Point],
-  first: Size,
-  last: Size,
-  edit known: List<Size>,
+  from: Size,
+  edit shortcut: Shortcut,
   settings: Settings,
-) -> Bool {
-  proved require is_in_time_order(points)
-    and first <= last < points.size
-    and settings.max_trip_s == 0
-  proved require every end in first..last { not lingers(points, first, end, settings) }
-  claim if result { starts_nothing(points, first, settings) }
+) -> Stretch? {
+  proved require is_in_time_order(points) and shortcut.is_for(points, settings)
+  claim shortcut.is_for(points, settings)
+  claim if result is some(stretch) {
+    from <= stretch.start and lingers(points, stretch.start, stretch.end, settings)
+  }
 
-  anchor = points[first].place
-  prove every end in last..points.size {
-    every at in first..last + 1 {
-      if lingers(points, first, end, settings) { is_inside(anchor, points, at, settings) }
+  claim if shortcut_is_safe(points, settings) {
+    every start in from..(result?.start else points.size) {
+      starts_nothing(points, start, settings)
     }
-  } by {
-    no_trip_no_stray(anchor, points, first, at, end, settings)
   }
 
-  used =
-    known.find_last_where(at => first < at <= last and not is_near(anchor, points[at], settings))
-  if used is some(index) {
-    stray = known.remove(index)
-    known.push(stray)
-    return true
+  proof times_rise(points)
+  var next: Size = from, checked: Size = from
+  while next_window(points, next, checked, settings) is some(window) {
+    invariant from <= next and shortcut.is_for(points, settings)
+    invariant checked <= next or begins_window(points, next, checked, settings)
+
+    // A point is only passed over if it can't start a stay.
+    invariant if shortcut_is_safe(points, settings) {
+      every start in from..next { starts_nothing(points, start, settings) }
+    }
+
+    start = window.first
+    if not shortcut.rules_out(points, window, settings) {
+      if stretch_end(points, start, settings) is some(end) { return Stretch { start, end } }
+      shortcut.note_false_start(points, start, settings)
+    }
+
+    (next, checked) = (start + 1, window.last)
   }
 
-  window = points[first..last + 1]
-  at = window.find_last_where(point => not is_near(anchor, point, settings)) else return false
-
-  // If that took longer than trying the known ones, one more is worth knowing. The point that was
-  // found may be only just outside, so this looks as far back again, and takes the farthest.
-  searched = window.size - at
-  if searched > known.size + 1 {
-    from = max(at - searched, 0)
-    farthest = window[from..at + 1].find_max_by(point => (point.place - anchor).length_squared())
-    known.retain(stray => stray > first)
-    if farthest is some(offset) { known.push(first + from + offset) }
-  }
-
-  true
+  none
 }
 
 // The first point of a stretch is often on the way in, at the edge of the area. A circle around it
