@@ -6,8 +6,9 @@ import ./detail {
   level_for, tolerances_m,
 }
 import ./fix { Fix, with_positions }
-import ./jumps { believable, has_no_jump }
+import ./jumps { believable }
 import ./odometer { Distance, covers, sum_of_hops }
+import ./route { has_no_jump }
 import ./settings { Settings }
 import ./sphere { Point, Position, is_in_time_order, meters_between, place_at, times_rise }
 import ./stays { Stay, cuts_none_short, find_stays, is_stay, misses_none, seconds_of }

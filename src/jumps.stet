@@ -3,31 +3,13 @@
 // Comparing each fix with the last good one isn't enough: a wild fix that comes first, or after a
 // long silence, would pass, and the real ones after it would be set aside. So this finds the route
 // through the most fixes that a bird could fly, and of several such routes, the shortest.
+//
+// It works out the best route to each point in turn. The earlier points are kept in layers, by how
+// many hops their routes have, so that only one layer has to be searched for the shortest.
 
-import ./layer { Member, add_member, is_layer_of, leads_to, shortest_way }
-import ./sphere { Point, meters_between }
-
-// Returns whether a bird could get from one fix to the other in time.
-pub fn can_fly(from: Point, to: Point, max_speed_mps: Int) -> Bool {
-  can_cover(meters_between(from.place, to.place), from, to, max_speed_mps)
-}
-
-// The same, once the distance between them has been measured.
-pub fn can_cover(meters: F64, from: Point, to: Point, max_speed_mps: Int) -> Bool {
-  from.fix.time < to.fix.time and meters <= range_m(from, to, max_speed_mps)
-}
-
-// Returns how far a bird could fly in the time from one fix to another.
-pub fn range_m(from: Point, to: Point, max_speed_mps: Int) -> F64 {
-  F64(max_speed_mps) * F64(to.fix.time - from.fix.time)
-}
-
-pub spec fn has_no_jump(points: [Point], max_speed_mps: Int) -> Bool {
-  every i in 1..points.size { can_fly(points[i - 1], points[i], max_speed_mps) }
-}
-
-// The best route that ends at some point.
-data Route { previous: Size?, hops: Size, meters: F64 }
+import ./layer { Member, add_member, is_layer_of, leads_to, shortest_route }
+import ./route { Route, are_routes_to, can_fly, has_no_jump }
+import ./sphere { Point }
 
 // Each route goes through all of the points before it.
 spec fn skip_nothing(routes: [Route]) -> Bool {
@@ -96,6 +78,7 @@ fn best_routes(points: [Point], max_speed_mps: Int) -> List<Route> {
   var routes = List<Route>(), layers = List<List<Member>>(), layered = 0
   spec is_clean = has_no_jump(points, max_speed_mps)
   for at, point in points {
+    invariant are_routes_to(routes, points[..at])
     invariant if is_clean { skip_nothing(routes) }
 
     // Fixes with the same time can't follow each other. Holding them back until the time changes
@@ -111,29 +94,36 @@ fn best_routes(points: [Point], max_speed_mps: Int) -> List<Route> {
       layered += 1
     }
 
-    routes.push(best_route(points[..at], layers, point, max_speed_mps))
+    routes.push(best_route(points[..at], routes, layers, point, max_speed_mps))
   }
 
   routes
 }
 
-fn best_route(earlier: [Point], layers: [List<Member>], point: Point, max_speed_mps: Int) -> Route {
+// Returns the best route to a new point, from the best routes to the earlier ones.
+fn best_route(
+  earlier: [Point],
+  routes: [Route],
+  layers: [List<Member>],
+  point: Point,
+  max_speed_mps: Int,
+) -> Route {
+  proved require are_routes_to(routes, earlier)
   proved require every layer in layers { is_layer_of(layer, earlier) }
   claim if result.previous is some(previous) {
     previous < earlier.size and can_fly(earlier[previous], point, max_speed_mps)
   }
 
+  claim result.hops <= earlier.size
   claim if layers.is_empty() { result.previous is none and result.hops == 0 }
   claim if layers.last() is some([only]) and can_fly(earlier[only.at], point, max_speed_mps) {
-    result.previous == only.at and result.hops == layers.size
+    result.previous == only.at and result.hops == routes[only.at].hops + 1
   }
 
   hops = most_hops(earlier, layers, point, max_speed_mps)
-  if hops > 0 and shortest_way(layers[hops - 1], earlier, point, max_speed_mps) is some(way) {
-    return Route { previous: way.via, hops, meters: way.meters }
-  }
-
-  Route { previous: none, hops: 0, meters: 0.0 }
+  alone = Route { previous: none, hops: 0, meters: 0.0 }
+  if hops == 0 { return alone }
+  shortest_route(layers[hops - 1], earlier, routes, point, max_speed_mps) else alone
 }
 
 // Counts the layers that have a point from which the new one can be reached. They come first, since

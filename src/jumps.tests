@@ -3,6 +3,7 @@ import random
 import /tests/globe { fix_at, fly, spot_at }
 import ./fix { Fix }
 import ./samples { Cell, at, points_of }
+import ./sphere { meters_between }
 
 // At this speed, a bird covers about 1.3 degrees of latitude in an hour.
 const speed = 40

@@ -8,28 +8,23 @@
 // The first member heads the whole layer, and each other heads as many members as the lowest bit of
 // its index. So runs nest, and clearing that bit gives the head of the next run out.
 
-import ./jumps { can_cover, can_fly, range_m }
+import ./route { Route, are_routes_to, can_cover, can_fly, extended, range_m }
 import ./sphere { Point, earth_radius_m, meters_between }
 
 // A point of a layer, and what's known of the run that it heads.
 pub data Member {
   at: Size,
-  // The length of the point's best route.
-  route_m: F64,
   // The most that a point of the run is ahead of a bird that left the head at the top speed.
   lead_m: F64,
   // The least by which the route to a point of the run is longer than the way from the head.
   extra_m: F64,
 }
 
-// A route whose last hop is from the point `via`, and its whole length.
-pub data Way { via: Size, meters: F64 }
-
 pub spec fn is_layer_of(layer: [Member], points: [Point]) -> Bool {
   every member in layer { member.at < points.size }
 }
 
-// Adds a point that comes after all of the layer's.
+// Adds a point that comes after all of the layer's, and whose best route is `route_m` long.
 pub fn add_member(
   edit layer: List<Member>,
   points: [Point],
@@ -51,7 +46,7 @@ pub fn add_member(
   }
 
   // Most layers never get a second member, and `push` would make room for four.
-  member = Member { at, route_m, lead_m: 0.0, extra_m: route_m }
+  member = Member { at, lead_m: 0.0, extra_m: route_m }
   if layer.is_empty() { layer = [member] } else { layer.push(member) }
 }
 
@@ -64,54 +59,90 @@ pub fn leads_to(layer: [Member], points: [Point], to: Point, max_speed_mps: Int)
   while index < layer.size {
     invariant index == 0 or not can_fly(points[layer[0].at], to, max_speed_mps)
 
-    hop = hop_from(layer, index, points, to, max_speed_mps)
-    if hop.is_flyable { return true }
-    index = if hop.rules_out_run { run_end(layer, index) } else { index + 1 }
+    probe = probe_run(layer, index, points, to, max_speed_mps)
+    if probe.is_flyable { return true }
+    index = if probe.rules_out_run { run_end(layer, index) } else { index + 1 }
   }
 
   false
 }
 
+// The search for the shortest route makes a pass at each of these strides. The last pass decides.
+// The others just find a good route early, so that it can skip more runs. Without them, a few
+// flights take over ten times as long. The strides are powers of two, so that a pass lands on the
+// heads of runs at least that long. Steps of 16 keep each pass cheap beside the next, and the first
+// takes only some 40 probes to cross a two-day flight with a fix each second.
+const strides = [4096, 256, 16, 1]
+
 // Returns the shortest route to a later point by way of the layer. Of several, it's the first.
-pub fn shortest_way(layer: [Member], points: [Point], to: Point, max_speed_mps: Int) -> Way? {
-  proved require is_layer_of(layer, points)
-  claim if result is some(way) {
-    way.via < points.size and can_fly(points[way.via], to, max_speed_mps)
+// `routes` has the best route to each of the points.
+pub fn shortest_route(
+  layer: [Member],
+  points: [Point],
+  routes: [Route],
+  to: Point,
+  max_speed_mps: Int,
+) -> Route? {
+  proved require is_layer_of(layer, points) and are_routes_to(routes, points)
+  claim if result is some(route) {
+    route.hops <= points.size
+      and route.previous is some(via)
+      and via < points.size
+      and can_fly(points[via], to, max_speed_mps)
   }
 
   claim if layer is [only] and can_fly(points[only.at], to, max_speed_mps) {
-    result?.via == only.at
+    result is some(route) and route.previous == only.at and route.hops == routes[only.at].hops + 1
   }
 
-  // The last pass decides. The others just find a good way early, so that it can skip more runs.
-  var best: Way? = none
-  for stride in [4096, 256, 16, 1] {
+  // A journey with no jump has just one member in each layer, and needs no search.
+  if layer is [only] {
+    probe = probe_run(layer, 0, points, to, max_speed_mps)
+    return if probe.is_flyable { extended(routes, only.at, probe.meters) } else { none }
+  }
+
+  var via: Size? = none, last_hop_m = 0.0, best_m = F64.infinity()
+  for stride in strides {
     if stride > layer.size { continue }
     var index = 0
     while index < layer.size {
       head = layer[index]
-      hop = hop_from(layer, index, points, to, max_speed_mps)
-      way = Way { via: head.at, meters: head.route_m + hop.meters }
-      if hop.is_flyable and way.beats(best) { best = way }
+      probe = probe_run(layer, index, points, to, max_speed_mps)
+      if probe.is_flyable {
+        meters = routes[head.at].meters + probe.meters
+        if meters < best_m or (meters == best_m and via is some(other) and head.at < other) {
+          (via, last_hop_m, best_m) = (head.at, probe.meters, meters)
+        }
+      }
 
-      is_too_long = best is some(known) and is_surely_over(hop.meters + head.extra_m, known.meters)
-      index = if hop.rules_out_run or is_too_long { run_end(layer, index) } else { index + stride }
+      is_too_long = is_surely_over(probe.meters + head.extra_m, best_m)
+      index = if probe.rules_out_run or is_too_long {
+        run_end(layer, index)
+      } else {
+        index + stride
+      }
     }
   }
 
-  best
+  extended(routes, try via, last_hop_m)
 }
 
-// A hop from the head of a run. If it can't be flown, its `meters` may be too low.
-data Hop { meters: F64, is_flyable: Bool, rules_out_run: Bool }
+// What measuring the hop from a run's head to a later point shows. If the hop can't be flown, its
+// `meters` may be too low.
+data Probe { meters: F64, is_flyable: Bool, rules_out_run: Bool }
 
-inline fn hop_from(
+// A fix is wild if even the straight line to it is this many times the bird's range. The factor has
+// to be far enough above 1 that rounding can't reject a hop that could be flown, and low enough to
+// catch most noise. Within that, it only affects speed, and a tenth is just a round margin.
+const wild_factor = 1.1
+
+inline fn probe_run(
   layer: [Member],
   index: Size,
   points: [Point],
   to: Point,
   max_speed_mps: Int,
-) -> Hop {
+) -> Probe {
   proved require is_layer_of(layer, points) and index < layer.size
   claim if result.is_flyable or index == 0 {
     result.is_flyable == can_fly(points[layer[index].at], to, max_speed_mps)
@@ -124,18 +155,13 @@ inline fn hop_from(
   // range it says enough, and takes no trigonometry. The first member is always measured in full,
   // so that a journey with no jump is proved to be believed without that fact.
   line_m = (from.place - to.place).length() * earth_radius_m
-  is_wild = index > 0 and line_m > 1.1 * range
+  is_wild = index > 0 and line_m > wild_factor * range
   meters = if is_wild { line_m } else { meters_between(from.place, to.place) }
-  Hop {
+  Probe {
     meters,
     is_flyable: not is_wild and can_cover(meters, from, to, max_speed_mps),
     rules_out_run: is_surely_over(meters - layer[index].lead_m, range),
   }
-}
-
-fn Way.beats(self, best: Way?) -> Bool {
-  other = best else return true
-  @meters < other.meters or (@meters == other.meters and @via < other.via)
 }
 
 // Returns the index after the run that this one heads.
