@@ -6,10 +6,7 @@ import ./src/fix { Fix, in_order, with_positions }
 import ./src/journey { Journey, Stopover, is_among, is_flyable, lists_each_trip }
 import ./src/odometer { Distance, covers, sum_of_hops }
 import ./src/settings { InvalidSetting, Settings }
-import ./src/track {
-  FittedTrack, TrackPoint, is_within, marks_just_the_gaps, shows, shows_each_end,
-  takes_the_short_way,
-}
+import ./src/track { FittedTrack, TrackPoint, is_within }
 import ./src/trips { Trip }
 import ./src/whereabouts { Whereabouts, is_right, whereabouts }
 
@@ -225,44 +222,26 @@ export fn Store.track(edit self, bird: Int, meters_per_pixel: F64) -> List<Track
   claim @has_same_fixes_and_settings(old self)
 
   claim succeeds == (meters_per_pixel >= 0.0)
-  claim if succeeds {
-    result == journey_of(@uploaded(bird), @settings).track(meters_per_pixel)
-  }
 
-  // **Real fixes, in time order.**
+  spec journey = old journey_of(@uploaded(bird), @settings)
+  claim if succeeds { result == journey.track(meters_per_pixel) }
+
+  // **Real fixes.**
   claim if succeeds {
     every point in result { @uploaded(bird).has(point.fix) }
   }
 
-  claim if succeeds {
-    every i in 1..result.size { result[i - 1].fix.time < result[i].fix.time }
-  }
-
-  // **Each stopover is kept.**
-  claim if succeeds {
-    every stop in journey_of(@uploaded(bird), @settings).stopovers() {
-      shows(result, stop.arrival) and shows(result, stop.departure)
-    }
-  }
-
-  // **No gap is hidden or made up.**
-  claim if succeeds {
-    believed = journey_of(@uploaded(bird), @settings).points
-    shows_each_end(result, believed, @settings.max_gap_s)
-      and marks_just_the_gaps(result, believed, @settings.max_gap_s)
-  }
+  // **The rules of every track.** It has only believed fixes, each later than the one before. It
+  // keeps the first and the last, each stopover's arrival and departure, and the fixes on each side
+  // of a gap. A point is marked exactly when a gap comes before it. With its `turns` added, no step
+  // is more than 180 degrees of longitude, so it takes the short way.
+  claim if succeeds { journey.is_drawn_by(result) }
 
   // **True to within a pixel.**
-  claim if succeeds {
-    is_within(meters_per_pixel, result, journey_of(@uploaded(bird), @settings).points)
-  }
-
+  claim if succeeds { is_within(meters_per_pixel, result, journey.points) }
   claim if succeeds and meters_per_pixel == 0.0 {
-    believed = journey_of(@uploaded(bird), @settings).points
-    result.map(shown => shown.fix) == believed.map(point => point.fix)
+    result.map(shown => shown.fix) == journey.points.map(point => point.fix)
   }
-
-  claim if succeeds { takes_the_short_way(result) }
 
   if not (meters_per_pixel >= 0.0) { fail InvalidScale { meters_per_pixel } }
   @refresh(bird)
@@ -286,7 +265,8 @@ export fn Store.fitted_track(edit self, bird: Int, max_points: Int) -> FittedTra
   spec journey = old journey_of(@uploaded(bird), @settings)
   claim if succeeds { is_within(result.tolerance_m, result.points, journey.points) }
 
-  // **No stopover or gap is given up to make it fit.**
+  // **No stopover or gap is given up to make it fit.** The rules of every track hold, as for
+  // `track`.
   claim if succeeds { journey.is_drawn_by(result.points) }
   claim if succeeds {
     every point in result.points { @uploaded(bird).has(point.fix) }

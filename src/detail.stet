@@ -86,6 +86,10 @@ pub fn levels(points: [Point], stays: [Stay], max_gap_s: Int) -> List<List<Size>
   claim end_with_fewest(result, points, stays, max_gap_s)
 
   pinned = pins(points, stays, max_gap_s)
+
+  // This step saves a long search.
+  prove every stay in stays { pinned[stay.first] and pinned[stay.last] }
+
   errors = errors_if_dropped(points, pinned)
   all = tolerances_m.map(tolerance => kept_at(tolerance, pinned, errors))
   prove every n in 1..all.size { keeps_tolerance(all[n], points, tolerances_m[n]) } by {
@@ -99,11 +103,6 @@ pub fn levels(points: [Point], stays: [Stay], max_gap_s: Int) -> List<List<Size>
 fn pins(points: [Point], stays: [Stay], max_gap_s: Int) -> List<Bool> {
   proved require every stay in stays { stay.first <= stay.last < points.size }
   claim result.size == points.size
-  claim every stay in stays { result[stay.first] and result[stay.last] }
-  claim every at in 0..points.size {
-    if is_an_end(points, at, max_gap_s) { result[at] }
-  }
-
   claim every at in 0..points.size { result[at] == must_keep(at, points, stays, max_gap_s) }
 
   var pinned = List.filled_by(points.size, at => {

@@ -177,23 +177,11 @@ pub fn Journey.distance(self, from: Int, to: Int) -> Distance {
 }
 
 pub fn Journey.track(self, meters_per_pixel: F64) -> List<TrackPoint> {
-  claim every shown in result {
-    any point in @points { point.fix == shown.fix }
-  }
-
-  claim every i in 1..result.size { result[i - 1].fix.time < result[i].fix.time }
-  claim every stay in @stays {
-    shows(result, @points[stay.first].fix) and shows(result, @points[stay.last].fix)
-  }
-
-  claim shows_each_end(result, @points, @settings.max_gap_s)
-  claim marks_just_the_gaps(result, @points, @settings.max_gap_s)
+  claim @is_drawn_by(result)
   claim if meters_per_pixel >= 0.0 { is_within(meters_per_pixel, result, @points) }
   claim if meters_per_pixel == 0.0 {
     result.map(shown => shown.fix) == @points.map(point => point.fix)
   }
-
-  claim takes_the_short_way(result)
 
   @track_at(level_for(meters_per_pixel))
 }
