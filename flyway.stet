@@ -3,11 +3,13 @@
 import ./src/bird { Bird, is_journey_of, journey_of }
 import ./src/detail { fewest_points, fits_on_earth }
 import ./src/fix { Fix, in_order, with_positions }
-import ./src/journey { Journey, Stopover, is_among, is_flyable, lists_each_trip }
+import ./src/journey { Journey }
+import ./src/jumps { is_among, is_flyable }
 import ./src/odometer { Distance, covers, sum_of_hops }
 import ./src/settings { InvalidSetting, Settings }
+import ./src/stays { Stopover }
 import ./src/track { FittedTrack, TrackPoint, is_within }
-import ./src/trips { Trip }
+import ./src/trips { Trip, lists_each_trip }
 import ./src/whereabouts { Whereabouts, is_right, whereabouts }
 
 // A panic would abort the C program.

@@ -4,7 +4,8 @@
 // That waits for the next question, so a run of uploads pays for it only once.
 
 import ./fix { Fix, in_order, with_positions }
-import ./journey { Journey, is_flyable }
+import ./journey { Journey }
+import ./jumps { is_flyable }
 import ./settings { Settings }
 
 pub type Bird {

@@ -1,37 +1,21 @@
 // All that's worked out from one bird's fixes.
 
-import ./circle { is_inside }
 import ./detail {
   end_with_fewest, fewest_points, fits_on_earth, is_level, keeps_each_end, keeps_tolerance,
   level_for, tolerances_m,
 }
 import ./fix { Fix, with_positions }
-import ./jumps { believable }
+import ./jumps { believable, is_among, is_flyable, left_out }
 import ./odometer { Distance, covers, sum_of_hops }
 import ./route { has_no_jump }
 import ./settings { Settings }
-import ./sphere { Point, Position, is_in_time_order, meters_between, place_at, times_rise }
-import ./stays { Stay, cuts_none_short, find_stays, is_stay, misses_none, seconds_of }
+import ./sphere { Point, meters_between }
+import ./stays { Stay, Stopover, cuts_none_short, find_stays, is_stay, misses_none }
 import ./track {
   FittedTrack, TrackPoint, is_within, marks_just_the_gaps, shows, shows_each_end,
   takes_the_short_way, track_through,
 }
-import ./trips { Trip, describe, trips_from, trips_of }
-
-part proofs/journey
-
-// A time that a bird spent within `stopover_radius_m` of one place, apart from trips.
-pub data Stopover {
-  // The first fix there.
-  arrival: Fix,
-  // The last fix there. If a long silence follows it, or the bird isn't back from a trip yet, or
-  // nothing follows it yet, the bird may have stayed longer.
-  departure: Fix,
-  center: Position,
-  // How many trips the bird made from there, and their total seconds.
-  trip_count: Size,
-  on_trips_s: Int,
-}
+import ./trips { Trip, are_trips_of, lists_each_trip, times_say_the_same, trips_from, trips_of }
 
 pub type Journey {
   pub readonly settings: Settings,
@@ -65,45 +49,6 @@ pub type Journey {
   // **No stopover is missed or cut short.**
   claim misses_none(@stays, @points, @points.size, @settings)
   claim cuts_none_short(@stays, @points, @settings)
-
-// Each trip is of one of the stopovers, and each stopover has just its own.
-pub spec fn lists_each_trip(
-  trips: [Trip],
-  stopovers: [Stopover],
-  points: [Point],
-  settings: Settings,
-) -> Bool {
-  trips.all(trip => trip.stopover < stopovers.size)
-    and every i, stop in stopovers { are_trips_of(stop, trips_from(i, trips), points, settings) }
-}
-
-// At the stopover, the bird is outside the circle just when it's on one of these trips. None of
-// them is too long, and the bird spends the least time there without them.
-spec fn are_trips_of(stop: Stopover, trips: [Trip], points: [Point], settings: Settings) -> Bool {
-  center = place_at(stop.center.latitude_e7, stop.center.longitude_e7)
-  stop.trip_count == trips.size
-    and stop.on_trips_s == trips.sum(trip => trip.seconds())
-    and trips.all(trip => trip.seconds() <= settings.max_trip_s)
-    and stop.departure.time - stop.arrival.time - stop.on_trips_s >= settings.min_stay_s
-    and every at, point in points {
-      time = point.fix.time
-      trips.any(trip => trip.last_inside.time < time < trip.first_back.time)
-        == (stop.arrival.time <= time <= stop.departure.time
-          and not is_inside(center, points, at, settings))
-    }
-}
-
-// A bird could fly from each of these fixes to the next in time.
-pub spec fn is_flyable(fixes: [Fix], max_speed_mps: Int) -> Bool {
-  every i in 1..fixes.size {
-    (from, to) = (fixes[i - 1], fixes[i])
-    meters = meters_between(
-      place_at(from.latitude_e7, from.longitude_e7),
-      place_at(to.latitude_e7, to.longitude_e7),
-    )
-    from.time < to.time and meters <= F64(max_speed_mps) * F64(to.time - from.time)
-  }
-}
 
 // Works out a journey from fixes that are in order, with no repeats.
 pub fn Journey.new(fixes: [Fix], settings: Settings) -> Journey {
@@ -253,31 +198,4 @@ pub spec fn Journey.sets_aside_the_rest(self, fixes: [Fix]) -> Bool {
   every fix: Fix {
     @set_aside.has(fix) == (fixes.has(fix) and not is_among(fix, @points))
   }
-}
-
-pub spec fn is_among(fix: Fix, points: [Point]) -> Bool { points.any(point => point.fix == fix) }
-
-// Returns the fixes that aren't among the points, which are in the same order.
-fn left_out(fixes: [Fix], points: [Point]) -> List<Fix> {
-  proved require every i in 1..fixes.size { fixes[i - 1] < fixes[i] }
-  proved require is_in_time_order(points) and every point in points { fixes.has(point.fix) }
-  claim result == fixes.filter(fix => not is_among(fix, points))
-
-  prove every j in 0..fixes.size {
-    every i in 0..j { fixes[i] < fixes[j] }
-  }
-
-  prove every j in 0..points.size {
-    every i in 0..j { points[i].fix.time < points[j].fix.time }
-  }
-
-  var missing = List<Fix>(), next = 0
-  for at, fix in fixes {
-    invariant every i, point in points { (i < next) == fixes[..at].has(point.fix) }
-    invariant missing == fixes[..at].filter(done => not is_among(done, points))
-
-    if next < points.size and points[next].fix == fix { next += 1 } else { missing.push(fix) }
-  }
-
-  missing
 }

@@ -7,9 +7,23 @@
 // It works out the best route to each point in turn. The earlier points are kept in layers, by how
 // many hops their routes have, so that only one layer has to be searched for the shortest.
 
+import ./fix { Fix }
 import ./layer { Member, add_member, is_layer_of, leads_to, shortest_route }
 import ./route { Route, are_routes_to, can_fly, has_no_jump }
-import ./sphere { Point }
+import ./sphere { Point, is_in_time_order, meters_between, place_at }
+
+// A bird could fly from each of these fixes to the next in time. This doesn't call `can_fly`, so
+// that the claims check that too.
+pub spec fn is_flyable(fixes: [Fix], max_speed_mps: Int) -> Bool {
+  every i in 1..fixes.size {
+    (from, to) = (fixes[i - 1], fixes[i])
+    meters = meters_between(
+      place_at(from.latitude_e7, from.longitude_e7),
+      place_at(to.latitude_e7, to.longitude_e7),
+    )
+    from.time < to.time and meters <= F64(max_speed_mps) * F64(to.time - from.time)
+  }
+}
 
 // Each route goes through all of the points before it.
 spec fn skip_nothing(routes: [Route]) -> Bool {
@@ -138,4 +152,31 @@ fn most_hops(earlier: [Point], layers: [List<Member>], point: Point, max_speed_m
   }
 
   layers.partition_point(layer => leads_to(layer, earlier, point, max_speed_mps))
+}
+
+pub spec fn is_among(fix: Fix, points: [Point]) -> Bool { points.any(point => point.fix == fix) }
+
+// Returns the fixes that aren't among the points, which are in the same order.
+pub fn left_out(fixes: [Fix], points: [Point]) -> List<Fix> {
+  proved require every i in 1..fixes.size { fixes[i - 1] < fixes[i] }
+  proved require is_in_time_order(points) and every point in points { fixes.has(point.fix) }
+  claim result == fixes.filter(fix => not is_among(fix, points))
+
+  prove every j in 0..fixes.size {
+    every i in 0..j { fixes[i] < fixes[j] }
+  }
+
+  prove every j in 0..points.size {
+    every i in 0..j { points[i].fix.time < points[j].fix.time }
+  }
+
+  var missing = List<Fix>(), next = 0
+  for at, fix in fixes {
+    invariant every i, point in points { (i < next) == fixes[..at].has(point.fix) }
+    invariant missing == fixes[..at].filter(done => not is_among(done, points))
+
+    if next < points.size and points[next].fix == fix { next += 1 } else { missing.push(fix) }
+  }
+
+  missing
 }

@@ -1,9 +1,7 @@
 import math { tau }
 import random
 import /tests/globe { fix_at, fly, spot_at }
-import ./fix { Fix }
 import ./samples { Cell, at, points_of }
-import ./sphere { meters_between }
 
 // At this speed, a bird covers about 1.3 degrees of latitude in an hour.
 const speed = 40
@@ -52,7 +50,7 @@ fn length_of(route: [Point]) -> F64 {
   meters
 }
 
-fn is_flyable(route: [Point]) -> Bool {
+fn is_flyable_route(route: [Point]) -> Bool {
   for i in 1..route.size {
     seconds = route[i].fix.time - route[i - 1].fix.time
     if seconds <= 0 or length_of(route[i - 1..i + 1]) / F64(seconds) > F64(speed) { return false }
@@ -65,7 +63,7 @@ test "no choice of fixes makes a route with more of them, or a shorter one" (cel
   // Every subset is tried, so there can only be a few fixes.
   points = points_of(cells.first_items(10).map(cell => cell.fix()))
   chosen = believable(points, speed)
-  expect is_flyable(chosen)
+  expect is_flyable_route(chosen)
 
   for subset in 0..1 << points.size {
     var route = List<Point>()
@@ -73,7 +71,7 @@ test "no choice of fixes makes a route with more of them, or a shorter one" (cel
       if ((subset >> i) & 1) == 1 { route.push(point) }
     }
 
-    if not is_flyable(route) { continue }
+    if not is_flyable_route(route) { continue }
 
     expect route.size <= chosen.size
     if route.size == chosen.size { expect length_of(chosen) <= length_of(route) + 1e-6 }

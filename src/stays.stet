@@ -5,10 +5,24 @@ import ./circle {
   is_inside, is_near, is_unbroken, keeps_to, lingers, next_inside, previous_inside, seconds_inside,
   starts_nothing, stretch_end,
 }
+import ./fix { Fix }
 import ./settings { Settings }
 import ./shortcut { Shortcut, shortcut_is_safe }
 import ./sphere { Place, Point, Position, is_in_time_order, place_at, position_of, times_rise }
 import ./window { begins_window, next_window }
+
+// A time that a bird spent within `stopover_radius_m` of one place, apart from trips.
+pub data Stopover {
+  // The first fix there.
+  arrival: Fix,
+  // The last fix there. If a long silence follows it, or the bird isn't back from a trip yet, or
+  // nothing follows it yet, the bird may have stayed longer.
+  departure: Fix,
+  center: Position,
+  // How many trips the bird made from there, and their total seconds.
+  trip_count: Size,
+  on_trips_s: Int,
+}
 
 // A trip, as the indexes of the last point in the circle and the first one back.
 pub data Absence { left: Size, back: Size }

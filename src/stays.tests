@@ -1,5 +1,4 @@
 import /tests/scenarios { scenario_from }
-import ./fix { Fix }
 import ./jumps { believable }
 import ./samples { Step, at, e7, hour, points_of, usual, walk }
 import ./sphere { meters_between }

@@ -1,8 +1,12 @@
 // Describes the trips that a bird made from its stopovers.
 
+import ./circle { is_inside }
 import ./fix { Fix }
-import ./sphere { Place, Point, meters_between }
-import ./stays { Absence, Stay }
+import ./settings { Settings }
+import ./sphere { Place, Point, is_in_time_order, meters_between, place_at, times_rise }
+import ./stays { Absence, Stay, Stopover, is_stay, seconds_of }
+
+part proofs/trips
 
 // A run of believed fixes outside a stopover's circle, between two inside it. It lasts from
 // `last_inside` to `first_back`.
@@ -30,6 +34,38 @@ pub spec fn describe(trips: [Trip], absences: [Absence], points: [Point]) -> Boo
 
 pub spec fn trips_from(stopover: Int, trips: [Trip]) -> [Trip] {
   trips.filter(trip => trip.stopover == stopover)
+}
+
+// Each trip is of one of the stopovers, and each stopover has just its own.
+pub spec fn lists_each_trip(
+  trips: [Trip],
+  stopovers: [Stopover],
+  points: [Point],
+  settings: Settings,
+) -> Bool {
+  trips.all(trip => trip.stopover < stopovers.size)
+    and every i, stop in stopovers { are_trips_of(stop, trips_from(i, trips), points, settings) }
+}
+
+// At the stopover, the bird is outside the circle just when it's on one of these trips. None of
+// them is too long, and the bird spends the least time there without them.
+pub spec fn are_trips_of(
+  stop: Stopover,
+  trips: [Trip],
+  points: [Point],
+  settings: Settings,
+) -> Bool {
+  center = place_at(stop.center.latitude_e7, stop.center.longitude_e7)
+  stop.trip_count == trips.size
+    and stop.on_trips_s == trips.sum(trip => trip.seconds())
+    and trips.all(trip => trip.seconds() <= settings.max_trip_s)
+    and stop.departure.time - stop.arrival.time - stop.on_trips_s >= settings.min_stay_s
+    and every at, point in points {
+      time = point.fix.time
+      trips.any(trip => trip.last_inside.time < time < trip.first_back.time)
+        == (stop.arrival.time <= time <= stop.departure.time
+          and not is_inside(center, points, at, settings))
+    }
 }
 
 // Places that are equally far from a center, such as on opposite sides of it, can be measured some

@@ -1,7 +1,7 @@
-part of journey
+part of trips
 
 // What a stay says about its trips by index, its stopover says by time.
-proof fn times_say_the_same(
+pub proof fn times_say_the_same(
   stop: Stopover,
   stay: Stay,
   trips: [Trip],
