@@ -16,7 +16,7 @@ test "a detour is kept until the tolerance is wider than it" {
   expect all.map(level => level.size) == [3, 3, 3, 3, 3, 3, 2, 2, 2, 2, 2, 2, 2, 2]
 }
 
-test "a trip out and back keeps its far end" {
+test "a flight out and back keeps its far end" {
   fixes = List.filled_by(21, i => at(i, F64(10 - (i - 10).abs()), 4.0))
   expect levels_of(fixes)[each(1..10)] == [0, 10, 20]
 }

@@ -1,6 +1,6 @@
 import math { tau }
 import random
-import /tests/globe { fix_at, fly, spot_at }
+import /tests/globe { fix_at, fly, radians_at }
 import ./samples { Cell, at, points_of }
 
 // At this speed, a bird covers about 1.3 degrees of latitude in an hour.
@@ -106,14 +106,15 @@ fn fast_flight(seed: Int) -> List<Point> {
   step_m = F64(speed * pace_s) * (1.0 + rng.float().powi(4))
   error_m = if rng.chance(0.5) { 0.0 } else { step_m * rng.float().powi(4) }
 
-  var spot = spot_at(i32(rng.between(-2, 2) * 450_000_000), i32(rng.between(-2, 2) * 900_000_000))
+  var location =
+    radians_at(i32(rng.between(-2, 2) * 450_000_000), i32(rng.between(-2, 2) * 900_000_000))
   var heading = tau * if rng.chance(0.5) { F64(rng.below(4)) / 4.0 } else { rng.float() }
   var fixes = List<Fix>(), time = rng.between(-60_000_000_000, 240_000_000_000)
   for _ in 0..250 {
     time += pace_s * if rng.chance(0.02) { rng.below(10) } else { 1 }
     if rng.chance(0.01) { heading += tau * F64(rng.below(4)) / 4.0 }
-    spot = fly(spot, heading, step_m)
-    fixes.push(fix_at(time, fly(spot, tau * rng.float(), error_m * rng.float())))
+    location = fly(location, heading, step_m)
+    fixes.push(fix_at(time, fly(location, tau * rng.float(), error_m * rng.float())))
   }
 
   points_of(fixes)

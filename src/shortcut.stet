@@ -1,7 +1,7 @@
 // Picks the quick way of ruling out starts that suits the settings. Following the bird from every
 // point would find the same stays, but could take quadratic time.
 
-import ./boxes { lines_are_shorter }
+import ./bounds { lines_are_shorter }
 import ./circle { starts_nothing }
 import ./settings { Settings }
 import ./sieve { Sieve }

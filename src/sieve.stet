@@ -9,7 +9,7 @@
 // - Repeats. When a point gets through and then starts no stay, the later points at exactly the
 //   same place are ruled out, as far as the bird keeps to their circle.
 
-import ./boxes { Bounds, Length, Spot, larger_boxes_reach, lines_are_shorter, max_um, reach_of }
+import ./bounds { Bounds, Length, Spot, larger_bounds_reach, lines_are_shorter, max_um, reach_of }
 import ./circle {
   a_wider_span_has_more, continues, is_away_between, is_inside, is_near, is_short_trip, is_unbroken,
   keeping_splits, keeps_to, lingers, next_inside, no_seconds_away, seconds_add_up, seconds_fit,

@@ -1,6 +1,6 @@
 import math { tau }
 import random
-import /tests/globe { fix_at, fly, spot_at }
+import /tests/globe { fix_at, fly, radians_at }
 import /tests/scenarios { Scenario, scenario_from }
 import ./circle { stretch_end }
 import ./fix { Fix }
@@ -18,7 +18,7 @@ fn roaming(seed: Int) -> Scenario {
   }
 
   radius_m = F64(settings.stopover_radius_m)
-  middle = spot_at(i32(rng.between(-9, 9) * 100_000_000), i32(rng.between(-2, 2) * 900_000_000))
+  middle = radians_at(i32(rng.between(-9, 9) * 100_000_000), i32(rng.between(-2, 2) * 900_000_000))
   places = List.filled_by(4, _ => fly(middle, tau * rng.float(), 3.0 * radius_m * rng.float()))
   (scatter_m, restlessness) = (2.0 * radius_m * rng.float().powi(2), rng.float().powi(3))
 

@@ -23,7 +23,7 @@ test "the way across the date line or a pole is the short one" {
     == Position { latitude_e7: 895_000_000, longitude_e7: -1_700_000_000 }
 }
 
-test "a position survives the trip through its place" (latitude: Latitude, longitude: Longitude) {
+test "a position comes back from its place unchanged" (latitude: Latitude, longitude: Longitude) {
   expect position_of(place_at(latitude, longitude))
     == Position { latitude_e7: latitude, longitude_e7: longitude }
 }

@@ -24,7 +24,7 @@ pub data Trip {
 pub spec fn Trip.seconds(self) -> Int { @first_back.time - @last_inside.time }
 
 // The trips have the same ends as the absences, in the same order.
-pub spec fn describe(trips: [Trip], absences: [Absence], points: [Point]) -> Bool {
+pub spec fn have_same_ends(trips: [Trip], absences: [Absence], points: [Point]) -> Bool {
   trips.size == absences.size and every n, absence in absences {
     absence.left < absence.back < points.size
       and trips[n].last_inside == points[absence.left].fix
@@ -79,7 +79,7 @@ pub fn trips_of(points: [Point], stays: [Stay]) -> List<Trip> {
   }
 
   claim every trip in result { trip.stopover < stays.size }
-  claim every i, stay in stays { describe(trips_from(i, result), stay.trips, points) }
+  claim every i, stay in stays { have_same_ends(trips_from(i, result), stay.trips, points) }
 
   var trips = List<Trip>()
   for stopover, stay in stays {

@@ -6,7 +6,7 @@ import /src/fix { Fix }
 import /src/odometer { Distance }
 import /src/samples { at, usual }
 import /src/track { TrackPoint }
-import ./globe { fix_at, fly, meters, meters_off_course, spot_at, spot_of }
+import ./globe { fix_at, fly, meters, meters_off_course, radians_at, radians_of }
 import ./scenarios { Scenario, scenario_from }
 import ./stores { bird, store_with }
 
@@ -30,7 +30,7 @@ fn expect_within(tolerance_m: F64, track: [Fix], fixes: [Fix]) {
   for i in 1..track.size {
     (from, to) = (track[i - 1], track[i])
     for fix in fixes.filter(fix => from.time < fix.time < to.time) {
-      expect meters_off_course(spot_of(fix), spot_of(from), spot_of(to)) <= tolerance_m
+      expect meters_off_course(radians_of(fix), radians_of(from), radians_of(to)) <= tolerance_m
     }
   }
 }
@@ -44,8 +44,8 @@ test "no believed fix is more than a pixel from its part of the track" (seed: In
 test "a track uses the coarsest level whose tolerance is at most a pixel" {
   tolerance = 4.0.powi(each(1..=9))
   (start, middle, end) = (at(0, 0.0, 175.0), at(10, 0.0, 180.0), at(20, 0.0, -175.0))
-  within = fix_at(middle.time, fly(spot_of(middle), 0.0, tolerance - 0.05))
-  beyond = fix_at(middle.time, fly(spot_of(middle), 0.0, tolerance + 0.05))
+  within = fix_at(middle.time, fly(radians_of(middle), 0.0, tolerance - 0.05))
+  beyond = fix_at(middle.time, fly(radians_of(middle), 0.0, tolerance + 0.05))
 
   var store = store_with([start, within, end], usual)
   expect drawn(edit store, tolerance - 0.01) == [start, within, end]
@@ -125,7 +125,7 @@ test "a fitted track is what trying one scale after another would find" (seed: I
   }
 }
 
-fn hop_m(from: Fix, to: Fix) -> F64 { meters(spot_of(from), spot_of(to)) }
+fn hop_m(from: Fix, to: Fix) -> F64 { meters(radians_of(from), radians_of(to)) }
 
 fn is_flyable(from: Fix, to: Fix, speed: Int) -> Bool {
   from.time < to.time and hop_m(from, to) / F64(to.time - from.time) <= F64(speed)
@@ -207,7 +207,7 @@ test "an estimate is where a steady flight by the shortest way would be" (seed: 
   var store = store_for(scenario), rng = random.new(seed)
   fixes = believed(edit store)
   for i in 1..fixes.size {
-    (from, to) = (spot_of(fixes[i - 1]), spot_of(fixes[i]))
+    (from, to) = (radians_of(fixes[i - 1]), radians_of(fixes[i]))
     silence = fixes[i].time - fixes[i - 1].time
     if silence == 1 { continue }
 
@@ -217,10 +217,10 @@ test "an estimate is where a steady flight by the shortest way would be" (seed: 
     :estimated(estimate) = answer else continue
 
     // A position is rounded to about a centimeter.
-    spot = spot_at(estimate.position.latitude_e7, estimate.position.longitude_e7)
+    location = radians_at(estimate.position.latitude_e7, estimate.position.longitude_e7)
     flown_m = meters(from, to) * F64(elapsed) / F64(silence)
-    expect meters(from, spot).is_near(flown_m, 0.01)
-    expect meters(spot, to).is_near(meters(from, to) - flown_m, 0.01)
+    expect meters(from, location).is_near(flown_m, 0.01)
+    expect meters(location, to).is_near(meters(from, to) - flown_m, 0.01)
   }
 }
 
@@ -232,12 +232,12 @@ test "a stopover keeps the store's settings, and lists each trip outside its cir
   fixes = believed(edit store)
   var listed = store.trips(bird).reversed()
   for index, stop in store.stopovers(bird) {
-    center = spot_at(stop.center.latitude_e7, stop.center.longitude_e7)
+    center = radians_at(stop.center.latitude_e7, stop.center.longitude_e7)
     held = fixes.filter(fix => stop.arrival.time <= fix.time <= stop.departure.time)
     for i in 1..held.size { expect held[i].time - held[i - 1].time <= allowed_s }
 
     radius_m = F64(scenario.settings.stopover_radius_m)
-    inside = held.filter(fix => meters(center, spot_of(fix)) <= radius_m)
+    inside = held.filter(fix => meters(center, radians_of(fix)) <= radius_m)
     expect inside.first() == stop.arrival and inside.last() == stop.departure
 
     var trip_count = 0, away_s = 0
@@ -252,8 +252,8 @@ test "a stopover keeps the store's settings, and lists each trip outside its cir
       trip = listed.pop() else panic("a trip isn't listed")
       expect (trip.stopover, trip.last_inside, trip.first_back) == (index, left, back)
       expect away.has(trip.farthest)
-      expect trip.farthest_m.is_near(meters(center, spot_of(trip.farthest)), 0.0001)
-      expect away.all(fix => meters(center, spot_of(fix)) <= trip.farthest_m + 0.0001)
+      expect trip.farthest_m.is_near(meters(center, radians_of(trip.farthest)), 0.0001)
+      expect away.all(fix => meters(center, radians_of(fix)) <= trip.farthest_m + 0.0001)
     }
 
     expect (stop.trip_count, stop.on_trips_s) == (trip_count, away_s)

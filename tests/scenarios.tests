@@ -4,7 +4,7 @@ import math { tau }
 import random { Rng }
 import /src/fix { Fix }
 import /src/settings { Settings }
-import ./globe { Spot, fix_at, fly, spot_at }
+import ./globe { Radians, fix_at, fly, radians_at }
 
 pub data Scenario { settings: Settings, fixes: List<Fix> }
 
@@ -56,7 +56,7 @@ fn wander(edit rng: Rng, settings: Settings, pace_s: Int) -> List<Fix> {
     max_stopover_silence_s + 1,
   ]
   var fixes = List<Fix>(), time = rng.between(-60_000_000_000, 240_000_000_000)
-  var spot = anywhere(edit rng), heading = tau * rng.float(), is_resting = rng.chance(0.5)
+  var location = anywhere(edit rng), heading = tau * rng.float(), is_resting = rng.chance(0.5)
   for _ in 0..rng.below(80) {
     wait = if rng.chance(0.2) { awkward_waits[rng.below(8)] } else { rng.between(1, pace_s) }
     time += wait
@@ -65,14 +65,14 @@ fn wander(edit rng: Rng, settings: Settings, pace_s: Int) -> List<Fix> {
     if rng.chance(0.05) {
       fixes.push(fix_at(time, anywhere(edit rng)))
     } else if is_resting and rng.chance(0.25) {
-      fixes.push(fix_at(time, fly(spot, tau * rng.float(), 3.0 * F64(stopover_radius_m))))
+      fixes.push(fix_at(time, fly(location, tau * rng.float(), 3.0 * F64(stopover_radius_m))))
     } else if is_resting {
       scatter_m = 1.2 * F64(stopover_radius_m) * rng.float().powi(3)
-      fixes.push(fix_at(time, fly(spot, tau * rng.float(), scatter_m)))
+      fixes.push(fix_at(time, fly(location, tau * rng.float(), scatter_m)))
     } else {
       heading += rng.normal() * rng.float().powi(4)
-      spot = fly(spot, heading, 1.1 * F64(max_speed_mps * wait) * rng.float())
-      fixes.push(fix_at(time, spot))
+      location = fly(location, heading, 1.1 * F64(max_speed_mps * wait) * rng.float())
+      fixes.push(fix_at(time, location))
     }
   }
 
@@ -80,8 +80,8 @@ fn wander(edit rng: Rng, settings: Settings, pace_s: Int) -> List<Fix> {
 }
 
 // Often a pole, or on the date line.
-fn anywhere(edit rng: Rng) -> Spot {
-  spot_at(coordinate(edit rng, 900_000_000), coordinate(edit rng, 1_800_000_000))
+fn anywhere(edit rng: Rng) -> Radians {
+  radians_at(coordinate(edit rng, 900_000_000), coordinate(edit rng, 1_800_000_000))
 }
 
 fn coordinate(edit rng: Rng, limit: Int) -> i32 {

@@ -104,9 +104,11 @@ static void print_journey(flyway_Store *store) {
   }
   flyway_drop_TripList(&trips);
 
-  flyway_FixList jumps = flyway_Store_set_aside(store, GODWIT);
-  for (size_t i = 0; i < jumps.size; i++) printf("  Set aside: day %g\n", day_of(jumps.data[i]));
-  flyway_drop_FixList(&jumps);
+  flyway_FixList set_aside = flyway_Store_set_aside(store, GODWIT);
+  for (size_t i = 0; i < set_aside.size; i++) {
+    printf("  Set aside: day %g\n", day_of(set_aside.data[i]));
+  }
+  flyway_drop_FixList(&set_aside);
 
   flyway_Distance distance = flyway_Store_distance(store, GODWIT, INT64_MIN, INT64_MAX);
   printf("  Flown: %.0f km. Across gaps: %.0f km. On trips: %.0f km\n", distance.flown_m / 1000,

@@ -15,18 +15,18 @@ static const flyway_Settings two_day_stays = {
   .min_stay_s = 48 * HOUR,
 };
 
-// In degrees.
-typedef struct { double latitude, longitude; } Spot;
+// A location on the Earth.
+typedef struct { double latitude, longitude; } Degrees;
 
 // Returns where a bird ends up if it sets out on a heading, in radians, and keeps to that great
 // circle.
-static Spot fly(Spot from, double heading, double meters) {
+static Degrees fly(Degrees from, double heading, double meters) {
   if (meters == 0) return from;
   double angle = meters / meters_per_degree * M_PI / 180, latitude = from.latitude * M_PI / 180;
   double north = sin(angle) * cos(heading), east = sin(angle) * sin(heading), up = cos(angle);
   double outward = cos(latitude) * up - sin(latitude) * north;
   double poleward = sin(latitude) * up + cos(latitude) * north;
-  return (Spot){
+  return (Degrees){
     atan2(poleward, hypot(outward, east)) * 180 / M_PI,
     from.longitude + atan2(east, outward) * 180 / M_PI,
   };
@@ -40,9 +40,9 @@ static double of_any_size(double least, double most) {
 }
 
 // Often on the equator, on the date line or near a pole.
-static Spot anywhere(void) {
+static Degrees anywhere(void) {
   double latitude = chance(0.3) ? 89.9 * (lrand48() % 3 - 1) : 160 * drand48() - 80;
-  return (Spot){latitude, chance(0.2) ? 180 : 360 * drand48() - 180};
+  return (Degrees){latitude, chance(0.2) ? 180 : 360 * drand48() - 180};
 }
 
 // Often due north, east, south or west.
@@ -53,10 +53,10 @@ static flyway_Fix fixes[MILLION];
 static size_t size;
 
 // Adds a fix with a normal error north and east, which has this standard deviation.
-static void report(long time, Spot spot, double error_m) {
+static void report(long time, Degrees location, double error_m) {
   EXPECT(size < MILLION);
   double heading = 2 * M_PI * drand48();
-  Spot seen = fly(spot, heading, error_m * sqrt(-2 * log(1 - drand48())));
+  Degrees seen = fly(location, heading, error_m * sqrt(-2 * log(1 - drand48())));
   fixes[size++] = fix(time, seen.latitude, seen.longitude);
 }
 
@@ -97,7 +97,7 @@ static bool spans(flyway_Stopover stop, long from, long to) {
 }
 
 typedef struct {
-  Spot start;
+  Degrees start;
   double heading, speed_mps, error_m;
   // How far the speed swings each way, once an hour.
   double swing_mps;
@@ -108,17 +108,17 @@ typedef struct {
 // Makes a 48-hour flight with a fix each second, between two 72-hour rests with a fix each hour.
 static void make_flight(Flight flight) {
   size = 0;
-  Spot spot = flight.start;
-  for (long hour = 0; hour <= 72; hour++) report(hour * HOUR, spot, flight.error_m);
+  Degrees location = flight.start;
+  for (long hour = 0; hour <= 72; hour++) report(hour * HOUR, location, flight.error_m);
   double flown_m = 0;
   for (long second = 1; second <= 48 * HOUR; second++) {
     double step_m = flight.speed_mps + flight.swing_mps * sin(2 * M_PI * second / HOUR);
     flown_m += step_m;
-    spot = flight.steers_by_compass ? fly(spot, flight.heading, step_m)
-                                    : fly(flight.start, flight.heading, flown_m);
-    report(72 * HOUR + second, spot, flight.error_m);
+    location = flight.steers_by_compass ? fly(location, flight.heading, step_m)
+                                        : fly(flight.start, flight.heading, flown_m);
+    report(72 * HOUR + second, location, flight.error_m);
   }
-  for (long hour = 121; hour <= 192; hour++) report(hour * HOUR, spot, flight.error_m);
+  for (long hour = 121; hour <= 192; hour++) report(hour * HOUR, location, flight.error_m);
 }
 
 static void a_flight_in_a_tailwind(void) {
@@ -160,7 +160,7 @@ static void any_fast_flight(void) {
 }
 
 typedef struct {
-  Spot first, second;
+  Degrees first, second;
   long pace_s, switch_s;
   double error_m;
 } Perches;
@@ -197,7 +197,7 @@ static void two_perches_a_centimeter_too_far_apart(void) {
 
   // Only the last bits of the distance can tell that this is too far.
   settings.stopover_radius_m = 2726;
-  perches.second = (Spot){10.0245154, 10.0000608};
+  perches.second = (Degrees){10.0245154, 10.0000608};
   make_perches(perches);
   EXPECT(ask(settings, "Seven nanometers over the radius: ").stopovers == 0);
 }
@@ -228,7 +228,7 @@ static void a_bird_that_sits_still(long min_stay_s, double error_m) {
   settings.stopover_radius_m = 20;
   settings.min_stay_s = min_stay_s;
   size = 0;
-  for (long time = 0; size < MILLION; time++) report(time, (Spot){10, 10}, error_m);
+  for (long time = 0; size < MILLION; time++) report(time, (Degrees){10, 10}, error_m);
   Answer answer = ask(settings, "Sitting still, with %.1f m of error: ", error_m);
 
   // No trip can meet this limit, so it has to give the same stopovers.
@@ -251,7 +251,7 @@ static void any_sitting_bird(void) {
   double errors_per_radius = sway_m ? of_any_size(20, 5000) : 4 + 1.3 * drand48();
   double error_m = settings.stopover_radius_m / errors_per_radius;
   double sway_s = settings.min_stay_s * of_any_size(0.05, 2), heading = any_heading();
-  Spot perch = anywhere();
+  Degrees perch = anywhere();
   size = 0;
   for (long time = 0; size < MILLION; time += pace_s) {
     report(time, fly(perch, heading, sway_m * sin(2 * M_PI * time / sway_s)), error_m);

@@ -1,7 +1,7 @@
 // Why the sieve never rules out a real start.
 //
-// Take any point in the box of anchors. Each point in its circle is in reach of the box, so the
-// sieve counts at least as much time as that circle gets, and never sees a longer trip.
+// Take any point within the bounds `anchors`. Each point in its circle is in reach of those bounds,
+// so the sieve counts at least as much time as that circle gets, and never sees a longer trip.
 
 part of sieve
 
@@ -40,7 +40,7 @@ proof fn out_of_reach(
   require is_reach_of(reach, settings) and not anchors.reaches_some(bounds, reach)
   claim not is_inside(points[a].place, points, at, settings)
 
-  larger_boxes_reach(spots[a].bounds(), spots[at].bounds(), anchors, bounds, reach)
+  larger_bounds_reach(spots[a].bounds(), spots[at].bounds(), anchors, bounds, reach)
 }
 
 proof fn skipping_is_generous(

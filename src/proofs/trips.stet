@@ -10,7 +10,7 @@ pub proof fn times_say_the_same(
 ) {
   require is_in_time_order(points)
     and is_stay(stay, points, settings)
-    and describe(trips, stay.trips, points)
+    and have_same_ends(trips, stay.trips, points)
   require stop.arrival == points[stay.first].fix and stop.departure == points[stay.last].fix
   require stop.center == stay.center
     and stop.trip_count == stay.trips.size

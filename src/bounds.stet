@@ -1,7 +1,7 @@
-// Boxes around places, in whole micrometers from the center of the Earth.
+// Bounds around places, in whole micrometers from the center of the Earth.
 //
-// A straight line is never longer than the way along the surface. So a box that's out of reach in a
-// straight line holds no place that's in a circle, and finding that takes no trigonometry.
+// A straight line is never longer than the way along the surface. So bounds that are out of reach
+// in a straight line hold no place that's in a circle, and finding that takes no trigonometry.
 
 import math { pi }
 import ./sphere { Place, Point, earth_radius_m, meters_between }
@@ -17,7 +17,7 @@ pub data Extent { low: Coordinate, high: Coordinate }
 
 pub data Bounds { x: Extent, y: Extent, z: Extent }
 
-// One place, in half the room of a box.
+// One place in micrometers, which takes half the room of its bounds.
 pub data Spot { x: Coordinate, y: Coordinate, z: Coordinate }
 
 pub fn Spot.new(place: Place) -> Spot {
@@ -29,7 +29,7 @@ fn coordinate_of(unit: F64) -> Coordinate {
     else panic("a place is a unit vector")
 }
 
-// Returns the box that holds just this place.
+// Returns the bounds that hold just this place.
 pub fn Spot.bounds(self) -> Bounds {
   Bounds {
     x: Extent { low: @x, high: @x },
@@ -71,14 +71,14 @@ pub fn reach_of(radius_m: Int) -> Length {
   (line_um + 2.0).ceil().to_int(0, 2 * max_um) else panic("no line is wider than the Earth")
 }
 
-// Returns whether some part of the other box is in reach of this one.
+// Returns whether some part of the other bounds is in reach of these.
 pub fn Bounds.reaches_some(self, other: Bounds, reach: Length) -> Bool {
-  is_within(@x.to_nearest(other.x), @y.to_nearest(other.y), @z.to_nearest(other.z), reach)
+  is_in_reach(@x.to_nearest(other.x), @y.to_nearest(other.y), @z.to_nearest(other.z), reach)
 }
 
-// Returns whether every part of it is.
+// Returns whether every part of them is.
 pub fn Bounds.reaches_all(self, other: Bounds, reach: Length) -> Bool {
-  is_within(@x.to_farthest(other.x), @y.to_farthest(other.y), @z.to_farthest(other.z), reach)
+  is_in_reach(@x.to_farthest(other.x), @y.to_farthest(other.y), @z.to_farthest(other.z), reach)
 }
 
 fn Extent.to_nearest(self, other: Extent) -> Length {
@@ -89,7 +89,8 @@ fn Extent.to_farthest(self, other: Extent) -> Length {
   max(max(@low - other.low, other.high - @high), 0)
 }
 
-fn is_within(x: Length, y: Length, z: Length, reach: Length) -> Bool {
+// Takes a straight line's length along each axis.
+fn is_in_reach(x: Length, y: Length, z: Length, reach: Length) -> Bool {
   square(x) + square(y) + square(z) <= square(reach)
 }
 
@@ -110,7 +111,7 @@ pub spec fn lines_are_shorter(points: [Point], radius_m: Int) -> Bool {
   }
 }
 
-pub proof fn larger_boxes_reach(
+pub proof fn larger_bounds_reach(
   a: Bounds,
   b: Bounds,
   around_a: Bounds,

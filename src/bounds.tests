@@ -1,13 +1,13 @@
 import math { tau }
 import random
-import /tests/globe { fix_at, fly, spot_at }
+import /tests/globe { fix_at, fly, radians_at }
 import ./samples { at, points_of }
 import ./sphere { along, place_at }
 
 test "a line is never longer than the way along the surface, even at just the radius" (seed: Int) {
   var rng = random.new(seed)
   for _ in 0..200 {
-    from = spot_at(
+    from = radians_at(
       i32(rng.between(-900_000_000, 900_000_000)),
       i32(rng.between(-1_800_000_000, 1_800_000_000)),
     )
@@ -50,7 +50,7 @@ test "opposite ends of the Earth are in reach of a radius that's large enough" {
   expect not a.reaches_some(b, reach_of(20_015_000))
 }
 
-test "a box is partly in reach at its nearest part, and wholly at its farthest" {
+test "bounds are partly in reach at their nearest part, and wholly at their farthest" {
   // These are 1,112 m and 2,224 m away, across the date line.
   (from, both) = (bounds_at(0.0, 180.0), bounds_at(0.0, -179.99).union(bounds_at(0.0, -179.98)))
   expect from.reaches_some(both, reach_of(1112)) and not from.reaches_some(both, reach_of(1111))
