@@ -1,5 +1,6 @@
 import ./fix { Fix }
 import ./samples { Step, at, hour, points_of, usual, walk }
+import ./settings { Settings }
 import ./stays { find_stays }
 
 const meters_per_degree = 111_195.08
@@ -14,28 +15,41 @@ const journey = [
   at(40, 0.0, -173.0),
 ]
 
-fn measure(fixes: [Fix], from: Int, to: Int) -> Distance {
+fn measure(fixes: [Fix], from: Int, to: Int, settings: Settings = usual) -> Distance {
   points = points_of(fixes)
-  distance(points, readings(points, find_stays(points, usual), usual.max_gap_s), from, to)
+  distance(points, readings(points, find_stays(points, settings), settings.max_gap_s), from, to)
 }
 
-fn Distance.is_degrees(self, flown: F64, across_gaps: F64, within_stopovers: F64) -> Bool {
+fn Distance.is_degrees(
+  self,
+  flown: F64,
+  across_gaps: F64,
+  within_stopovers: F64,
+  on_trips: F64,
+) -> Bool {
   @flown_m.is_near(flown * meters_per_degree, 0.1)
     and @across_gaps_m.is_near(across_gaps * meters_per_degree, 0.1)
     and @within_stopovers_m.is_near(within_stopovers * meters_per_degree, 0.1)
+    and @on_trips_m.is_near(on_trips * meters_per_degree, 0.1)
 }
 
-test "each hop counts as flight, as a gap or as part of a stopover" {
-  expect measure(journey, Int.min_value(), Int.max_value()).is_degrees(3.0, 5.0, 0.02)
+test "each hop counts as flown, across a gap, within a stopover or on a trip" {
+  (from, to) = (Int.min_value(), Int.max_value())
+  expect measure(journey, from, to).is_degrees(3.0, 5.0, 0.02, 0.0)
+
+  // The bird goes half a degree away from its stopover, and comes back.
+  with_trip = journey.list() + [at(9, 0.0, -178.5), at(10, 0.0, -179.0)]
+  settings = Settings { ..usual, max_trip_s: 2 * hour }
+  expect measure(with_trip, from, to, settings).is_degrees(3.0, 5.0, 0.01, 0.99)
 }
 
 test "a period that cuts a hop gets its share" {
-  expect measure(journey, 1 * hour, 6 * hour).is_degrees(1.5, 0.0, 0.005)
+  expect measure(journey, 1 * hour, 6 * hour).is_degrees(1.5, 0.0, 0.005, 0.0)
 }
 
 test "a gap counts in the period in which the bird is seen again" {
   expect measure(journey, 14 * hour, 40 * hour - 1) == Distance {}
-  expect measure(journey, 40 * hour - 1, 40 * hour).is_degrees(0.0, 5.0, 0.0)
+  expect measure(journey, 40 * hour - 1, 40 * hour).is_degrees(0.0, 5.0, 0.0, 0.0)
 }
 
 test "an empty period or journey has no distance" {
@@ -64,4 +78,5 @@ test "two periods that meet add up to the plain sum of the hops" (steps: List<St
     plain.within_stopovers_m,
     0.001,
   )
+  expect early.on_trips_m == 0.0 and late.on_trips_m == 0.0
 }
