@@ -1,80 +1,128 @@
 # flyway
-A store of bird journeys, as a library for C. Add timed positions (fixes) as they arrive, however late or out of order. The library sets aside impossible jumps and finds stopovers and the trips away from them, and returns distances flown, estimated positions and a simplified track for any map scale, or with at most so many points. Journeys can cross the date line and the poles.
+flyway is a C library that stores the journeys of tagged birds. Your program adds each tag's timed positions as they arrive, however late or out of order. The library sets aside those that can't be right, and finds where each bird stopped over. It then tells you how far a bird flew and where it was at any time, and gives you a simplified track for any map scale. Journeys can cross the date line and the poles.
 
-## Build it, and run the demo
+The library is written in Stet, whose compiler proves many of its rules. You need `stet` and a C compiler to build it.
+
+## The words that it uses
+- A **fix** is one timed position from a tag. A **bird** is any number that you choose to file fixes under.
+- A fix is **believed** if it's part of the bird's journey, and **set aside** if it isn't. The library believes the most fixes that a bird could fly through at your top speed. It sets aside the others as impossible jumps, along with any at exactly latitude 0, longitude 0, which means that the tag had no position. Fixes that are set aside are still stored, but count for nothing else.
+- A **hop** is the way from one believed fix to the next, and the time between the two is a **silence**.
+- A **gap** is a silence that's longer than your gap limit. No position is estimated in it, every track marks it, and its distance counts only as across gaps. That's also so during a stopover or a trip.
+- A **stopover** is a time that the bird spent in one circle of your radius, for at least your least time. Its arrival and departure are fixes inside the circle.
+- A **trip** is a run of believed fixes outside a stopover's circle, between two inside it. It lasts from the last fix inside to the first one back, and may go any distance. If you allow a trip that long, the stopover carries on through it, but its time doesn't count toward the least time. A bird that isn't back yet has departed, until a later upload shows otherwise.
+- A **track** is a choice of believed fixes, in time order, for a map to join up. Its **tolerance** is the farthest that a believed fix may be from it. A trip shows in a track at a fine scale, and may vanish at a coarse one.
+
+## An example
+This program follows a bird that rests for two days and then flies south. Some of its fixes arrive late, and one of those is wrong. Times are seconds since 1970 (UTC), and coordinates are degrees times 10,000,000.
+```c
+#include <stdio.h>
+#include "flyway.h"
+
+enum { HOUR = 3600, DEGREE = flyway_e7_per_degree, BIRD = 1 };
+
+int main(void) {
+  flyway_Settings settings = {
+    .max_speed_mps = 30,
+    .max_gap_s = 25 * HOUR,
+    .stopover_radius_m = 5000,
+    .min_stay_s = 48 * HOUR,
+  };
+  flyway_StoreOrInvalidSetting made = flyway_Store_new(&settings);
+  if (made.kind != flyway_StoreOrInvalidSetting_ok) return 1;
+  flyway_Store *store = &made.ok;
+
+  flyway_Fix fixes[] = {
+    {0 * HOUR, 52 * DEGREE, 4 * DEGREE},
+    {60 * HOUR, 48 * DEGREE, 4 * DEGREE},
+    {72 * HOUR, 44 * DEGREE, 4 * DEGREE},
+    {24 * HOUR, 52 * DEGREE, 4 * DEGREE},  // The rest came late.
+    {30 * HOUR, 10 * DEGREE, 4 * DEGREE},  // No bird could have got here in time.
+    {48 * HOUR, 52 * DEGREE, 4 * DEGREE},
+  };
+  flyway_FixSlice burst = {fixes, sizeof fixes / sizeof fixes[0]};
+  if (flyway_Store_add(store, BIRD, burst).kind != flyway_NothingOrInvalidFix_ok) return 1;
+
+  flyway_StopoverList stops = flyway_Store_stopovers(store, BIRD);
+  for (size_t i = 0; i < stops.size; i++) {
+    printf("Stopover from hour %d to hour %d\n", (int)(stops.data[i].arrival.time / HOUR),
+           (int)(stops.data[i].departure.time / HOUR));
+  }
+  flyway_drop_StopoverList(&stops);
+
+  flyway_Distance whole = flyway_Store_distance(store, BIRD, INT64_MIN, INT64_MAX);
+  printf("Flown: %.0f km\n", whole.flown_m / 1000);
+
+  flyway_TrackPointListOrInvalidScale track = flyway_Store_track(store, BIRD, 1000);
+  if (track.kind != flyway_TrackPointListOrInvalidScale_ok) return 1;
+  puts("Track at 1,000 m a pixel:");
+  for (size_t i = 0; i < track.ok.size; i++) {
+    flyway_Fix fix = track.ok.data[i].fix;
+    printf("  Hour %d at %.1f, %.1f\n", (int)(fix.time / HOUR), (double)fix.latitude_e7 / DEGREE,
+           (double)fix.longitude_e7 / DEGREE);
+  }
+  flyway_drop_TrackPointList(&track.ok);
+  flyway_drop_Store(store);
+}
+```
+Save it as example.c at the top of this project, and run these commands there.
 ```sh
 stet release flyway.stet --lib c -o out
-cc -O2 -iquote out hosts/c/demo.c out/libflyway.a -pthread -lm -o out/demo
-out/demo
+cc -O2 -iquote out example.c out/libflyway.a -pthread -lm -o out/example
+out/example
 ```
-[hosts/c/demo.c](hosts/c/demo.c) follows a godwit from Alaska to New Zealand, before and after a late upload, shows a trip from its first stopover, and fits its track into a few points. Start from it. hosts/c/ also has the C tests and a load test, and `sh test/hosts.sh` builds and runs all three. `sh test/near_misses.sh` times journeys that only just miss a setting.
+After the build's own report, it prints this.
+```text
+Stopover from hour 0 to hour 48
+Flown: 890 km
+Track at 1,000 m a pixel:
+  Hour 0 at 52.0, 4.0
+  Hour 48 at 52.0, 4.0
+  Hour 72 at 44.0, 4.0
+```
+[hosts/c/demo.c](hosts/c/demo.c) is a longer example, which follows a godwit from Alaska to New Zealand. It also shows a trip, a gap, estimated positions, the date line and a track that's fitted into a few points. Run it with `sh hosts/c/run.sh hosts/c/demo.c`.
 
 ## The calls
-out/flyway.h documents them. Times are seconds since 1970 (UTC), and coordinates are degrees times 10,000,000. A bird is any number that you choose.
+The build writes out/flyway.h, which documents each call and type.
 
 | `flyway_Store_…` | What it does |
 |-|-|
-| `new(&settings)` | Makes a store, with a top speed, the longest gap to estimate across, and a stopover's radius, least time, longest silence and longest trip. |
+| `new(&settings)` | Makes a store, or names a setting that's too low. |
 | `add(&store, bird, fixes)` | Adds a burst. If a fix isn't valid, it gives that fix's index and adds nothing. |
-| `track(&store, bird, meters_per_pixel)` | Returns a track that's true to within a pixel, if its points are joined by great circles. It marks gaps, and counts crossings of the date line. |
+| `track(&store, bird, meters_per_pixel)` | Returns a track that's true to within a pixel. It marks gaps, and counts crossings of the date line. |
 | `fitted_track(&store, bird, max_points)` | Returns the most detailed track that has at most that many points, and its tolerance in meters. |
 | `stopovers(&store, bird)` | Returns each stopover's arrival, departure and center, its number of trips and their total seconds. |
 | `trips(&store, bird)` | Returns the trips in time order. Each has its stopover's index, the last fix inside, the first fix back, and the fix farthest from the center, with its meters. |
 | `position_at(&store, bird, time)` | Returns a fix or an estimate, or says that the time is in a gap or outside the journey. |
-| `distance(&store, bird, from, to)` | Returns the meters flown, and apart from those, the meters across gaps, within stopovers and on trips. Periods have to share their ends to add up. |
-| `set_aside(&store, bird)` | Returns the fixes that are left out: those with no position, and impossible jumps. |
+| `distance(&store, bird, from, to)` | Returns the meters flown, and apart from those, the meters across gaps, within stopovers and on trips. A trip's meters include its hops out and back. |
+| `set_aside(&store, bird)` | Returns the fixes that are set aside. |
 | `birds(&store)`, `fixes(&store, bird)` | Return all that's stored, including the fixes that are set aside. |
 
-Free the store, each list and each fitted track with its `flyway_drop_…` function. Asking about a journey edits the store, so use it from one thread at a time. Running out of memory aborts the program. Inside `flyway_TRY` the program carries on, but the store is lost with every bird's fixes, so rebuild it from your saved copy.
+Free the store, each list and each fitted track with its `flyway_drop_…` function. Asking about a journey edits the store, so use it from one thread at a time.
+
+**A fitted track** has the smallest tolerance whose track fits, of 0 (every believed fix), 4, 16, 64 m and so on. Up to 262,144 m, that's the same track as `track` gives at that scale. Beyond it the steps go on, as far as 67,108,864 m, which is more than any distance on Earth. If `tolerance_m` is wider than a pixel, ask for more points.
+
+**Periods have to share their ends to add up.** A gap's whole distance counts at the fix after it, so it counts in a period that ends at that fix, and not in one that starts there. Ask for each day from midnight to midnight. Days from 00:00:00 to 23:59:59 leave out the second before each midnight, and with it any gap that ends at midnight, which can be a whole migration.
 
 ## Choosing the settings
-Each limit is exact, with no allowance for a tag's timing or its error. So leave a margin in these three.
-- **The gap limit,** `max_gap_s`, should be well over the time between the tag's fixes, such as 13 hours for a 12-hour schedule. To estimate across a missed fix too, take twice the schedule and a margin. Go no higher than the longest time for which you'd trust an estimate.
-- **The longest silence,** `max_stopover_silence_s`, should be well over the longest that the tag is quiet at rest, with its nights and missed fixes, such as 15 hours for a 14-hour night. Zero means the gap limit, so set it if the tag can be quiet for longer than that. A trip that fits in such a silence isn't noticed.
-- **The top speed,** `max_speed_mps`, should be well over the bird's speed over the ground in the strongest tailwind, such as 40 m/s for a bird that can reach 31. With dense fixes, also add about seven times the tag's error (its standard deviation) divided by the seconds between them. That's 21 m/s for 3 m and a fix each second. The higher it is, the more wrong fixes are believed.
+The first four settings have to be above zero. The last two can't be negative, and an initializer can leave them out. Each limit is exact, with no allowance for a tag's timing or its error, so leave a margin.
+- **The top speed,** `max_speed_mps`, should be well over the bird's speed over the ground in the strongest tailwind, such as 40 m/s for a bird that can reach 31. With dense fixes, also add about seven times the tag's error (its standard deviation) divided by the seconds between them. That's 21 m/s for 3 m and a fix each second. The higher it is, the more wrong fixes are believed. But a flight that's just over it is nearly all set aside. With a fix each second, 48 hours at 31 m/s against a top speed of 30 keeps just one of the flight's fixes, and takes an hour off the stopover on each side. A top speed of 40 keeps them all.
+- **The gap limit,** `max_gap_s`, should be well over the time between the tag's fixes, such as 13 hours for a 12-hour schedule. With both at 12 hours, and the longest silence left at zero, a bird that sits for 30 days has no stopover if every other fix is a second late. To estimate across a missed fix too, take twice the schedule and a margin. Go no higher than the longest time for which you'd trust an estimate.
+- **The radius,** `stopover_radius_m`, should be as large as the whole width of a site, with the tag's scatter, since a stopover starts within the radius of one fix. With a 5 km radius, a bird that roosts and feeds 6 km apart for 20 days has no stopover, and its moves count as flown, unless they're short enough to be allowed as trips.
+- **The least time,** `min_stay_s`, is how long a bird has to spend in the circle for that to be a stopover.
+- **The longest silence,** `max_stopover_silence_s`, is the longest that a stopover can hold. A silence in the circle of up to that length counts toward the least time, and a longer one ends the stopover, even during a trip. It should be well over the longest that the tag is quiet at rest, with its nights and missed fixes, such as 15 hours for a solar tag with a 14-hour night. It may be above or below the gap limit, and zero means the same as that limit. The bird is taken to have stayed put, so a trip that fits in one such silence isn't noticed.
+- **The longest trip,** `max_trip_s`, is the longest that a stopover carries on through, and zero allows none. With trips of about a day allowed, a place that's visited daily can become the center. The time at the roost is then listed as trips, since a rest during a trip is never a stopover of its own.
 
-## A track with at most so many points
-`fitted_track` gives the smallest tolerance whose track fits, of 0 (every believed fix), 4, 16, 64 m and so on. Up to 262,144 m, that's the same track as `track` gives at that scale. Beyond it the steps go on, as far as 67,108,864 m, which is more than any distance on Earth. If `tolerance_m` is wider than a pixel, ask for more points.
-```c
-flyway_FittedTrackOrTooFewPoints track = flyway_Store_fitted_track(&store, bird, 500);
-if (track.kind == flyway_FittedTrackOrTooFewPoints_ok) {
-  draw(track.ok.points, track.ok.tolerance_m);
-  flyway_drop_FittedTrack(&track.ok);
-} else {
-  printf("%lld points are too few for this bird.\n", (long long)track.failed.max_points);
-}
-```
-A number below 2 is always refused, and **a larger one can be too small for some birds.** Every track keeps the first and last believed fixes, each stopover's arrival and departure, and the fixes on each side of a gap, so a number that can't hold those is refused too. A tag that sleeps past the gap limit each night needs about 730 points a year. For such a bird, ask with a larger number, or by scale.
-
-## Daily totals, and other periods
-**Periods have to share their ends to add up.** A gap's whole distance counts at the fix after it. So it counts in a period that ends at that fix, and not in one that starts there.
-
-Ask for each day from midnight to midnight. Days from 00:00:00 to 23:59:59 leave out the second before each midnight, and with it any gap that ends at midnight, which can be a whole migration.
-
-## Tags that lose their position
-A fix at exactly latitude 0, longitude 0 means "no position". It's accepted, stored and read back, and its bird is listed. But it's always set aside, and has no say in which other fixes are believed. Any other fix is ordinary, however near to that place, and an estimate or a stopover's center can still fall there.
-
-## Tags that sleep at night
-`max_stopover_silence_s` is the longest silence within a stopover. For a solar tag that's silent for 14 hours a night, set it to 14 hours and a margin. A silence up to that length counts toward the least time, and a longer one ends the stopover. The bird is taken to have stayed put, so a trip away and back in one such silence isn't noticed.
-
-It may be above or below the gap limit, `max_gap_s`. Zero means the same as that limit, so an initializer can leave it out, and a negative value is refused. A silence over the gap limit is still a gap inside a stopover: no position is estimated in it, every track marks it, and its distance counts only as across gaps.
-
-## Trips away from a stopover
-A trip is a run of believed fixes outside a stopover's circle, between two inside it. It lasts from the last fix inside to the first one back, and may go any distance. A stopover carries on through trips of up to `max_trip_s` seconds. Zero allows none, so an initializer can leave it out, and a negative value is refused.
-- Time on trips doesn't count toward the least time, and a silence that's too long ends a stopover during a trip too.
-- An arrival and a departure are always inside the circle. So a bird that isn't back yet has departed, until a later upload shows otherwise.
-- All of a trip's hops count in `on_trips_m`, including those out and back, except that a gap counts only as across gaps.
-- A trip's fixes are believed like any others, so it shows in a track at a fine scale, and may vanish at a coarse one.
+Allowing a longer silence or a longer trip may split a stopover. It can start the stopover at an earlier fix, which moves its circle, so that later fixes are outside it.
 
 ## Limits
 - **The store is in memory only.** To keep it, save what `birds` and `fixes` return, and add that again after a restart.
-- **A gap limit that equals the tag's schedule can remove a stopover.** With both at 12 hours, and the longest silence left at zero, a bird that sits for 30 days has no stopover if every other fix is a second late. With a gap limit of 13 hours, it has one.
-- **A flight that's just over the top speed is nearly all set aside.** With a fix each second, 48 hours at 31 m/s against a top speed of 30 keeps just one of the flight's fixes, and takes an hour off the stopover on each side. With a top speed of 40, it keeps them all.
-- **A dense burst of wrong fixes can displace real ones,** since the route through the most fixes is believed. Two minutes of wrong fixes, a second apart and 3,000 km away, displace 43 hours of hourly real ones.
-- **Choose a radius as large as the whole width of a site,** since a stopover starts within the radius of one fix. With a 5 km radius, a bird that roosts and feeds 6 km apart for 20 days has no stopover, and its moves count as flown, unless they're short enough to be allowed as trips.
-- **Allowing a longer silence or a longer trip may split a stopover.** It can start the stopover at an earlier fix, which moves its circle, so that later fixes are outside it.
-- **A stray fix counts as a trip,** if it's outside the circle and the bird could have reached it.
-- **With trips of about a day allowed, a place that's visited daily can become the center.** The time at the roost is then listed as trips, and a rest during a trip is never a stopover of its own.
+- **Running out of memory aborts the program.** Inside `flyway_TRY` the program carries on, but the store is lost with every bird's fixes, so rebuild it from your saved copy.
+- **A fix can't be corrected or taken back.** Another one for the same second is stored beside it, and the old one may stay believed. To remove a fix, make a new store without it.
+- **A run of fixes at 0, 0 counts as a silence,** so it can make a gap or end a stopover. Any other fix is ordinary, however near to that place, and an estimate or a stopover's center can still fall there.
+- **A dense burst of wrong fixes can displace real ones,** by outnumbering them. At a top speed of 30 m/s, two minutes of wrong fixes, a second apart and 3,000 km away, displace 55 hourly real ones.
+- **A wrong fix that the bird could have reached is believed.** If it's outside a stopover's circle, it counts as a trip where trips that long are allowed.
+- **Slow, steady travel is a chain of stopovers.** With a 5 km radius and a least time of 48 hours, a bird that drifts 100 m an hour has a new one about every three days.
+- **A number of points can be too small for some birds.** `fitted_track` refuses any that can't hold the journey's ends, its stopovers and its gaps. A tag that sleeps past the gap limit each night needs about 730 points a year. For such a bird, ask with a larger number, or by scale.
 - **Join a track's points by great circles.** Straight lines on a flat map can be far off. A steady flight from 60°N 160°W to 60°N 110°E is two points even at 1 km a pixel, and a straight line between them passes 870 km south of its midpoint.
 - **A very coarse track can go round the other side of the world,** since each step takes the short way. A flight east along the equator from 105°E to 55°W, fitted into two points, goes west and counts no crossing of the date line. Its tolerance is 16,777 km.
 
@@ -83,21 +131,23 @@ An upload only stores its new fixes, so sending one again takes no room. After a
 
 With six-hour trips allowed, a million fixes that are 30 seconds apart take 0.4 to 3 s, depending on how often the bird comes back to a place without staying.
 
-Journeys that only just miss a setting take a few seconds. These are the slowest of hundreds that we drew of each kind, all over the globe:
-- 3 s for a 48-hour flight at or over the top speed, with a fix each second and up to 100 m of error.
-- 2 s for a million fixes at two perches just over the radius apart, with trips allowed and an error of up to a fifth of the radius, and at most 30 m.
-- 2 s for a million fixes of a sitting bird whose scatter only just spoils each stay, with no trips allowed.
+Journeys that only just miss a setting take a few seconds. We drew hundreds of each of these kinds, all over the globe, and give the slowest.
+- A 48-hour flight at or over the top speed took 3 s, with a fix each second and up to 100 m of error.
+- A million fixes at two perches just over the radius apart took 2 s, with trips allowed and an error of up to a fifth of the radius, and at most 30 m.
+- A million fixes of a sitting bird whose scatter only just spoils each stay took 2 s, with no trips allowed.
 
-**These are still slow:**
-- **A flight over the top speed that pauses or turns back, and keeps to the same great circle,** if its fixes are good to under a meter. Thousands of routes are then all but equally short, and each has to be measured. With a fix each second for 48 hours, that took from 11 s to four minutes. With 3 m of error it takes 2 s.
+These cases take much longer.
+- **A flight over the top speed that pauses or turns back, and keeps to the same great circle,** is slow if its fixes are good to under a meter. Thousands of routes are then all but equally short, and each has to be measured. With a fix each second for 48 hours, that took from 11 s to four minutes. With 3 m of error it takes 2 s.
 - **A 48-hour flight over the top speed with kilometers of error,** and a fix each second, took up to 25 s.
-- **With trips allowed, scatter that's about as wide as the radius.** A million fixes took 36 s with 600 m of scatter and a radius of 200 m, when every two weeks a silence came just before the least time was reached. A second apart at two perches, with an error of 4 m and a radius of 5 m, they took nearly three minutes. Most such birds take under 10 s.
-- **With trips allowed, two perches just over the radius apart, whose fixes only scatter across the line between them.** With 3 m of error east and west, and none north and south, a million fixes took 36 s. Longer trips and denser fixes may take longer.
-- **Many fixes that all contradict each other.** A million of noise that are a second apart take a minute or two. Two stuck clock times with 20,000 fixes each take up to 13 s, and twice as many take four times as long.
-- **A question after every upload.** 10,000 new fixes take 13 s that way, so ask after a run of uploads.
+- **With trips allowed, scatter that's about as wide as the radius can be slow.** A million fixes took 36 s with 600 m of scatter and a radius of 200 m, when every two weeks a silence came just before the least time was reached. A second apart at two perches, with an error of 4 m and a radius of 5 m, they took nearly three minutes. Most such birds take under 10 s.
+- **With trips allowed, two perches just over the radius apart are slow if their fixes only scatter across the line between them.** With 3 m of error east and west, and none north and south, a million fixes took 36 s. Longer trips and denser fixes may take longer.
+- **With no limit on trips, thousands of stopovers are slow.** A million fixes with 4,167 stopovers took about half a minute.
+- **Many fixes that all contradict each other are slow.** A million of noise that are a second apart take a minute or two. A tag whose clock sticks at two times, with 20,000 fixes at each, takes up to 13 s, and twice as many take four times as long.
+- **Times that were rounded to the hour or the day are as slow as a stuck clock.** A million fixes took two minutes when they were a second apart and stamped with just the hour, and 47 s when a minute apart and stamped with just the day.
+- **A question after every upload is slow.** 10,000 new fixes take 13 s that way, so ask after a run of uploads.
 
 ## What's proved
-These hold for every call that returns. A believed fix is one that isn't set aside.
+These hold for every call that returns.
 
 **The proofs stop at the geometry.** Measuring the distance between two places is only tested, and so is finding and measuring the fix that's farthest from a step of a track. Each rule about a speed, a circle, a pixel, a tolerance or a distance relies on those.
 
@@ -137,18 +187,18 @@ These hold for every call that returns. A believed fix is one that isn't set asi
 The flyway.h that `stet release` writes lists each call's claims as proved, which test/header.sh checks. (`stet build` proves nothing, so its header lists them all as not proved.)
 
 ## What's only tested
-The tests in tests/ check a store's answers against separate formulas, on generated journeys all over the globe, each with its own settings.
-- The distance between two places, and which fix is farthest from a step and by how much.
-- Where an estimate lies, and that it and a distance go the short way across the date line.
-- The distance of a period that starts at or after the first fix, or ends before the last.
-- That as few fixes as possible are set aside when some have to be, against a search of every subset. On flights over the top speed, each route also matches, to the last bit, a plain version that tries every pair of fixes.
-- That a straight line, with its ends rounded to micrometers, is within a radius whenever the way along the surface is.
-- That no fix is measured as more than half the world from a line.
-- Which center a stopover gets, against a plain version.
-- Which of a trip's fixes is the farthest, and how far it is.
-- That a track is simplified at all: on short journeys, it has just the points that the textbook Douglas-Peucker keeps. A long, regular zigzag can keep over eight times as many.
-- The order of `birds`, `set_aside` and `trips`, and which fix or setting a refusal names.
-- The C interface, and journeys of 200,000 fixes in 13 awkward shapes, with trips allowed and without, each under a time limit.
-- That fast flights, pairs of perches and sitting birds, of the sizes under Speed, take under 10 s each.
+The tests in tests/ check a store's answers against separate formulas, on generated journeys all over the globe, each with its own settings. None of the following is proved.
+- The distance between two places is tested, and so is which fix is farthest from a step, and by how much.
+- Tests check where an estimate lies, and that it and a distance go the short way across the date line.
+- They check the distance of a period that starts at or after the first fix, or ends before the last.
+- A search of every subset checks that as few fixes as possible are set aside when some have to be. On flights over the top speed, each route also matches, to the last bit, a plain version that tries every pair of fixes.
+- Tests check the two facts that the proofs assume. A straight line, with its ends rounded to micrometers, is within a radius whenever the way along the surface is. And no fix is measured as more than half the world from a line.
+- A stopover's center is compared with a plain version's.
+- Tests check which of a trip's fixes is the farthest, and how far it is.
+- That a track is simplified at all is only tested. On short journeys, it has just the points that the textbook Douglas-Peucker keeps. A long, regular zigzag can keep over eight times as many.
+- Tests check the order of `birds`, `set_aside` and `trips`, and which fix or setting a refusal names.
+- In hosts/c/, tests.c tests the C interface. awkward_shapes.c runs journeys of 200,000 fixes in 13 shapes, with trips allowed and without, each under a time limit. near_misses.c checks that fast flights, pairs of perches and sitting birds, of the sizes under Speed, take under 10 s each.
 
 Five cases that should be impossible are checked at run time, and would abort: an angle out of range, a place at the center of the Earth, a place above its surface, a straight line wider than the Earth, and a journey that wasn't worked out.
+
+To check it all, run `stet prove --thorough`, and then `stet test --thorough --scripts`, which also runs the C programs and the example above. [NOTES.md](NOTES.md) has the finer rules, such as how a stopover's center is chosen.
