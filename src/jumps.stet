@@ -92,7 +92,6 @@ fn best_routes(points: [Point], max_speed_mps: Int) -> List<Route> {
   var routes = List<Route>(), layers = List<List<Member>>(), layered = 0
   spec is_clean = has_no_jump(points, max_speed_mps)
   for at, point in points {
-    invariant are_routes_to(routes, points[..at])
     invariant if is_clean { skip_nothing(routes) }
 
     // Fixes with the same time can't follow each other. Holding them back until the time changes

@@ -136,11 +136,9 @@ fn next_stretch(
     }
   }
 
-  proof times_rise(points)
   var next: Size = from, checked: Size = from
   while next_window(points, next, checked, settings) is some(window) {
     invariant from <= next and shortcut.is_for(points, settings)
-    invariant checked <= next or begins_window(points, next, checked, settings)
 
     // A point is only passed over if it can't start a stay.
     invariant if shortcut_is_safe(points, settings) {

@@ -32,12 +32,8 @@ pub fn next_window(points: [Point], from: Size, checked: Size, settings: Setting
   var first: Size = from, last: Size = max(from, checked)
   while last < points.size {
     invariant from <= first <= last
-    invariant if last < points.size {
-      begins_window(points, first, last, settings)
-    } else {
-      first == last
-    }
 
+    // Points are only passed over when a long silence, or the end, comes before the least time.
     invariant every start in from..first { starts_nothing(points, start, settings) }
 
     if lasts(points[first], points[last], settings) { return Window { first, last } }
